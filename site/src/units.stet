@@ -1,0 +1,13 @@
+// The rules count in whole numbers, so that their sums are exact and can be proved.
+
+pub const smallest = 10
+pub const largest = 5000
+
+// The size of a particle or of an opening, in micrometers.
+pub type Microns = Int where smallest <= it <= largest, "Enter a size from 10 to 5000 µm."
+
+pub const one_percent = 1000
+pub const whole = 100 * one_percent
+
+// A part of some powder's weight, or a chance, in thousandths of a percent.
+pub type Share = Int where 0 <= it <= whole
