@@ -54,6 +54,18 @@ pub fn Curve.count_up_to(self, size: Microns) -> Size {
   @points.partition_point(point => point.size <= size)
 }
 
+// The size of the next point, or the largest size if there are no more.
+pub fn Curve.size_after(self, size: Microns) -> Microns {
+  @points.get(@count_up_to(size))?.size else largest
+}
+
+pub fn Curve.share_between(self, low: Microns, high: Microns) -> Share {
+  require low <= high
+
+  proof never_falls(self, low, high)
+  @at(high) - @at(low)
+}
+
 pub proof fn never_falls(curve: Curve, small: Microns, large: Microns) {
   require small <= large
   claim curve.at(small) <= curve.at(large)

@@ -11,3 +11,11 @@ pub const whole = 100 * one_percent
 
 // A part of some powder's weight, or a chance, in thousandths of a percent.
 pub type Share = Int where 0 <= it <= whole
+
+// A weight per hour that the miller sets, in kilograms.
+pub type Rate = Decimal(1) where 0.1 <= it <= 50_000.0, "Enter from 0.1 to 50,000 kg/h."
+
+// The same in grams, in which the loop is balanced.
+pub type Grams = Int where 1 <= it <= 50_000_000
+
+pub fn in_grams(rate: Rate) -> Grams { rate.units * 100 }
