@@ -12,6 +12,11 @@ pub const whole = 100 * one_percent
 // A part of some powder's weight, or a chance, in thousandths of a percent.
 pub type Share = Int where 0 <= it <= whole
 
+// A share as the miller types it.
+pub type Percent = Decimal(1) where 0.0 <= it <= 100.0, "Enter from 0 to 100%."
+
+pub fn as_share(percent: Percent) -> Share { percent.units * one_percent / 10 }
+
 // A weight per hour that the miller sets, in kilograms.
 pub type Rate = Decimal(1) where 0.1 <= it <= 50_000.0, "Enter from 0.1 to 50,000 kg/h."
 

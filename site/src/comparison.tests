@@ -1,0 +1,65 @@
+import ./helpers { curve_of }
+
+// This grinder makes four narrow sizes in equal parts, so that each screen's share is plain.
+fn grind() -> Curve {
+  curve_of([(20, 0), (30, 25), (120, 25), (130, 50), (220, 50), (230, 75), (420, 75), (430, 100)])
+}
+
+fn cutting_at(id: Int, size: Int) -> Screen {
+  Screen { id, name: "{size}", held: curve_of([(size - 1, 0), (size, 100)]) }
+}
+
+fn trials_for(job: Job) -> List<Trial> {
+  sizes = [15, 100, 500, 200, 300]
+  compare(grind(), List.filled_by(sizes.size, id => cutting_at(id, sizes[id])), job)
+}
+
+fn verdicts(job: Job) -> List<Text> {
+  trials_for(job).map(trial => "{trial.screen.name} {trial.verdict.name}")
+}
+
+const usual = Job {
+  feed: 60.0,
+  capacity: 120.0,
+  target_share: 90.0,
+  target_size: 250,
+  dust_size: 45,
+  aroma_loss: 5.0,
+}
+
+test "the screens that do the job come first, by fewest passes" {
+  expect verdicts(usual)
+    == ["300 recommended", "200 recommended", "500 too_coarse", "100 overloads", "15 blocked"]
+  expect best(trials_for(usual))?.screen.name == "300"
+}
+
+test "a screen's figures are those worked out by hand" {
+  outcome = trials_for(usual)[0].outcome else panic("three quarters passes")
+  expect (outcome.flows.ground, outcome.flows.returned) == (80_000, 20_000)
+  expect (outcome.fineness, outcome.dust, outcome.top_output) == (100_000, 33_333, 90_000)
+}
+
+test "a limit that's met exactly is met, and one that's missed by a hair is missed" {
+  expect verdicts(Job { ..usual, capacity: 120.0 }).has("200 recommended")
+  expect verdicts(Job { ..usual, capacity: 119.9 }).has("200 overloads")
+  expect verdicts(Job { ..usual, target_share: 75.0 }).has("500 recommended")
+  expect verdicts(Job { ..usual, target_share: 75.1 }).has("500 too_coarse")
+}
+
+test "nothing is best when the grinder can't even take the feed" {
+  job = Job { ..usual, capacity: 59.9 }
+  expect best(trials_for(job)) is none
+  expect verdicts(job).has("500 too_coarse_and_overloads")
+}
+
+test "a screen that passes nothing isn't recommended, even with no target" {
+  expect verdicts(Job { ..usual, target_share: 0.0 }).has("15 blocked")
+}
+
+test "screens that tie are both listed, and the first is best" {
+  trials = compare(grind(), [cutting_at(0, 310), cutting_at(1, 300)], usual)
+  expect trials.map(trial => trial.screen.id) == [0, 1]
+  expect best(trials)?.screen.id == 0
+}
+
+expect compare(grind(), [], usual).is_empty()
