@@ -1,0 +1,67 @@
+// A sample of the grinder's output, shaken through a stack of test sieves and weighed.
+import json { Json }
+import ./curve { Curve, Point }
+import ./units { Share, largest, whole }
+
+pub type Opening = Int where 20 <= it <= 4750
+
+pub type Milligrams = Int where 0 <= it <= 1_000_000_000
+
+pub data Sieve { key opening: Opening, caught: Milligrams }
+pub Sieve is Json
+
+// The sieves are in order from the pan upward.
+pub type SieveTest { pub readonly pan: Milligrams, pub readonly sieves: List<Sieve> }
+  claim is_usable(@pan, @sieves)
+
+pub SieveTest is Json
+
+fn is_usable(pan: Milligrams, sieves: [Sieve]) -> Bool {
+  for at in 1..sieves.size {
+    if sieves[at - 1].opening >= sieves[at].opening { return false }
+  }
+
+  sieves.size >= 1 and pan + sieves.sum(sieve => sieve.caught) > 0
+}
+
+// This is none if there are no sieves, if two are alike, or if nothing was caught.
+pub fn stacked(pan: Milligrams, take sieves: List<Sieve>) -> SieveTest? {
+  sieves.sort_by(sieve => sieve.opening)
+  if is_usable(pan, sieves) { SieveTest { pan, sieves } } else { none }
+}
+
+pub fn SieveTest.total(self) -> Int { @pan + @sieves.sum(sieve => sieve.caught) }
+
+pub fn SieveTest.share_of(self, weight: Int) -> Share {
+  require 0 <= weight <= @total()
+
+  weight * whole / @total()
+}
+
+// A point for each sieve, with the share of the sample that went through it.
+pub fn SieveTest.measured(self) -> Curve {
+  claim result.points.size == @sieves.size
+  claim every at in 0..@sieves.size {
+    result.points[at].size == @sieves[at].opening
+      and result.points[at].share == (@pan + @sieves[..at].sum(s => s.caught)) * whole / @total()
+  }
+
+  var points = List<Point>(), below: Int = @pan
+  for sieve in @sieves {
+    points.push(Point { size: sieve.opening, share: @share_of(below) })
+    below += sieve.caught
+  }
+
+  Curve(points)
+}
+
+// The test can't say how coarse the top sieve's catch is, so this guesses up to twice its opening.
+pub fn SieveTest.grind(self) -> Curve {
+  var points = @measured().points
+  top = points[points.size - 1]
+  if top.share < whole {
+    points.push(Point { size: min(top.size * 2, largest), share: whole })
+  }
+
+  Curve(points)
+}
