@@ -1,0 +1,159 @@
+// Reads a sieve test from text, as it's copied from a spreadsheet or typed from a notebook.
+import ./mesh
+import ./sieve_test { Milligrams, Opening, Sieve, SieveTest, stacked }
+
+const max_sieves = 32
+
+// No row is this long, and the limit keeps a stray paste from holding up the page.
+const longest_row = 80
+
+pub table Mistake | advice: Str {
+  unreadable      | "Give one opening and one weight, such as “250 31.5”, with no thousands separators."
+  unknown_mesh    | "That isn't a US standard mesh. Give its opening in µm."
+  odd_opening     | "Openings run from 20 to 4750 µm. For other units, write “mm” or “mesh”."
+  odd_weight      | "A weight can't be over 1000 kg."
+  repeated        | "That's already in the stack."
+  too_many        | "A stack can have up to 32 sieves."
+  no_sieves       | "Give a line for each sieve, with its opening and the weight that it caught."
+  no_pan          | "Add a line for the pan, such as “pan 12”, or “pan 0” if it was empty."
+  no_weight       | "All of the weights are zero."
+}
+
+pub data Problem { mistake: Mistake, line: Int? = none }
+
+type Unit = microns | millimeters | mesh
+type Level = pan | sieve(amount: F64, unit: Unit?)
+data Row { level: Level, grams: F64 }
+
+// What has been read so far. `unit` is for openings that don't give their own.
+data Reading { unit: Unit = :microns, pan: Milligrams? = none, sieves: List<Sieve> = [] }
+
+pub fn read(text: Str) -> SieveTest {
+  var reading = Reading {}
+  for index, line in text.lines() {
+    reading.add_line(line.replace("\u{a0}", " ").lower_ascii()) catch mistake {
+      fail Problem { mistake, line: index + 1 }
+    }
+  }
+
+  if reading.sieves.is_empty() { fail Problem { mistake: :no_sieves } }
+  pan = reading.pan else fail Problem { mistake: :no_pan }
+  stacked(pan, reading.sieves) else fail Problem { mistake: :no_weight }
+}
+
+fn Reading.add_line(edit self, line: Str) {
+  if line.is_blank() or line.trim().starts_with("total") { return }
+  if @sieves.is_empty() and @pan is none and is_heading(line) {
+    @unit = heading_unit(line) else @unit
+    return
+  }
+
+  row = read_row(line) else fail Mistake.unreadable
+  caught = Milligrams.of(nearest(row.grams * 1000.0)) else fail Mistake.odd_weight
+  match row.level {
+    :pan if @pan is none => @pan = caught
+    :pan => fail Mistake.repeated
+    :sieve(amount, unit) =>
+      @add_sieve(Sieve { opening: opening_of(amount, unit else @unit), caught })
+  }
+}
+
+fn Reading.add_sieve(edit self, sieve: Sieve) {
+  if @sieves.any(other => other.opening == sieve.opening) { fail Mistake.repeated }
+  if @sieves.size == max_sieves { fail Mistake.too_many }
+  @sieves.push(sieve)
+}
+
+fn is_heading(line: Str) -> Bool { not line.bytes.any(byte => byte.is_digit()) }
+
+// A heading such as "Mesh opening (µm)" means micrometers, so "mesh" is looked for last.
+fn heading_unit(heading: Str) -> Unit? {
+  spaced = heading.bytes.map(byte => if byte is 'a'..='z' or byte >= 128 { byte } else { ' ' })
+  units = spaced.words().list().filter_map(word => unit_named(word.utf8_lossy()))
+  units.min_by(unit => Int(unit))
+}
+
+table unit_named(word: Str) -> Unit? {
+  "µm" or "μm" or "µ" or "μ" or "um" or "micron" or "microns" => :microns
+  "mm"                  => :millimeters
+  "mesh" or "#" or "no" => :mesh
+  else                  => none
+}
+
+fn opening_of(amount: F64, unit: Unit) -> Opening {
+  microns = match unit {
+    :microns => nearest(amount)
+    :millimeters => nearest(amount * 1000.0)
+    :mesh if amount != amount.round() => fail Mistake.unknown_mesh
+    :mesh => mesh.opening(nearest(amount)) else fail Mistake.unknown_mesh
+  }
+
+  Opening.of(microns) else fail Mistake.odd_opening
+}
+
+fn nearest(amount: F64) -> Int { amount.round().to_int_clamped() }
+
+// A comma can part the columns or mark a decimal. So this tries every place where the line could
+// be cut, and only accepts it if they all agree.
+fn read_row(line: Str) -> Row? {
+  if line.size > longest_row { return none }
+  separators = if line.has('\t') or line.has(';') { "\t;" } else { " ,:" }
+  var found: Row? = none
+  for at, byte in line.bytes {
+    if not separators.bytes.has(byte) { continue }
+    level = read_level(line[..at].trim()) else continue
+    grams = read_grams(line[at + 1..].trim()) else continue
+    if found is some(other) and other != (Row { level, grams }) { return none }
+    found = Row { level, grams }
+  }
+
+  found
+}
+
+fn read_level(cell: Str) -> Level? {
+  if cell is "pan" | "base" | "bottom" | "receiver" | "0" { return :pan }
+  for prefix in ["#", "no.", "no", "mesh"] {
+    if cell.strip_prefix(prefix) is some(rest) {
+      return :sieve(try read_number(rest.trim()), :mesh)
+    }
+  }
+
+  (amount, word) = try read_amount(cell)
+  if word.is_empty() { :sieve(amount, none) } else { :sieve(amount, try unit_named(word)) }
+}
+
+fn read_grams(cell: Str) -> F64? {
+  (amount, word) = try read_amount(cell)
+  match word {
+    "" | "g" | "gm" | "grams" => amount
+    "kg" => amount * 1000.0
+    else => none
+  }
+}
+
+// Reads a number, and returns it with the word that follows it.
+fn read_amount(cell: Str) -> (F64, Str)? {
+  end = cell.bytes.find_where(byte => byte is not '0'..='9' | '.' | ',') else cell.size
+  (try read_number(cell[..end]), cell[end..].trim())
+}
+
+fn read_number(text: Str) -> F64? {
+  if not text.bytes.all(byte => byte is '0'..='9' | '.' | ',') { return none }
+
+  // "1,250" is a thousand times more in some countries than in others.
+  (before, after) = text.cut(',')
+  if after?.size == 3 and before != "0" { return none }
+  text.replace(",", ".").to_float()
+}
+
+// Writes a test as text that reads back the same, with the top of the stack first.
+pub fn write(stack: SieveTest) -> Text {
+  rows = stack.sieves.reversed().map(sieve => "{sieve.opening} µm\t{in_grams(sieve.caught)}\n")
+  rows.join("") + "pan\t{in_grams(stack.pan)}"
+}
+
+pub fn in_grams(milligrams: Int) -> Text {
+  var decimals = (milligrams % 1000).zero_pad(3)
+  while decimals.size > 1 and decimals.ends_with("0") { decimals.truncate(decimals.size - 1) }
+  "{milligrams / 1000}.{decimals} g"
+}

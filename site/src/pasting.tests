@@ -1,0 +1,51 @@
+// Lists the openings and milligrams that were read, from the pan upward.
+fn levels(text: Str) -> List<(Int, Int)> {
+  stack = read(text)
+  [(0, Int(stack.pan))] + stack.sieves.map(sieve => (Int(sieve.opening), Int(sieve.caught)))
+}
+
+test "the same test reads alike however it's written" {
+  text = each(
+    "500\t2.5\n250\t40\nPan\t7",
+    "Sieve,Retained\r\n500,2.5\r\n250,40\r\npan,7\r\nTotal,49.5\r\n",
+    "pan 7 g\n\n250 µm, 40 g\n500um: 2.5g",
+    "0,5 mm 2,5\n0,250 mm 0.04 kg\n0 7",
+    "Opening (mm);Weight\n0,5;2,5\n0,25;40\npan;7",
+    "Mesh\tWeight\n35\t2.5\n60\t40\npan\t7",
+    "Sieve No.\tWeight\n35\t2.5\n60\t40\npan\t7",
+    "Hammer mill\nMesh opening (µm)\tWeight\n500\t2.5\n250\t40\npan\t7",
+    "#35 2.5\n60 mesh 40\npan 7",
+    "No. 35 2.5\nMesh 60 40\npan 7",
+  )
+  expect levels(text) == [(0, 7000), (250, 40_000), (500, 2500)]
+}
+
+test "a line that could be misread is refused, by its number" {
+  line =
+    each("250", "250 -4", "250 lots", "250\t310\t352", "250,12,5", "250\t1,250", "250 4%", "oops")
+  expect read("500 1\n{line}\npan 1") fails Problem { mistake: :unreadable, line: 2 }
+}
+
+expect read("0.5 3\npan 1") fails Problem { mistake: :odd_opening, line: 1 }
+expect read("#61 3\npan 1") fails Problem { mistake: :unknown_mesh, line: 1 }
+expect read("250 3\n60 mesh 4") fails Problem { mistake: :repeated, line: 2 }
+expect read("250 3\npan 1\npan 1") fails Problem { mistake: :repeated, line: 3 }
+expect read("250 99999999999999999999999") fails Problem { mistake: :odd_weight, line: 1 }
+expect read("") fails Problem { mistake: :no_sieves, line: none }
+expect read("250 3") fails Problem { mistake: :no_pan, line: none }
+expect read("250 0\npan 0") fails Problem { mistake: :no_weight, line: none }
+
+test "a stack has at most 32 sieves" {
+  text = List.filled_by(33, index => "{100 + index} 1\n").join("")
+  expect read(text) fails Problem { mistake: :too_many, line: 33 }
+}
+
+test "what's written reads back" (pan: Milligrams, sieves: List<Sieve>) {
+  stack = stacked(pan, sieves[..min(sieves.size, max_sieves)]) else return
+  expect read(write(stack)) == stack
+}
+
+test "any text is either read or refused" (before: Text, after: Text) {
+  stack = read("500 1\n{before} {after}\npan 1") catch _ { return }
+  expect stack.total() >= 2000
+}
