@@ -12,22 +12,24 @@ pub Sieve is Json
 
 // The sieves are in order from the pan upward.
 pub type SieveTest { pub readonly pan: Milligrams, pub readonly sieves: List<Sieve> }
-  claim is_usable(@pan, @sieves)
+  claim @sieves.size >= 1 and are_in_order(@sieves)
+  claim @pan + @sieves.sum(sieve => sieve.caught) > 0
 
 pub SieveTest is Json
 
-fn is_usable(pan: Milligrams, sieves: [Sieve]) -> Bool {
+fn are_in_order(sieves: [Sieve]) -> Bool {
   for at in 1..sieves.size {
     if sieves[at - 1].opening >= sieves[at].opening { return false }
   }
 
-  sieves.size >= 1 and pan + sieves.sum(sieve => sieve.caught) > 0
+  true
 }
 
 // This is none if there are no sieves, if two are alike, or if nothing was caught.
 pub fn stacked(pan: Milligrams, take sieves: List<Sieve>) -> SieveTest? {
+  if sieves.is_empty() or pan + sieves.sum(sieve => sieve.caught) == 0 { return none }
   sieves.sort_by(sieve => sieve.opening)
-  if is_usable(pan, sieves) { SieveTest { pan, sieves } } else { none }
+  if are_in_order(sieves) { SieveTest { pan, sieves } } else { none }
 }
 
 pub fn SieveTest.total(self) -> Int { @pan + @sieves.sum(sieve => sieve.caught) }
