@@ -1,0 +1,71 @@
+// Everything that the miller has told the page. It's saved, and undone, as one value.
+import json { Json }
+import ./curve { Curve }
+import ./job { Job }
+import ./screen { Screen, ScreenId, max_screens }
+import ./sieve_test { SieveTest }
+
+pub data Mill { sieve_test: SieveTest, grind: Curve, rack: Rack, job: Job }
+pub Mill is Json
+
+// The screens to compare. No two have the same id or the same name, so none can be listed twice.
+pub type Rack { pub readonly screens: List<Screen> }
+  claim every later in 0..@screens.size {
+    every earlier in 0..later {
+      @screens[earlier].id != @screens[later].id and @screens[earlier].name != @screens[later].name
+    }
+  }
+
+pub Rack is Json
+
+pub fn Rack.new() -> Rack { Rack { screens: [] } }
+
+pub fn Rack.is_full(self) -> Bool { @screens.size >= max_screens }
+
+pub fn Rack.find(self, id: ScreenId) -> Screen? { @screens.first_where(screen => screen.id == id) }
+
+pub fn Rack.has_name(self, name: Str) -> Bool { @screens.any(screen => screen.name == name) }
+
+// A name that's taken gets a number after it. This returns none if the rack is full.
+pub fn Rack.add(edit self, name: Str, held: Curve) -> ScreenId? {
+  claim if result is none { identical(self, old self) }
+  claim every screen in old @screens { @screens.has(screen) }
+
+  id = try @free_id()
+  var free_name: Text = name, number = 1
+  while @has_name(free_name) {
+    number += 1
+    free_name = "{name} ({number})"
+  }
+
+  @screens.push(Screen { id, name: free_name, held })
+  id
+}
+
+fn Rack.free_id(self) -> ScreenId? {
+  for id in 0..max_screens {
+    if @find(id) is none { return id }
+  }
+
+  none
+}
+
+pub fn Rack.remove(edit self, id: ScreenId) { @screens.retain(screen => screen.id != id) }
+
+// This returns false, and changes nothing, if the name is blank or is another screen's.
+pub fn Rack.rename(edit self, id: ScreenId, name: Str) -> Bool {
+  claim result or identical(self, old self)
+
+  if name.is_blank() or @screens.any(other => other.id != id and other.name == name) {
+    return false
+  }
+
+  index = @screens.find_where(screen => screen.id == id) else return false
+  @screens[index].name = name
+  true
+}
+
+pub fn Rack.reshape(edit self, id: ScreenId, held: Curve) {
+  index = @screens.find_where(screen => screen.id == id) else return
+  @screens[index].held = held
+}
