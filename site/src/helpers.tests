@@ -1,3 +1,8 @@
+import json
+import test_tabs { BrowserTab, css, open_tab }
+import ./example { example_mill }
+import ./job { Job }
+import ./mill { Mill, Rack }
 import ./curve { Curve, Point }
 import ./units { one_percent }
 
@@ -15,4 +20,43 @@ pub fn dragged_through(points: [Point]) -> Curve {
   }
 
   curve
+}
+
+// A mill whose figures can be worked out by hand. Its grinder makes four narrow sizes in equal
+// parts, near 25, 125, 225 and 425 µm, and each screen cuts sharply between two of them.
+pub fn plain_mill() -> Mill {
+  var rack = Rack()
+  for (name, cut) in [("Silk", 100), ("Brass", 200), ("Steel", 300), ("Punched", 500)] {
+    _ = rack.add(name, curve_of([(cut - 10, 0), (cut, 100)]))
+  }
+
+  grind =
+    curve_of([(20, 0), (30, 25), (120, 25), (130, 50), (220, 50), (230, 75), (420, 75), (430, 100)])
+  job = Job {
+    feed: 60.0,
+    capacity: 150.0,
+    target_share: 90.0,
+    target_size: 250,
+    dust_size: 45,
+    aroma_loss: 10.0,
+  }
+
+  Mill { ..example_mill(), grind, rack, job }
+}
+
+pub fn open_mill(mill: Mill) -> BrowserTab {
+  tab = open_tab("/")
+  tab.store(:local, "mill", json.encode(mill))
+  tab.reload()
+  tab
+}
+
+pub fn enter(tab: BrowserTab, field: Str, text: Str) {
+  tab.type(field, text)
+  tab.press("enter")
+}
+
+// The text down one column of the comparison, counting from 1.
+pub fn column_of(tab: BrowserTab, number: Int) -> List<Text> {
+  tab.texts(css(".comparison tbody tr > :nth-child({number})"))
 }

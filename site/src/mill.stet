@@ -10,6 +10,7 @@ pub Mill is Json
 
 // The screens to compare. No two have the same id or the same name, so none can be listed twice.
 pub type Rack { pub readonly screens: List<Screen> }
+  // allow(slow-guard): There are only eight ids, so the test stops by the ninth screen.
   claim every later in 0..@screens.size {
     every earlier in 0..later {
       @screens[earlier].id != @screens[later].id and @screens[earlier].name != @screens[later].name

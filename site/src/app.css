@@ -1,0 +1,18 @@
+main {
+  display: grid;
+  grid-template-columns: minmax(0, 1fr);
+  gap: 0.9rem;
+  max-width: 82rem;
+  margin-inline: auto;
+  padding: 1rem clamp(0.6rem, 2vw, 1.5rem) 3rem;
+}
+
+header, hgroup { display: flex; flex-wrap: wrap; align-items: baseline; gap: 0.25rem 1rem }
+header { align-items: center; justify-content: space-between }
+h1 { font-size: 1.7rem }
+
+.overview { display: grid; grid-template-columns: minmax(0, 1fr); gap: 0.9rem }
+
+@media (width >= 60rem) {
+  .overview { grid-template-columns: minmax(0, 1fr) 21rem }
+}

@@ -1,0 +1,111 @@
+import fields
+import extra/data_table { column }
+import ./bench
+import ./comparison { Outcome, Trial, Verdict }
+import ./figures
+import ./job { Job }
+import ./passes
+import ./screen { ScreenId }
+
+// The table sorts by these. A screen that passes nothing has no figures.
+data Row {
+  id: ScreenId,
+  name: Text,
+  verdict: Verdict,
+  fineness: Int?,
+  dust: Int?,
+  output: Int?,
+  load: Int?,
+  passes: F64?,
+  aroma: F64?,
+}
+
+Row is fields.Fields
+
+fn row_for(trial: Trial, job: Job) -> Row {
+  Row {
+    id: trial.screen.id,
+    name: trial.screen.name,
+    verdict: trial.verdict,
+    fineness: trial.outcome?.fineness,
+    dust: trial.outcome?.dust,
+    output: trial.outcome?.top_output,
+    load: trial.outcome?.flows.ground,
+    passes: trial.outcome.map(outcome => passes.average(outcome.passing)),
+    aroma: trial.outcome.map(outcome => passes.aroma_kept(outcome.passing, job.aroma_loss)),
+  }
+}
+
+fn Row.figure(self, field: Str) -> Text? {
+  match field {
+    "fineness" => figures.percent(try @fineness)
+    "dust" => figures.percent(try @dust)
+    "output" => figures.output(try @output)
+    "load" => figures.load(try @load)
+    "passes" => (try @passes).to_fixed(2)
+    "aroma" => figures.fraction(try @aroma)
+    else => none
+  }
+}
+
+table misses_limit(verdict: Verdict, field: Str) -> Bool {
+  :too_coarse or :too_coarse_and_overloads | "fineness" => true
+  :overloads or :too_coarse_and_overloads  | "load"     => true
+  _                                        | _          => false
+}
+
+table in_words(verdict: Verdict) -> Str {
+  :recommended              => "Recommended"
+  :too_coarse               => "Too coarse"
+  :overloads                => "Overloads grinder"
+  :too_coarse_and_overloads => "Too coarse, and overloads"
+  :blocked                  => "Nothing passes"
+}
+
+pub view ScreenTable(trials: List<Trial>, job: Job) {
+  live columns = [
+    column("name", "Screen"),
+    column("verdict", "Verdict", cell_class: "card-top"),
+    column("fineness", "Fineness"),
+    column("dust", "Dust"),
+    column("output", "Top output"),
+    column("load", "Grinder load"),
+    column("passes", "Average passes"),
+    column("aroma", "Aroma kept"),
+  ]
+  live rows = trials.map(trial => row_for(trial, job))
+  live table = data_table.table(@rows, row => "{row.id}", @columns)
+
+  <section class="panel comparison" aria-label="Screens compared">
+    <hgroup>
+      <h2>"Screens compared"</h2>
+      <p>
+        "Fineness is the share of the bag under {job.target_size} µm, and dust the share under "
+        "{job.dust_size} µm. Top output is what you could bag with the grinder full."
+      </p>
+    </hgroup>
+    <data_table.Table table={@table} label="Screens" empty="There are no screens to compare yet.">
+      view cell(row, field) { <Cell row={row} field={field}/> }
+    </data_table.Table>
+  </section>
+}
+
+view Cell(row: Row, field: Str) {
+  match field {
+    "name" => <button
+      class="plain row-link name screen-{row.id}"
+      aria-label="Put {row.name} in the loop"
+      aria-current={bench.shown?.screen.id == row.id}
+      on.click={bench.choose(row.id)}
+    >
+      <span class="swatch"></span>
+      {row.name}
+    </button>
+    "verdict" => <span class="badge" class.success={row.verdict == :recommended}>
+      {in_words(row.verdict)}
+    </span>
+    else => <span class.missed={misses_limit(row.verdict, field)}>
+      {row.figure(field) else "–"}
+    </span>
+  }
+}

@@ -1,0 +1,55 @@
+import test_tabs { css }
+import ./helpers { column_of, curve_of, enter, open_mill, plain_mill }
+
+with test_tabs
+
+test "each screen is listed once, with the figures worked out by hand" {
+  tab = open_mill(plain_mill())
+  expect column_of(tab, 1) == ["Steel", "Brass", "Punched", "Silk"]
+  expect column_of(tab, 2) == ["Recommended", "Recommended", "Too coarse", "Overloads grinder"]
+  expect column_of(tab, 3) == ["100.0%", "100.0%", "75.0%", "100.0%"]
+  expect column_of(tab, 4) == ["33.3%", "50.0%", "25.0%", "100.0%"]
+  expect column_of(tab, 5) == ["112.5 kg/h", "75.0 kg/h", "150.0 kg/h", "37.5 kg/h"]
+  expect column_of(tab, 6) == ["80.0 kg/h", "120.0 kg/h", "60.0 kg/h", "240.0 kg/h"]
+  expect column_of(tab, 7) == ["1.33", "2.00", "1.00", "4.00"]
+  expect column_of(tab, 8) == ["87.1%", "81.8%", "90.0%", "69.2%"]
+  expect tab.texts(css(".comparison .missed")) == ["75.0%", "240.0 kg/h"]
+}
+
+test "each field of the job changes the comparison, and is kept" {
+  tab = open_mill(plain_mill())
+  enter(tab, "Feed", "30")
+  enter(tab, "Grinder capacity", "59.9")
+  enter(tab, "Fineness target", "66.6")
+  enter(tab, "Finer than", "150")
+  enter(tab, "Dust is finer than", "15")
+  enter(tab, "Aroma lost per pass", "50")
+  tab.reload()
+  expect column_of(tab, 1) == ["Steel", "Punched", "Brass", "Silk"]
+  expect column_of(tab, 2)
+    == ["Recommended", "Too coarse", "Overloads grinder", "Overloads grinder"]
+  expect column_of(tab, 3) == ["66.6%", "50.0%", "100.0%", "100.0%"]
+  expect column_of(tab, 4) == ["0.0%", "0.0%", "0.0%", "0.0%"]
+  expect column_of(tab, 6) == ["40.0 kg/h", "30.0 kg/h", "60.0 kg/h", "120.0 kg/h"]
+  expect column_of(tab, 8) == ["42.9%", "50.0%", "33.3%", "20.0%"]
+}
+
+test "a feed that makes no sense changes nothing" {
+  tab = open_mill(plain_mill())
+  enter(tab, "Feed", each("", "0", "-5", "lots", "999999"))
+  expect column_of(tab, 6) == ["80.0 kg/h", "120.0 kg/h", "60.0 kg/h", "240.0 kg/h"]
+}
+
+test "a screen that passes nothing is listed without figures" {
+  var mill = plain_mill()
+  mill.rack.reshape(0, curve_of([(10, 100), (20, 100)]))
+  tab = open_mill(mill)
+  expect column_of(tab, 2).last() == "Nothing passes"
+  expect column_of(tab, 7) == ["1.33", "2.00", "1.00", "–"]
+}
+
+test "a heading sorts the screens" {
+  tab = open_mill(plain_mill())
+  tab.click("Dust")
+  expect column_of(tab, 1) == ["Punched", "Steel", "Brass", "Silk"]
+}
