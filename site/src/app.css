@@ -12,7 +12,8 @@ header { align-items: center; justify-content: space-between }
 h1 { font-size: 1.7rem }
 
 .overview { display: grid; grid-template-columns: minmax(0, 1fr); gap: 0.9rem }
+.half { display: flex; flex-direction: column; gap: 0.9rem }
 
 @media (width >= 60rem) {
-  .overview { grid-template-columns: minmax(0, 1fr) 21rem }
+  .overview { grid-template-columns: repeat(2, minmax(0, 1fr)) }
 }

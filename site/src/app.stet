@@ -1,5 +1,6 @@
 import ./bench
 import ./job_panel { JobPanel }
+import ./loop_panel { LoopPanel }
 import ./screen_table { ScreenTable }
 
 view Page() {
@@ -11,7 +12,10 @@ view Page() {
       </hgroup>
     </header>
     <div class="overview">
-      <JobPanel job={bench.mill.job}/>
+      <div class="half">
+        if bench.shown is some(trial) { <LoopPanel trial={trial} job={bench.mill.job}/> }
+        <JobPanel job={bench.mill.job}/>
+      </div>
     </div>
     <ScreenTable trials={bench.trials} job={bench.mill.job}/>
   </main>

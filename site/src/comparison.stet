@@ -19,6 +19,9 @@ pub data Outcome {
 
 pub type Verdict = recommended | too_coarse | overloads | too_coarse_and_overloads | blocked
 
+pub fn Verdict.is_too_coarse(self) -> Bool { self is :too_coarse | :too_coarse_and_overloads }
+pub fn Verdict.is_overloaded(self) -> Bool { self is :overloads | :too_coarse_and_overloads }
+
 // If a screen passes nothing, the loop fills up without end, and there's no outcome.
 pub data Trial { screen: Screen, outcome: Outcome?, verdict: Verdict }
 

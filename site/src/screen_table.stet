@@ -48,10 +48,12 @@ fn Row.figure(self, field: Str) -> Text? {
   }
 }
 
-table misses_limit(verdict: Verdict, field: Str) -> Bool {
-  :too_coarse or :too_coarse_and_overloads | "fineness" => true
-  :overloads or :too_coarse_and_overloads  | "load"     => true
-  _                                        | _          => false
+fn Row.misses_limit(self, field: Str) -> Bool {
+  match field {
+    "fineness" => @verdict.is_too_coarse()
+    "load" => @verdict.is_overloaded()
+    else => false
+  }
 }
 
 table in_words(verdict: Verdict) -> Str {
@@ -104,8 +106,6 @@ view Cell(row: Row, field: Str) {
     "verdict" => <span class="badge" class.success={row.verdict == :recommended}>
       {in_words(row.verdict)}
     </span>
-    else => <span class.missed={misses_limit(row.verdict, field)}>
-      {row.figure(field) else "–"}
-    </span>
+    else => <span class.missed={row.misses_limit(field)}>{row.figure(field) else "–"}</span>
   }
 }

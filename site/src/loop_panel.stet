@@ -1,0 +1,81 @@
+import ./comparison { Outcome, Trial }
+import ./figures
+import ./job { Job }
+import ./loop_drawing { LoopDrawing }
+import ./passes
+import ./units { in_grams, whole }
+
+const pass_names: List<Text> = ["Once", "Twice", "3 times", "4 times", "5 or more"]
+
+pub view LoopPanel(trial: Trial, job: Job) {
+  <section class="panel loop screen-{trial.screen.id}" aria-label="The loop">
+    <h2>"The loop with " <span class="name">{trial.screen.name}</span></h2>
+    if trial.outcome is some(outcome) {
+      <figure>
+        <p class="returning">
+          <strong>{figures.load(outcome.flows.returned)}</strong> " goes around again"
+        </p>
+        <LoopDrawing flows={outcome.flows} is_overloaded={trial.verdict.is_overloaded()}/>
+        <Stations trial={trial} outcome={outcome} job={job}/>
+      </figure>
+      <Passes outcome={outcome} job={job}/>
+    } else {
+      <p class="empty">
+        "Nothing that the grinder makes can pass this screen, so the loop fills up and never "
+        "balances. Grind finer, or open up the screen."
+      </p>
+    }
+  </section>
+}
+
+view Stations(trial: Trial, outcome: Outcome, job: Job) {
+  <dl class="stations">
+    <div>
+      <dt>"Fed"</dt>
+      <dd>{figures.output(outcome.flows.fed)}</dd>
+    </div>
+    <div class.missed={trial.verdict.is_overloaded()}>
+      <dt>"Ground"</dt>
+      <dd>{figures.load(outcome.flows.ground)}</dd>
+      <dd>"capacity {figures.output(in_grams(job.capacity))}"</dd>
+    </div>
+    <div>
+      <dt>"Gets through"</dt>
+      <dd>{figures.percent(outcome.passing / whole)}</dd>
+      <dd>"on each pass"</dd>
+    </div>
+    <div>
+      <dt>"Bagged"</dt>
+      <dd>{figures.output(outcome.flows.bagged)}</dd>
+      <dd class.missed={trial.verdict.is_too_coarse()}>
+        "{figures.percent(outcome.fineness)} fine"
+      </dd>
+    </div>
+  </dl>
+}
+
+view Passes(outcome: Outcome, job: Job) {
+  live spread = passes.spread(outcome.passing, pass_names.size)
+
+  <div class="passes">
+    <p>
+      "The bag has been ground "
+      <strong>"{figures.average_passes(outcome.passing)} times"</strong>
+      " on average, and keeps "
+      <strong>{figures.fraction(passes.aroma_kept(outcome.passing, job.aroma_loss))}</strong>
+      " of its aroma."
+    </p>
+    <div class="bar" aria-hidden="true">
+      for index, part in @spread key index {
+        <span class="pass-{index}" style.width="{part * 100.0}%"></span>
+      }
+    </div>
+    <ul>
+      for index, part in @spread key index {
+        <li class="pass-{index}">
+          <span class="swatch"></span> "{pass_names[index]}: {figures.fraction(part)}"
+        </li>
+      }
+    </ul>
+  </div>
+}
