@@ -35,6 +35,21 @@ body { background: var(--paper) }
   background: var(--color);
 }
 
+.legend {
+  position: absolute;
+  top: 50%;
+  right: 0.3rem;
+  translate: 0 -50%;
+  margin: 0;
+  padding: 0.25rem 0.4rem;
+  border-radius: 6px;
+  background: color-mix(in srgb, var(--panel) 85%, transparent);
+  font-size: 0.72rem;
+  pointer-events: none;
+}
+
+.legend li { display: flex; align-items: center; gap: 0.35rem; margin: 0 }
+
 .panel {
   display: flex;
   flex-direction: column;
@@ -56,6 +71,7 @@ body { background: var(--paper) }
 }
 
 .panel h2 { font-size: 1.2rem }
+.panel hgroup { gap: 0 }
 .panel hgroup p, .hint { color: var(--muted-foreground); font-size: 0.82rem }
 
 @media (width < 40rem) {

@@ -1,4 +1,6 @@
 import ./bench
+import ./grinder_panel { GrinderPanel }
+import ./screens_panel { ScreensPanel }
 import ./job_panel { JobPanel }
 import ./loop_panel { LoopPanel }
 import ./screen_table { ScreenTable }
@@ -15,6 +17,10 @@ view Page() {
       <div class="half">
         if bench.shown is some(trial) { <LoopPanel trial={trial} job={bench.mill.job}/> }
         <JobPanel job={bench.mill.job}/>
+      </div>
+      <div class="half">
+        <GrinderPanel/>
+        <ScreensPanel/>
       </div>
     </div>
     <ScreenTable trials={bench.trials} job={bench.mill.job}/>

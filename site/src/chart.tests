@@ -1,0 +1,31 @@
+import test_tabs { BrowserTab, css }
+import ./helpers { open_mill, plain_mill }
+
+with test_tabs
+
+fn is_drawn(tab: BrowserTab, path: Str, corner: Str) -> Bool {
+  tab.attribute(css(path), "d")?.contains(corner) == true
+}
+
+// Along the axis, 130 µm is at 41.27, 200 µm at 48.20, 250 µm at 51.80 and 290 µm at 54.18.
+test "the charts draw the grinder, the chosen screen and its bag" {
+  tab = open_mill(plain_mill())
+  expect is_drawn(tab, ".grinder .line", "41.27,50.00")
+  expect is_drawn(tab, ".grinder .bag", "41.27,33.33")
+  expect is_drawn(tab, ".screens .line", "54.18,0.00")
+  expect tab.count(css(".screens .other")) == 3
+
+  tab.click("Put Brass in the loop")
+  expect is_drawn(tab, ".grinder .bag", "41.27,0.00")
+  expect is_drawn(tab, ".screens .line", "48.20,100.00")
+  expect is_drawn(tab, ".other.screen-2", "54.18,0.00")
+}
+
+test "the target's gate and the dust's band are where the job puts them" {
+  tab = open_mill(plain_mill())
+  area = tab.bounding_box(css(".grinder .plot"))
+  gate = tab.bounding_box(css(".gate"))
+  expect (gate.x + gate.width / 2.0 - area.x - area.width * 0.518).abs() < 1.0
+  expect (gate.height - area.height * 0.1).abs() < 1.0
+  expect (tab.bounding_box(css(".dust")).width - area.width * 0.242).abs() < 1.0
+}
