@@ -6,7 +6,7 @@ import ./loop_panel { LoopPanel }
 import ./screen_table { ScreenTable }
 
 view Page() {
-  <main>
+  <main on.keydown.escape={bench.drop_draft()}>
     <header>
       <hgroup>
         <h1>"Grind and Sieve Loop"</h1>

@@ -1,26 +1,60 @@
 // The page's state: the mill that's being worked on, and all that follows from it.
 import storage
 import ./comparison
+import ./curve { Curve }
 import ./example { example_mill }
-import ./mill { Mill }
+import ./mill { Mill, Part }
 import ./screen { ScreenId }
 import ./smoothing { smooth_powder }
 
-live saved = storage.slot("mill", example_mill())
+// A curve that's being dragged. The whole page follows it, but it isn't saved until it's let go.
+data Draft { part: Part, curve: Curve }
+
+live saved = storage.slot("mill", example_mill(), on.outside_change: drop_draft())
+var draft: Draft? = none
 var chosen: ScreenId? = none
 
-pub live mill = @saved.value
+pub live mill = with_draft(@saved.value, @draft)
 pub live grind = smooth_powder(@mill.grind)
 pub live trials = comparison.compare(@grind, @mill.rack.screens, @mill.job)
 pub live best = comparison.best(@trials)
+pub live drafted_part = @draft?.part
 
-// The screen that's in the loop. Until someone chooses one, it's whichever is best.
+// The screen that's in the loop. Until someone chooses one, it's the first in the comparison.
 pub live shown = @trials.get(@trials.find_where(trial => trial.screen.id == @chosen) else 0)
 
-pub fn choose(id: ScreenId) { @chosen = id }
+fn with_draft(take base: Mill, unsaved: Draft?) -> Mill {
+  if unsaved is some(shape) { base.reshape(shape.part, shape.curve) }
+  base
+}
 
+pub fn choose(id: ScreenId) {
+  drop_draft()
+  @chosen = id
+}
+
+// Every change comes through here, and cancels any drag that's under way.
 pub fn change(make_change: fn(edit Mill)) {
-  var changed = copy @mill
+  drop_draft()
+  var changed = copy @saved.value
   make_change(edit changed)
   @saved.set(changed)
 }
+
+pub fn reshape(part: Part, curve: Curve) {
+  set_draft(part, curve)
+  keep_draft()
+}
+
+pub fn set_draft(part: Part, curve: Curve) {
+  // A screen stays in the loop while it's shaped, even if it stops being the best.
+  if part is :screen(id) { @chosen = id }
+  @draft = Draft { part, curve }
+}
+
+pub fn keep_draft() {
+  shape = @draft.take() else return
+  change(it => it.reshape(shape.part, shape.curve))
+}
+
+pub fn drop_draft() { @draft = none }

@@ -2,6 +2,7 @@
 .plot { position: relative; min-height: 12.5rem }
 
 svg { position: absolute; inset: 0; width: 100%; height: 100%; overflow: visible; pointer-events: none }
+svg { touch-action: none }
 svg :global(path) { vector-effect: non-scaling-stroke; stroke-linejoin: round }
 
 .size-mark, .share-mark { position: absolute; color: var(--muted-foreground); font-size: 0.7rem }

@@ -1,6 +1,5 @@
 .grinder { --color: var(--turmeric-deep); flex: 1 }
 
-.line { fill: none; stroke: var(--color); stroke-width: 3 }
 .area { fill: var(--turmeric); opacity: 0.14 }
 .bag { fill: none; stroke: var(--color); stroke-width: 2; stroke-dasharray: 5 4 }
 

@@ -1,5 +1,6 @@
 import ./bench
-import ./chart { Chart, Layer }
+import ./chart { Layer }
+import ./curve_editor { CurveEditor }
 import ./job { Job }
 import ./plot { Scale, x_of }
 import ./sieve_test { SieveTest }
@@ -13,10 +14,9 @@ pub view GrinderPanel() {
         <p>"The share of the powder that's finer than each size."</p>
       </hgroup>
     </header>
-    <Chart>
+    <CurveEditor part={:grinder} curve={bench.mill.grind} line={bench.grind} scale={:finer}>
       <Backdrop/>
-      <Layer><path class="line" d={plot.line(bench.grind, :finer)}/></Layer>
-    </Chart>
+    </CurveEditor>
   </section>
 }
 

@@ -8,6 +8,16 @@ import ./sieve_test { SieveTest }
 pub data Mill { sieve_test: SieveTest, grind: Curve, rack: Rack, job: Job }
 pub Mill is Json
 
+// The parts of the mill that have a curve to shape.
+pub type Part = grinder | screen(ScreenId)
+
+pub fn Mill.reshape(edit self, part: Part, curve: Curve) {
+  match part {
+    :grinder => @grind = curve
+    :screen(id) => @rack.reshape(id, curve)
+  }
+}
+
 // The screens to compare. No two have the same id or the same name, so none can be listed twice.
 pub type Rack { pub readonly screens: List<Screen> }
   // allow(slow-guard): There are only eight ids, so the test stops by the ninth screen.

@@ -1,7 +1,6 @@
 .screens { flex: 1 }
 .editing { display: flex; flex: 1; flex-direction: column; gap: 0.5rem }
 
-.line { fill: none; stroke: var(--color); stroke-width: 3 }
 .other { fill: none; stroke: var(--color); stroke-width: 1.3; opacity: 0.55 }
 .heap { fill: var(--color) }
 .to-the-bag { --color: light-dark(#fbd779, #8d6a1c) }

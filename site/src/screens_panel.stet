@@ -1,5 +1,6 @@
 import ./bench
-import ./chart { Chart, Layer }
+import ./chart { Layer }
+import ./curve_editor { CurveEditor }
 import ./plot
 import ./screen { Screen }
 import ./smoothing { smooth }
@@ -14,10 +15,15 @@ pub view ScreensPanel() {
     </header>
     if bench.shown is some(trial) {
       <div class="editing screen-{trial.screen.id}">
-        <Chart>
+        <CurveEditor
+          key={trial.screen.id}
+          part={:screen(trial.screen.id)}
+          curve={trial.screen.held}
+          line={smooth(trial.screen.held)}
+          scale={:passing}
+        >
           <Backdrop shown={trial.screen}/>
-          <Layer><path class="line" d={plot.line(smooth(trial.screen.held), :passing)}/></Layer>
-        </Chart>
+        </CurveEditor>
       </div>
     }
   </section>

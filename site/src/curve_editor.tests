@@ -1,0 +1,79 @@
+import test_tabs { BrowserTab, css }
+import ./helpers { column_of, open_mill, plain_mill }
+
+with test_tabs
+
+// Where a size and a percent are, in pixels from a chart's corner.
+fn spot(tab: BrowserTab, panel: Str, size: F64, percent: F64) -> (F64, F64) {
+  area = tab.bounding_box(css("{panel} .plot"))
+  ((size / 10.0).ln() / 500.0.ln() * area.width, (1.0 - percent / 100.0) * area.height)
+}
+
+fn point_to(tab: BrowserTab, panel: Str, size: F64, percent: F64) {
+  (x, y) = spot(tab, panel, size, percent)
+  tab.point_at(css("{panel} .plot"), x, y)
+}
+
+fn returned(tab: BrowserTab) -> Text { tab.texts(css(".returning strong")).join("") }
+
+// Lifts the grinder's point at 30 µm to the top, which makes all of the powder fine.
+fn begin_drag() -> BrowserTab {
+  tab = open_mill(plain_mill())
+  tab.resize(1360, 1000)
+  point_to(tab, ".grinder", 30.0, 25.0)
+  tab.pointer_down()
+  point_to(tab, ".grinder", 30.0, 110.0)
+  expect returned(tab) == "0.0 kg/h"
+  tab
+}
+
+test "the loop follows a drag, which is saved when it's let go" {
+  tab = begin_drag()
+  tab.pointer_up()
+  point_to(tab, ".grinder", 60.0, 50.0)
+  expect returned(tab) == "0.0 kg/h"
+  tab.reload()
+  expect column_of(tab, 7) == ["1.00", "1.00", "1.00", "1.00"]
+}
+
+test "points that were pushed aside spring back during the drag" {
+  tab = begin_drag()
+  point_to(tab, ".grinder", 30.0, 25.0)
+  expect returned(tab) == "20.0 kg/h"
+}
+
+test "Escape cancels a drag, and the rest of it does nothing" {
+  tab = begin_drag()
+  tab.press("escape")
+  point_to(tab, ".grinder", 30.0, 95.0)
+  tab.pointer_up()
+  expect returned(tab) == "20.0 kg/h"
+}
+
+test "a screen that's slid by its line stays in the loop, though it's no longer the best" {
+  tab = open_mill(plain_mill())
+  tab.resize(1360, 1000)
+  point_to(tab, ".screens", 295.0, 50.0)
+  tab.pointer_down()
+  point_to(tab, ".screens", 70.0, 50.0)
+  tab.pointer_up()
+  expect tab.texts(css(".loop h2")) == ["The loop with Steel"]
+  expect returned(tab) == "180.0 kg/h"
+  expect column_of(tab, 1).first() == "Brass"
+}
+
+test "a second finger is ignored, and a touch that's canceled changes nothing" {
+  tab = open_mill(plain_mill())
+  tab.resize(1360, 1000)
+  area = css(".grinder .plot")
+  (x, y) = spot(tab, ".grinder", 30.0, 25.0)
+  (other_x, other_y) = spot(tab, ".grinder", 420.0, 75.0)
+  tab.finger_down(area, x, y)
+  tab.finger_move(area, x, -20.0)
+  tab.finger_down(area, other_x, other_y, finger: 2)
+  tab.finger_move(area, other_x + 4.0, other_y, finger: 2)
+  tab.finger_up(finger: 2)
+  expect returned(tab) == "0.0 kg/h"
+  tab.cancel_touch()
+  expect returned(tab) == "20.0 kg/h"
+}
