@@ -53,9 +53,9 @@ body { background: var(--paper) }
 .panel {
   display: flex;
   flex-direction: column;
-  gap: 0.75rem;
+  gap: 0.5rem;
   min-width: 0;
-  padding: 1rem 1.25rem;
+  padding: 0.85rem 1.25rem;
   border: 1px solid var(--rule);
   border-radius: 14px;
   background: var(--panel);

@@ -30,3 +30,6 @@
 
 .handle:hover::after { scale: 1.25 }
 .handle:active { cursor: grabbing }
+.handle[aria-current="true"]::after { background: var(--color) }
+
+.tools { display: flex; flex-wrap: wrap; align-items: center; gap: 0.3rem; min-height: 2rem; outline: none }

@@ -2,10 +2,11 @@
 import ./bench
 import ./chart { Chart, Layer }
 import ./curve { Curve, Point }
-import ./dragging { Grip, dragged }
+import ./dragging { Grip, dragged, nudged, with_point }
 import ./figures
 import ./mill { Part }
-import ./plot { Scale, x_of }
+import ./plot { Scale, size_at, x_of }
+import ./point_tools { PointTools }
 
 // A press has to move this many pixels to be a drag, so that a click changes nothing.
 const slack = 3.0
@@ -15,11 +16,13 @@ data Drag { grip: Grip, start: Curve, pointer: Int, x: F64, y: F64, has_moved: B
 
 pub view CurveEditor(part: Part, curve: Curve, line: Curve, scale: Scale, children: view()) {
   var drag: Drag? = none
+  var selected: Size? = none
   live path = plot.line(line, scale)
 
   fn grab(grip: Grip, event: PointerEvent) {
     if event.button != 0 or bench.drafted_part is not none { return }
     @drag = Drag { grip, start: curve, pointer: event.id, x: event.client_x, y: event.client_y }
+    if grip is :point(index) { @selected = index }
     bench.set_draft(part, curve)
   }
 
@@ -37,7 +40,29 @@ pub view CurveEditor(part: Part, curve: Curve, line: Curve, scale: Scale, childr
     bench.set_draft(part, dragged(held.start, held.grip, scale, across, rise))
   }
 
+  fn press(index: Size, event: KeyEvent) {
+    if event.key is "Delete" | "Backspace" { return remove_point(index) }
+    if event.alt or event.ctrl or event.meta { return }
+    grip: Grip = if event.shift { :line } else { :point(index) }
+    bench.reshape(part, nudged(curve, grip, scale, event.key) else return)
+    event.prevent_default()
+  }
+
+  fn add_point(x: F64) {
+    var changed = copy curve
+    @selected = changed.add(size_at(x))
+    bench.reshape(part, changed)
+  }
+
+  fn remove_point(index: Size) {
+    var changed = copy curve
+    changed.remove(index)
+    @selected = min(index, changed.points.size - 1)
+    bench.reshape(part, changed)
+  }
+
   <Chart
+    on.dblclick={add_point(event.x / event.width * 100.0)}
     on.pointermove={follow(event)}
     on.pointerup={if is_dragging(event) { bench.keep_draft() }}
     on.pointercancel={if is_dragging(event) { bench.drop_draft() }}
@@ -51,11 +76,32 @@ pub view CurveEditor(part: Part, curve: Curve, line: Curve, scale: Scale, childr
       <Handle
         point={point}
         scale={scale}
+        aria-current={@selected == index}
+        on.focus={@selected = index}
+        on.keydown={press(index, event)}
+        on.dblclick={event.stop_propagation()}
         on.pointerdown={grab(:point(index), event)}
         on.pointermove={}
       />
     }
   </Chart>
+  <div class="tools" tabindex="-1">
+    if @selected is some(index) and curve.points.get(index) is some(point) {
+      <PointTools
+        key={index}
+        point={point}
+        scale={scale}
+        can_remove={curve.can_lose_point()}
+        on.move={bench.reshape(part, with_point(curve, index, value))}
+        on.add={add_point((x_of(point.size) + x_of(curve.size_after(point.size))) / 2.0)}
+        on.remove={remove_point(index)}
+      />
+    } else {
+      <p class="hint">
+        "Drag a point to shape the curve, or the line to slide it. Double-click to add a point."
+      </p>
+    }
+  </div>
 }
 
 view Handle(point: Point, scale: Scale, ...button) {

@@ -17,6 +17,19 @@ pub fn with_point(take curve: Curve, index: Size, point: Point) -> Curve {
   curve
 }
 
+// Returns none for a key that isn't an arrow.
+pub fn nudged(curve: Curve, grip: Grip, scale: Scale, key: Str) -> Curve? {
+  (right, up) = match key {
+    "ArrowLeft" => (-1.0, 0.0)
+    "ArrowRight" => (1.0, 0.0)
+    "ArrowUp" => (0.0, 1.0)
+    "ArrowDown" => (0.0, -1.0)
+    else => return none
+  }
+
+  dragged(curve, grip, scale, right, up)
+}
+
 fn shifted(point: Point, scale: Scale, right: F64, up: F64) -> Point {
   tenths_up = (up * 10.0).round().to_int_clamped(-1000, 1000)
   shown = scale.convert(point.share) + tenths_up * one_percent / 10

@@ -1,5 +1,5 @@
 .screens { flex: 1 }
-.editing { display: flex; flex: 1; flex-direction: column; gap: 0.5rem }
+.editing { display: flex; flex: 1; flex-direction: column; gap: inherit }
 
 .other { fill: none; stroke: var(--color); stroke-width: 1.3; opacity: 0.55 }
 .heap { fill: var(--color) }
