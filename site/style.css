@@ -70,6 +70,7 @@ body { background: var(--paper) }
   gap: 0.5rem 1rem;
 }
 
+.panel > header .row { --gap: 0.3rem }
 .panel h2 { font-size: 1.2rem }
 .panel hgroup { gap: 0 }
 .panel hgroup p, .hint { color: var(--muted-foreground); font-size: 0.82rem }

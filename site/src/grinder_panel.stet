@@ -1,23 +1,52 @@
+import icons { Icon }
 import ./bench
 import ./chart { Layer }
 import ./curve_editor { CurveEditor }
 import ./job { Job }
 import ./plot { Scale, x_of }
+import ./sieve_dialog { SieveDialog }
 import ./sieve_test { SieveTest }
 import ./units { as_share }
 
 pub view GrinderPanel() {
+  var is_pasting = false
+  live tested = bench.mill.sieve_test.grind()
+
+  fn use_test(stack: SieveTest) {
+    bench.change(it => it.use_test(stack))
+    @is_pasting = false
+  }
+
   <section class="panel grinder" aria-label="The grinder">
     <header>
       <hgroup>
         <h2>"What the grinder makes"</h2>
-        <p>"The share of the powder that's finer than each size."</p>
+        <p>"The share that's finer than each size."</p>
       </hgroup>
+      <div class="row">
+        <button
+          class="ghost small"
+          disabled={bench.mill.grind == @tested}
+          on.click={bench.reshape(:grinder, @tested)}
+        >
+          "Match the test"
+        </button>
+        <button class="primary small" on.click={@is_pasting = true}>
+          <Icon name={icons.clipboard_paste}/>"Paste sieve weights"
+        </button>
+      </div>
     </header>
     <CurveEditor part={:grinder} curve={bench.mill.grind} line={bench.grind} scale={:finer}>
       <Backdrop/>
     </CurveEditor>
   </section>
+  if @is_pasting {
+    <SieveDialog
+      last_test={bench.mill.sieve_test}
+      on.accept={use_test(value)}
+      on.close={@is_pasting = false}
+    />
+  }
 }
 
 view Backdrop() {

@@ -8,6 +8,11 @@ import ./sieve_test { SieveTest }
 pub data Mill { sieve_test: SieveTest, grind: Curve, rack: Rack, job: Job }
 pub Mill is Json
 
+pub fn Mill.use_test(edit self, stack: SieveTest) {
+  @sieve_test = stack
+  @grind = stack.grind()
+}
+
 // The parts of the mill that have a curve to shape.
 pub type Part = grinder | screen(ScreenId)
 

@@ -1,0 +1,58 @@
+import test_tabs { BrowserTab, css }
+import ./helpers { column_of, open_mill, plain_mill }
+
+with test_tabs
+
+// Of 200 g, a fifth is coarse, and none is near a size at which one of the screens cuts.
+const weights = "Sieve\tGrams\n450\t0\n350\t40\n180\t0\n110\t60\n80\t0\n45\t70\npan\t30"
+
+fn paste_weights(text: Str) -> BrowserTab {
+  tab = open_mill(plain_mill())
+  tab.click("Paste sieve weights")
+  tab.paste("Openings and weights", text)
+  tab
+}
+
+test "pasted weights are shown as a stack" {
+  tab = paste_weights("pan 5\n60 mesh 12.5\n0.5 mm 7.5")
+  expect tab.texts(css(".opening")) == ["500 µm", "250 µm", "Pan"]
+  expect tab.texts(css(".caught")) == ["7.5 g", "12.5 g", "5.0 g"]
+  expect tab.texts(css(".share")) == ["30.0%", "50.0%", "20.0%"]
+  expect tab.is_visible("25.0 g in all")
+}
+
+test "pasted weights become the grinder's curve, and the screens are compared on it" {
+  tab = paste_weights(weights)
+  tab.click("Use these weights")
+  expect tab.is_visible("45 µm, 15.0% finer") and tab.is_visible("350 µm, 80.0% finer")
+  expect tab.count(css(".measured")) == 6
+  expect column_of(tab, 1) == ["Brass", "Steel", "Silk", "Punched"]
+  expect column_of(tab, 4) == ["18.7%", "18.7%", "30.0%", "15.0%"]
+  expect column_of(tab, 7) == ["1.25", "1.25", "2.00", "1.00"]
+}
+
+test "a mistake is pointed out by its line, and can't be used" {
+  tab = paste_weights("500 4\n500 9\npan 1")
+  expect tab.is_visible("Line 2: That's already in the stack.")
+  expect tab.is_disabled("Use these weights")
+}
+
+test "Cancel changes nothing, and the next paste starts afresh" {
+  tab = paste_weights(weights)
+  tab.click("Cancel")
+  expect column_of(tab, 7) == ["1.33", "2.00", "1.00", "4.00"]
+  tab.click("Paste sieve weights")
+  expect tab.value("Openings and weights") == ""
+  tab.click("Start from the last test")
+  expect tab.texts(css(".opening")).first() == "850 µm"
+}
+
+test "a curve that's been moved can be matched to the test again" {
+  tab = paste_weights(weights)
+  tab.click("Use these weights")
+  expect tab.is_disabled("Match the test")
+  tab.press_in("45 µm, 15.0% finer", "up")
+  expect tab.is_visible("45 µm, 16.0% finer")
+  tab.click("Match the test")
+  expect tab.is_visible("45 µm, 15.0% finer")
+}
