@@ -3,10 +3,10 @@ import ./bench
 import ./chart { Chart, Layer }
 import ./curve { Curve, Point }
 import ./dragging { Grip, dragged, nudged, with_point }
-import ./figures
 import ./mill { Part }
 import ./plot { Scale, size_at, x_of }
 import ./point_tools { PointTools }
+import ./units { as_percent }
 
 // A press has to move this many pixels to be a drag, so that a click changes nothing.
 const slack = 3.0
@@ -50,7 +50,10 @@ pub view CurveEditor(part: Part, curve: Curve, line: Curve, scale: Scale, childr
 
   fn add_point(x: F64) {
     var changed = copy curve
-    @selected = changed.add(size_at(x))
+    size = size_at(x)
+    index = changed.add(size)
+    changed.move(index, Point { size, share: line.at(size) })
+    @selected = index
     bench.reshape(part, changed)
   }
 
@@ -105,7 +108,7 @@ pub view CurveEditor(part: Part, curve: Curve, line: Curve, scale: Scale, childr
 }
 
 view Handle(point: Point, scale: Scale, ...button) {
-  live reading = "{point.size} µm, {figures.percent(scale.convert(point.share))} {scale.word}"
+  live reading = "{point.size} µm, {as_percent(scale.convert(point.share))}% {scale.word}"
 
   <button
     class="plain handle"

@@ -1,5 +1,5 @@
-// How numbers are written on the page. Each is rounded to the safe side, so that a screen that
-// misses a limit by a hair never seems to meet it.
+// How numbers are written on the page. Shares and rates are rounded to the safe side, so that a
+// screen that misses a limit by a hair never seems to meet it.
 import ./passes
 import ./sifting { Chance }
 import ./units { Percent, Share, as_share }

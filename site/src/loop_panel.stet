@@ -3,7 +3,7 @@ import ./figures
 import ./job { Job }
 import ./loop_drawing { LoopDrawing }
 import ./passes
-import ./units { in_grams, whole }
+import ./units { in_grams }
 
 const pass_names: List<Text> = ["Once", "Twice", "3 times", "4 times", "5 or more"]
 
@@ -41,7 +41,7 @@ view Stations(trial: Trial, outcome: Outcome, job: Job) {
     </div>
     <div>
       <dt>"Gets through"</dt>
-      <dd>{figures.percent(outcome.passing / whole)}</dd>
+      <dd>{figures.fraction(passes.as_fraction(outcome.passing))}</dd>
       <dd>"on each pass"</dd>
     </div>
     <div>

@@ -3,7 +3,7 @@
 import ./sifting { Chance, certain }
 import ./units { Percent, as_share, whole }
 
-fn as_fraction(passing: Chance) -> F64 { F64(passing) / F64(certain) }
+pub fn as_fraction(passing: Chance) -> F64 { F64(passing) / F64(certain) }
 
 pub fn average(passing: Chance) -> F64 { 1.0 / as_fraction(passing) }
 

@@ -44,12 +44,12 @@ const heap_height = 70.0
 
 pub fn heaps(finer: Curve, held: Curve) -> Heaps {
   var columns = List<Column>(), tallest = 1.0
-  for step in 0..100 {
-    (low, high) = (size_at(F64(step)), size_at(F64(step + 1)))
-    if low == high { continue }
+  for step in 0..=100 {
+    // The columns overlap, which evens out the ripples between a curve's points.
+    (low, high) = (size_at(F64(step) - 3.0), size_at(F64(step) + 3.0))
     weight = F64(finer.share_between(low, high)) / (x_of(high) - x_of(low))
-    chance = 1.0 - F64(held.at(low) + held.at(high)) / F64(2 * whole)
-    columns.push(Column { x: (x_of(low) + x_of(high)) / 2.0, weight, chance })
+    chance = 1.0 - F64(held.at(size_at(F64(step)))) / F64(whole)
+    columns.push(Column { x: F64(step), weight, chance })
     tallest = max(tallest, weight)
   }
 

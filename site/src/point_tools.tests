@@ -1,5 +1,5 @@
-import test_tabs { BrowserTab, browser_only, css }
-import ./helpers { column_of, enter, open_mill, plain_mill }
+import test_tabs { BrowserTab, css }
+import ./helpers { column_of, curve_of, enter, open_mill, plain_mill }
 
 with test_tabs
 
@@ -30,7 +30,9 @@ test "points are added and removed, down to the last two" {
   tab = open_mill(plain_mill())
   tab.focus("290 µm, 100.0% passes")
   tab.click("Add point")
-  expect selected_point(tab) == "295 µm, 50.0% passes"
+
+  // On a log scale, 295 is a little past the middle.
+  expect selected_point(tab) == "295 µm, 49.4% passes"
   tab.click("Remove point")
   expect tab.is_disabled("Remove point")
   tab.press_in("290 µm, 100.0% passes", "delete")
@@ -38,10 +40,24 @@ test "points are added and removed, down to the last two" {
 }
 
 test "a double click adds a point, unless it's on one" {
-  browser_only()
   tab = open_mill(plain_mill())
   tab.double_click("430 µm, 100.0% finer")
   expect tab.count(css(".grinder .handle")) == 8
   tab.double_click(css(".screens .plot"))
-  expect tab.is_visible("224 µm, 100.0% passes")
+  expect tab.count(css(".screens .handle")) == 3
+
+  // The browser reports a double click at a whole pixel.
+  area = tab.bounding_box(css(".screens .plot"))
+  added = tab.bounding_box(css(".screens .handle[aria-current=true]"))
+  expect (added.x + added.width / 2.0 - area.x - area.width / 2.0).abs() <= 1.5
+}
+
+test "a new point goes on the smooth line, and not on the straight one" {
+  var mill = plain_mill()
+  mill.rack.reshape(2, curve_of([(100, 0), (1600, 100)]))
+  tab = open_mill(mill)
+  tab.click("Put Steel in the loop")
+  tab.focus("100 µm, 100.0% passes")
+  tab.click("Add point")
+  expect selected_point(tab) == "400 µm, 50.0% passes"
 }

@@ -15,7 +15,10 @@ pub type Share = Int where 0 <= it <= whole
 // A share as the miller types it.
 pub type Percent = Decimal(1) where 0.0 <= it <= 100.0, "Enter from 0 to 100%."
 
-pub fn as_percent(share: Share) -> Percent { Percent.units(share * 10 / one_percent) }
+pub fn as_percent(share: Share) -> Percent {
+  Percent.units((share * 10 + one_percent / 2) / one_percent)
+}
+
 pub fn as_share(percent: Percent) -> Share { percent.units * one_percent / 10 }
 
 // A weight per hour that the miller sets, in kilograms.
