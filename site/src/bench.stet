@@ -41,6 +41,10 @@ pub fn change(make_change: fn(edit Mill)) {
   @saved.set(changed)
 }
 
+pub fn add_screen(name: Str, held: Curve) { change(it => @chosen = it.rack.add(name, held)) }
+
+pub fn remove_screen(id: ScreenId) { change(it => it.rack.remove(id)) }
+
 pub fn reshape(part: Part, curve: Curve) {
   set_draft(part, curve)
   keep_draft()

@@ -1,32 +1,78 @@
+import icons { Icon }
+import widgets/tabs
 import ./bench
 import ./chart { Layer }
 import ./curve_editor { CurveEditor }
 import ./plot
-import ./screen { Screen }
+import ./screen { Screen, max_screens }
+import ./screen_dialogs { AddScreen, RenameScreen }
 import ./smoothing { smooth }
 
 pub view ScreensPanel() {
-  <section class="panel screens" aria-label="The screens">
+  <section class="panel screens" aria-label="The screens" tabindex="-1">
     <header>
       <hgroup>
         <h2>"What each screen passes"</h2>
-        <p>"The chance that a particle of each size gets through."</p>
+        <p>"The chance that each size gets through."</p>
       </hgroup>
+      <Buttons/>
     </header>
     if bench.shown is some(trial) {
-      <div class="editing screen-{trial.screen.id}">
-        <CurveEditor
-          key={trial.screen.id}
-          part={:screen(trial.screen.id)}
-          curve={trial.screen.held}
-          line={smooth(trial.screen.held)}
-          scale={:passing}
-        >
-          <Backdrop shown={trial.screen}/>
-        </CurveEditor>
-      </div>
+      <Editor screen={trial.screen}/>
+    } else {
+      <p class="empty">"Add a screen to close the loop."</p>
     }
   </section>
+}
+
+view Buttons() {
+  var is_adding = false
+  var renaming: Screen? = none
+
+  <div class="row">
+    if bench.shown is some(trial) {
+      <button class="ghost small" on.click={@renaming = trial.screen}>"Rename"</button>
+      <button class="ghost small" on.click={bench.remove_screen(trial.screen.id)}>"Remove"</button>
+    }
+    <button class="small" disabled={bench.mill.rack.is_full()} on.click={@is_adding = true}>
+      if bench.mill.rack.is_full() {
+        "{max_screens} screens at most"
+      } else {
+        <Icon name={icons.plus}/>
+        "Add screen"
+      }
+    </button>
+  </div>
+  if @is_adding { <AddScreen on.close={@is_adding = false}/> }
+  if @renaming is some(screen) {
+    <RenameScreen key={screen.id} screen={screen} on.close={@renaming = none}/>
+  }
+}
+
+view Editor(screen: Screen) {
+  <tabs.Tabs
+    id="screens"
+    aria-label="The screen in the loop"
+    items={bench.mill.rack.screens.map(it => it.id)}
+    selected={screen.id}
+    on.select={bench.choose(value)}
+  >
+    view label(id) {
+      <span class="swatch screen-{id}"></span>
+      {bench.mill.rack.find(id)?.name else ""}
+    }
+  </tabs.Tabs>
+  <tabs.Panel id="screens" class="editing screen-{screen.id}">
+    <CurveEditor
+      key={screen.id}
+      part={:screen(screen.id)}
+      curve={screen.held}
+      line={smooth(screen.held)}
+      scale={:passing}
+    >
+      <Backdrop shown={screen}/>
+    </CurveEditor>
+  </tabs.Panel>
 }
 
 view Backdrop(shown: Screen) {

@@ -1,0 +1,63 @@
+import widgets/dialog
+import ./bench
+import ./mesh
+import ./screen { Screen, woven_wire }
+
+// Finer meshes than this are for the laboratory.
+const finest_opening = 45
+
+pub view AddScreen(on.close) {
+  var number = 60
+
+  fn add() {
+    opening = mesh.opening(@number) else panic("only standard meshes are offered")
+    bench.add_screen("{@number} mesh", woven_wire(opening))
+    on.close()
+  }
+
+  <dialog.Dialog aria-label="Add a screen" on.close={on.close()}>
+    <form on.submit={add()}>
+      <h2>"Add a screen"</h2>
+      <label>
+        "Nearest US mesh"
+        <select value={edit @number}>
+          for (count, opening) in mesh.standard if opening >= finest_opening key count {
+            <option value="{count}">"{count} mesh, {opening} µm"</option>
+          }
+        </select>
+      </label>
+      <p class="hint">
+        "It starts with a guess at woven wire's curve. Drag that to match your screen."
+      </p>
+      <footer>
+        <button type="button" class="ghost" on.click={on.close()}>"Cancel"</button>
+        <button class="primary">"Add"</button>
+      </footer>
+    </form>
+  </dialog.Dialog>
+}
+
+pub view RenameScreen(screen: Screen, on.close) {
+  var typed = screen.name
+  live name: Text = @typed.trim()
+  live is_taken = @name != screen.name and bench.mill.rack.has_name(@name)
+
+  fn rename() {
+    bench.change(it => { _ = it.rack.rename(screen.id, @name) })
+    on.close()
+  }
+
+  <dialog.Dialog aria-label="Rename the screen" on.close={on.close()}>
+    <form on.submit={rename()}>
+      <h2>"Rename the screen"</h2>
+      <label>"Name" <input maxlength="24" value={edit @typed}/></label>
+      if @is_taken {
+        <p class="danger" role="alert">"Another screen has that name."</p>
+      }
+      <footer>
+        <button type="button" class="ghost" on.click={on.close()}>"Cancel"</button>
+        <button class="primary" disabled={@name.is_blank() or @is_taken}>"Save"</button>
+      </footer>
+    </form>
+  </dialog.Dialog>
+}

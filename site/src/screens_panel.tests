@@ -1,0 +1,54 @@
+import test_tabs { BrowserTab, css, role }
+import ./helpers { column_of, open_mill, plain_mill }
+
+with test_tabs
+
+fn add_screen(tab: BrowserTab) {
+  tab.click("Add screen")
+  tab.type("Nearest US mesh", "100 mesh, 150 µm")
+  tab.click("Add")
+}
+
+test "a tab puts its screen in the loop" {
+  tab = open_mill(plain_mill())
+  tab.click(role(:tab, "Silk"))
+  expect tab.texts(css(".loop h2")) == ["The loop with Silk"]
+  expect tab.is_visible("100 µm, 0.0% passes")
+}
+
+test "a new screen goes in the loop, and passes nothing wider than its opening" {
+  tab = open_mill(plain_mill())
+  add_screen(tab)
+  expect tab.texts(css(".loop h2")) == ["The loop with 100 mesh"]
+  expect tab.is_visible("150 µm, 0.0% passes")
+}
+
+test "screens that are alike are each listed once, up to eight" {
+  tab = open_mill(plain_mill())
+  for _ in 0..4 { add_screen(tab) }
+  expect column_of(tab, 1).sorted().join(", ")
+    == "100 mesh, 100 mesh (2), 100 mesh (3), 100 mesh (4), Brass, Punched, Silk, Steel"
+  expect tab.is_disabled("8 screens at most")
+}
+
+test "a screen is renamed, but not to a blank or to another's name" {
+  tab = open_mill(plain_mill())
+  tab.click("Rename")
+  tab.type("Name", " Brass ")
+  expect tab.is_visible("Another screen has that name.") and tab.is_disabled("Save")
+  tab.type("Name", " ")
+  expect tab.is_disabled("Save")
+  tab.type("Name", "New steel")
+  tab.press("enter")
+  expect column_of(tab, 1) == ["New steel", "Brass", "Punched", "Silk"]
+}
+
+test "every screen can be removed, and the page says what to do next" {
+  tab = open_mill(plain_mill())
+  tab.click("Remove")
+  expect column_of(tab, 1) == ["Brass", "Punched", "Silk"]
+  for _ in 0..3 { tab.click("Remove") }
+  expect tab.is_visible("Add a screen to close the loop.")
+  add_screen(tab)
+  expect column_of(tab, 1) == ["100 mesh"]
+}
