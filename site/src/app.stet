@@ -1,9 +1,10 @@
+import ./advice_banner { AdviceBanner }
 import ./bench
 import ./grinder_panel { GrinderPanel }
-import ./screens_panel { ScreensPanel }
 import ./job_panel { JobPanel }
 import ./loop_panel { LoopPanel }
 import ./screen_table { ScreenTable }
+import ./screens_panel { ScreensPanel }
 
 view Page() {
   <main on.keydown.escape={bench.drop_draft()}>
@@ -13,6 +14,7 @@ view Page() {
         <p>"See how much powder goes around again before it reaches the bag."</p>
       </hgroup>
     </header>
+    <AdviceBanner/>
     <div class="overview">
       <div class="half">
         if bench.shown is some(trial) { <LoopPanel trial={trial} job={bench.mill.job}/> }

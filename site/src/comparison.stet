@@ -5,7 +5,7 @@ import ./job { Job }
 import ./screen { Screen }
 import ./sifting { Chance, certain, sift }
 import ./smoothing { smooth }
-import ./units { Share, as_share, in_grams }
+import ./units { Rate, Share, as_rate, as_share, in_grams }
 
 // The loop, balanced with one screen in it.
 pub data Outcome {
@@ -94,4 +94,12 @@ pub fn best(trials: [Trial]) -> Trial? {
   }
 
   trials.filter(trial => trial.is_recommended()).min_by(trial => -trial.passing())
+}
+
+// Of the screens that only overload the grinder, the one that can be fed fastest, and that feed.
+pub fn slower_feed(trials: [Trial]) -> (Trial, Rate)? {
+  trial = try trials.filter(it => it.verdict == :overloads).min_by(it => -it.passing())
+  outcome = try trial.outcome
+  if outcome.top_output < 100 { return none }
+  (trial, as_rate(outcome.top_output))
 }

@@ -28,3 +28,9 @@ pub type Rate = Decimal(1) where 0.1 <= it <= 50_000.0, "Enter from 0.1 to 50,00
 pub type Grams = Int where 1 <= it <= 50_000_000
 
 pub fn in_grams(rate: Rate) -> Grams { rate.units * 100 }
+
+pub fn as_rate(grams: Grams) -> Rate {
+  require grams >= 100
+
+  Rate.units(grams / 100)
+}

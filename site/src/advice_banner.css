@@ -1,0 +1,29 @@
+/* It has room for its longest message, so that the charts below stay still during a drag. */
+.advice {
+  --tone: var(--bad);
+  display: grid;
+  grid-template-columns: auto 1fr auto;
+  align-content: center;
+  align-items: center;
+  gap: 0.3rem 0.6rem;
+  min-height: 3.2rem;
+  padding: 0.3rem 1.25rem;
+  border: 1px solid color-mix(in srgb, var(--tone) 30%, var(--panel));
+  border-radius: 14px;
+  background: color-mix(in srgb, var(--tone) 9%, var(--panel));
+  color: var(--tone);
+  outline: none;
+}
+
+.advice.is-good { --tone: var(--good) }
+p { max-width: none; color: var(--foreground) }
+strong { color: var(--tone); font-size: 1.05rem }
+
+@media (width < 60rem) {
+  .advice { min-height: 4.5rem }
+}
+
+@media (width < 40rem) {
+  .advice { grid-template-columns: auto 1fr; min-height: 7rem; padding-inline: 0.85rem }
+  button { grid-column: 2; justify-self: start }
+}
