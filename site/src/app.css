@@ -10,6 +10,14 @@ main {
 header, hgroup { display: flex; flex-wrap: wrap; align-items: baseline; gap: 0.25rem 1rem }
 header { align-items: center; justify-content: space-between }
 h1 { font-size: 1.7rem }
+.toolbar { display: flex }
+
+footer {
+  display: grid;
+  grid-template-columns: repeat(auto-fit, minmax(16rem, 1fr));
+  gap: 0.75rem 2rem;
+  padding: 0.5rem 1.25rem;
+}
 
 .overview { display: grid; grid-template-columns: minmax(0, 1fr); gap: 0.9rem }
 .half { display: flex; flex-direction: column; gap: 0.9rem }

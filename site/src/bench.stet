@@ -1,5 +1,6 @@
 // The page's state: the mill that's being worked on, and all that follows from it.
 import storage
+import extra/undo { History }
 import ./comparison
 import ./curve { Curve }
 import ./example { example_mill }
@@ -10,7 +11,8 @@ import ./smoothing { smooth_powder }
 // A curve that's being dragged. The whole page follows it, but it isn't saved until it's let go.
 data Draft { part: Part, curve: Curve }
 
-live saved = storage.slot("mill", example_mill(), on.outside_change: drop_draft())
+live saved = storage.slot("mill", example_mill(), on.outside_change: follow_other_tab())
+var history = History<Mill>.new()
 var draft: Draft? = none
 var chosen: ScreenId? = none
 
@@ -18,6 +20,8 @@ pub live mill = with_draft(@saved.value, @draft)
 pub live grind = smooth_powder(@mill.grind)
 pub live trials = comparison.compare(@grind, @mill.rack.screens, @mill.job)
 pub live best = comparison.best(@trials)
+pub live can_undo = @history.can_undo()
+pub live can_redo = @history.can_redo()
 pub live drafted_part = @draft?.part
 
 // The screen that's in the loop. Until someone chooses one, it's the first in the comparison.
@@ -37,8 +41,32 @@ pub fn choose(id: ScreenId) {
 pub fn change(make_change: fn(edit Mill)) {
   drop_draft()
   var changed = copy @saved.value
-  make_change(edit changed)
+  @history.change(edit changed, make_change)
   @saved.set(changed)
+}
+
+pub fn step_back() {
+  // During a drag, it's the drag that's undone.
+  if @draft is not none { return drop_draft() }
+  var changed = copy @saved.value
+  if @history.undo(edit changed) { @saved.set(changed) }
+}
+
+pub fn step_forward() {
+  drop_draft()
+  var changed = copy @saved.value
+  if @history.redo(edit changed) { @saved.set(changed) }
+}
+
+// Undo mustn't erase what another tab has saved.
+fn follow_other_tab() {
+  drop_draft()
+  @history.clear()
+}
+
+pub fn reset() {
+  change(it => it = example_mill())
+  @chosen = none
 }
 
 pub fn add_screen(name: Str, held: Curve) { change(it => @chosen = it.rack.add(name, held)) }

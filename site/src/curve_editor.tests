@@ -1,3 +1,4 @@
+import json
 import test_tabs { BrowserTab, css }
 import ./helpers { column_of, open_mill, plain_mill }
 
@@ -76,4 +77,23 @@ test "a second finger is ignored, and a touch that's canceled changes nothing" {
   expect returned(tab) == "0.0 kg/h"
   tab.cancel_touch()
   expect returned(tab) == "20.0 kg/h"
+}
+
+test "a whole drag is one step to undo, and a click is none" {
+  tab = begin_drag()
+  point_to(tab, ".grinder", 40.0, 90.0)
+  tab.pointer_up()
+  tab.click("430 µm, 100.0% finer")
+  tab.click("Undo")
+  expect returned(tab) == "20.0 kg/h"
+  expect tab.is_disabled("Undo")
+}
+
+test "a change from another tab cancels a drag" {
+  tab = begin_drag()
+  var other = plain_mill()
+  other.job.feed = 30.0
+  tab.store(:local, "mill", json.encode(other))
+  tab.pointer_up()
+  expect returned(tab) == "10.0 kg/h"
 }

@@ -1,0 +1,70 @@
+import test_tabs { css, open_tab }
+import ./helpers { column_of, enter, open_mill, plain_mill }
+
+with test_tabs
+
+test "the page opens with an example that has an answer" {
+  tab = open_tab("/")
+  expect tab.texts(css(".advice strong")) == ["Use 40 mesh."]
+  expect column_of(tab, 1) == ["40 mesh", "50 mesh", "30 mesh", "60 mesh", "80 mesh"]
+}
+
+test "changes are undone and redone in order, by button or by key" {
+  tab = open_mill(plain_mill())
+  enter(tab, "Feed", "30")
+  tab.click("Remove")
+  tab.press("ctrl+z")
+  expect (column_of(tab, 1).size, tab.value("Feed")) == (4, "30")
+  tab.click("Undo")
+  expect tab.value("Feed") == "60.0" and tab.is_disabled("Undo")
+  tab.click("Redo")
+  tab.press("ctrl+shift+z")
+  expect (column_of(tab, 1).size, tab.value("Feed")) == (3, "30.0")
+}
+
+test "going back to the example asks first, and can be undone" {
+  tab = open_mill(plain_mill())
+  tab.click("Back to the example")
+  tab.click("Cancel")
+  expect column_of(tab, 1).first() == "Steel"
+  tab.click("Back to the example")
+  tab.click("Replace")
+  expect column_of(tab, 1).first() == "40 mesh"
+  tab.click("Undo")
+  expect column_of(tab, 1).first() == "Steel"
+}
+
+test "two tabs share one mill, and neither can undo the other's work" {
+  first = open_mill(plain_mill())
+  second = open_tab("/")
+  enter(first, "Feed", "30")
+  second.click("Remove")
+  expect second.value("Feed") == "30.0"
+  expect column_of(first, 1).size == 3 and first.is_disabled("Undo")
+}
+
+test "a saved mill that can't be read gives way to the example" {
+  tab = open_mill(plain_mill())
+  tab.store(:local, "mill", "[1, 2")
+  tab.reload()
+  expect column_of(tab, 1).first() == "40 mesh"
+}
+
+test "the page still works when nothing can be saved" {
+  tab = open_mill(plain_mill())
+  tab.set_storage_full(true)
+  enter(tab, "Feed", "30")
+  expect column_of(tab, 6).first() == "40.0 kg/h"
+}
+
+test "the page fits a phone" {
+  tab = open_tab("/")
+  tab.resize(360, 740)
+  expect not tab.overflows_horizontally(css("html"))
+}
+
+test "random use never breaks the page" {
+  set_time_limit(120s)
+  tab = open_tab("/")
+  tab.run_random_steps(150)
+}
