@@ -5,6 +5,7 @@
   <meta name="viewport" content="width=device-width, initial-scale=1">
   <title>Grind and Sieve Loop</title>
   <meta name="description" content="Balance a spice mill’s regrinding loop, and find the screen that meets your fineness target in the fewest passes.">
+  <link rel="icon" href="/icon.svg">
   %SCRIPTS%
   %STYLES%
 </head>

@@ -22,6 +22,6 @@ footer {
 .overview { display: grid; grid-template-columns: minmax(0, 1fr); gap: 0.9rem }
 .half { display: flex; flex-direction: column; gap: 0.9rem }
 
-@media (width >= 60rem) {
+@media (width >= 68rem) {
   .overview { grid-template-columns: repeat(2, minmax(0, 1fr)) }
 }

@@ -1,5 +1,5 @@
-.chart { display: grid; flex: 1; padding: 0.6rem 0.6rem 1.3rem 2.3rem; user-select: none }
-.plot { position: relative; min-height: 12.5rem }
+.chart { display: grid; flex: 1; padding: 0.9rem 0.6rem 1.3rem 2.3rem; user-select: none }
+.plot { position: relative; min-height: 12rem }
 
 svg { position: absolute; inset: 0; width: 100%; height: 100%; overflow: visible; pointer-events: none }
 svg { touch-action: none }

@@ -2,13 +2,11 @@
 // screen that misses a limit by a hair never seems to meet it.
 import ./passes
 import ./sifting { Chance }
-import ./units { Percent, Share, as_share }
+import ./units { Share }
 
 fn tenths(count: Int) -> Text { "{(count / 10).with_commas()}.{count % 10}" }
 
 pub fn percent(share: Share) -> Text { "{tenths(share / 100)}%" }
-
-pub fn target(share: Percent) -> Text { percent(as_share(share)).replace(".0%", "%") }
 
 pub fn fraction(part: F64) -> Text { "{(part * 100.0).to_fixed(1)}%" }
 
@@ -19,7 +17,5 @@ pub fn output(grams: Int) -> Text { "{tenths(grams / 100)} kg/h" }
 pub fn average_passes(passing: Chance) -> Text { passes.average(passing).to_fixed(2) }
 
 expect percent(89_999) == "89.9%"
-expect target(90.0) == "90%"
-expect target(99.5) == "99.5%"
 expect load(1_180_001) == "1,180.1 kg/h"
 expect output(99_999) == "99.9 kg/h"

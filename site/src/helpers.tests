@@ -1,9 +1,9 @@
 import json
 import test_tabs { BrowserTab, css, open_tab }
+import ./curve { Curve, Point }
 import ./example { example_mill }
 import ./job { Job }
 import ./mill { Mill, Rack }
-import ./curve { Curve, Point }
 import ./units { one_percent }
 
 // Makes a curve from sizes and whole percents.

@@ -3,13 +3,13 @@ import ./balance { Flows }
 
 const feed_width = 30.0
 const widest_stream = 56.0
-const line_y = 150.0
+const line_y = 180.0
 
 pub view LoopDrawing(flows: Flows, is_overloaded: Bool) {
   live scale = min(feed_width / F64(flows.fed), widest_stream / F64(flows.ground))
 
   <svg
-    viewBox="0 0 800 205"
+    viewBox="0 0 800 235"
     role="img"
     aria-label="Turmeric goes through the grinder to the screen, which sends fine powder to the bag and the rest back to the grinder."
   >

@@ -1,7 +1,7 @@
 .loop { flex: 1; justify-content: space-between }
 .name { color: var(--color); overflow-wrap: anywhere }
 .empty { flex: 1 }
-figure { display: block; margin: 0 }
+figure { display: block; width: 100%; max-width: 44rem; margin: 0 auto }
 
 .returning { text-align: center }
 .returning strong { color: light-dark(#8f5220, #dfa571); font-size: 1.25rem }

@@ -37,7 +37,7 @@ view Stations(trial: Trial, outcome: Outcome, job: Job) {
     <div class.missed={trial.verdict.is_overloaded()}>
       <dt>"Ground"</dt>
       <dd>{figures.load(outcome.flows.ground)}</dd>
-      <dd>"capacity {figures.output(in_grams(job.capacity))}"</dd>
+      <dd>"limit {figures.output(in_grams(job.capacity))}"</dd>
     </div>
     <div>
       <dt>"Gets through"</dt>

@@ -23,7 +23,7 @@ test "a fine screen sends most of the powder around again, and overloads the gri
   tab = open_mill(plain_mill())
   tab.click("Put Silk in the loop")
   expect tab.texts(css(".returning")) == ["180.0 kg/h goes around again"]
-  expect tab.texts(css(".loop .missed dd")) == ["240.0 kg/h", "capacity 150.0 kg/h"]
+  expect tab.texts(css(".loop .missed dd")) == ["240.0 kg/h", "limit 150.0 kg/h"]
   expect stream_widths(tab) == [14.0, 56.0, 42.0, 14.0]
   expect tab.count(css(".overloaded")) == 1
 }
