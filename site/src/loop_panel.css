@@ -1,5 +1,6 @@
 .loop { flex: 1; justify-content: space-between }
 .name { color: var(--color); overflow-wrap: anywhere }
+.loop hgroup .caution { color: var(--bad) }
 .empty { flex: 1 }
 figure { display: block; width: 100%; max-width: 44rem; margin: 0 auto }
 

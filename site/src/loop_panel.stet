@@ -9,7 +9,16 @@ const pass_names: List<Text> = ["Once", "Twice", "3 times", "4 times", "5 or mor
 
 pub view LoopPanel(trial: Trial, job: Job) {
   <section class="panel loop screen-{trial.screen.id}" aria-label="The loop">
-    <h2>"The loop with " <span class="name">{trial.screen.name}</span></h2>
+    <hgroup>
+      <h2>"The loop with " <span class="name">{trial.screen.name}</span></h2>
+      if trial.verdict.is_overloaded() and trial.outcome is some(outcome) {
+        <p class="caution">
+          "The grinder can't carry this balance. It can bag {figures.output(outcome.top_output)} at most."
+        </p>
+      } else {
+        <p>"At balance, the bag gets just as much as is fed."</p>
+      }
+    </hgroup>
     if trial.outcome is some(outcome) {
       <figure>
         <p class="returning">

@@ -16,7 +16,7 @@ test "the loop starts with the best screen, and shows where the weight goes" {
   expect tab.texts(css(".returning")) == ["20.0 kg/h goes around again"]
   expect tab.texts(css(".stations dt + dd")) == ["60.0 kg/h", "80.0 kg/h", "75.0%", "60.0 kg/h"]
   expect stream_widths(tab) == [30.0, 40.0, 10.0, 30.0]
-  expect tab.count(css(".loop .missed, .overloaded")) == 0
+  expect tab.count(css(".loop .missed, .overloaded, .caution")) == 0
 }
 
 test "a fine screen sends most of the powder around again, and overloads the grinder" {
@@ -26,6 +26,7 @@ test "a fine screen sends most of the powder around again, and overloads the gri
   expect tab.texts(css(".loop .missed dd")) == ["240.0 kg/h", "limit 150.0 kg/h"]
   expect stream_widths(tab) == [14.0, 56.0, 42.0, 14.0]
   expect tab.count(css(".overloaded")) == 1
+  expect tab.is_visible("The grinder can't carry this balance. It can bag 37.5 kg/h at most.")
 }
 
 test "a coarse screen returns nothing, and misses the target" {
