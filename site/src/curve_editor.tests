@@ -97,3 +97,17 @@ test "a change from another tab cancels a drag" {
   tab.pointer_up()
   expect returned(tab) == "10.0 kg/h"
 }
+
+test "a finger slides a line without scrolling the page" {
+  tab = open_mill(plain_mill())
+  tab.resize(1360, 1000)
+  area = css(".screens .plot")
+  (x, y) = spot(tab, ".screens", 295.0, 50.0)
+  tab.finger_down(area, x, y)
+  for step in 1..=12 {
+    tab.finger_move(area, x - F64(step) * 10.0, y - F64(step) * 3.0)
+  }
+
+  tab.finger_up()
+  expect returned(tab) == "180.0 kg/h"
+}
