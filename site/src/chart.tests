@@ -1,4 +1,4 @@
-import test_tabs { BrowserTab, css }
+import test_tabs { BoundingBox, BrowserTab, css }
 import ./helpers { open_mill, plain_mill }
 
 with test_tabs
@@ -28,4 +28,25 @@ test "the target's gate and the dust's band are where the job puts them" {
   expect (gate.x + gate.width / 2.0 - area.x - area.width * 0.518).abs() < 1.0
   expect (gate.height - area.height * 0.1).abs() < 1.0
   expect (tab.bounding_box(css(".dust")).width - area.width * 0.242).abs() < 1.0
+}
+
+// How far down a chart the middle of something is, in percent.
+fn depth(tab: BrowserTab, panel: Str, item: BoundingBox) -> F64 {
+  area = tab.bounding_box(css("{panel} .plot"))
+  ((item.y + item.height / 2.0 - area.y) / area.height * 100.0).round()
+}
+
+test "the sieve test's marks and a screen's points are at their shares" {
+  tab = open_mill(plain_mill())
+  marks = tab.bounding_boxes(css(".measured")).map(mark => depth(tab, ".grinder", mark))
+  expect marks == [93.0, 80.0, 61.0, 44.0, 27.0, 14.0, 5.0, 1.0]
+  expect depth(tab, ".screens", tab.bounding_box("300 µm, 0.0% passes")) == 100.0
+}
+
+test "the heap that's bagged is all that's ground only if the screen passes everything" {
+  (name, passes_all) = each(("Punched", true), ("Silk", false))
+  tab = open_mill(plain_mill())
+  tab.click("Put {name} in the loop")
+  bagged = tab.attribute(css(".heap.to-the-bag"), "d")
+  expect (bagged == tab.attribute(css(".heap.going-around"), "d")) == passes_all
 }

@@ -111,3 +111,10 @@ test "a finger slides a line without scrolling the page" {
   tab.finger_up()
   expect returned(tab) == "180.0 kg/h"
 }
+
+test "Undo during a drag takes back the drag" {
+  tab = begin_drag()
+  tab.press("ctrl+z")
+  tab.pointer_up()
+  expect returned(tab) == "20.0 kg/h"
+}

@@ -38,26 +38,28 @@ pub fn line(curve: Curve, scale: Scale) -> Text {
 // The outline of how much the grinder makes of each size, and of the part that a screen passes.
 pub data Heaps { ground: Text, passed: Text }
 
-data Column { x: F64, weight: F64, chance: F64 }
-
 const heap_height = 70.0
 
+// The heaps have a column for each percent of the chart's width.
 pub fn heaps(finer: Curve, held: Curve) -> Heaps {
-  var columns = List<Column>(), tallest = 1.0
-  for step in 0..=100 {
-    // The columns overlap, which evens out the ripples between a curve's points.
-    (low, high) = (size_at(F64(step) - 3.0), size_at(F64(step) + 3.0))
-    weight = F64(finer.share_between(low, high)) / (x_of(high) - x_of(low))
-    chance = 1.0 - F64(held.at(size_at(F64(step)))) / F64(whole)
-    columns.push(Column { x: F64(step), weight, chance })
-    tallest = max(tallest, weight)
+  var ground = List<F64>(), passed = List<F64>()
+  for x in 0..=100 {
+    (low, high) = (size_at(F64(x) - 0.5), size_at(F64(x) + 0.5))
+    weight = F64(finer.share_between(low, high))
+    ground.push(weight)
+    passed.push(weight * (1.0 - F64(held.at(low) + held.at(high)) / F64(2 * whole)))
   }
 
-  scale = heap_height / tallest
-  Heaps {
-    ground: outline(columns.map(it => (it.x, 100.0 - it.weight * scale))),
-    passed: outline(columns.map(it => (it.x, 100.0 - it.weight * it.chance * scale))),
-  }
+  tallest = max(blurred(ground).max() else 0.0, 1.0)
+  Heaps { ground: outline(blurred(ground), tallest), passed: outline(blurred(passed), tallest) }
 }
 
-fn outline(top: [(F64, F64)]) -> Text { "{path_through(top)} 100,100 0,100 Z" }
+// This evens out the ripples between a curve's points.
+fn blurred(columns: [F64]) -> List<F64> {
+  List.filled_by(columns.size, x => columns[max(x - 2, 0)..min(x + 3, columns.size)].sum())
+}
+
+fn outline(columns: [F64], tallest: F64) -> Text {
+  top = List.filled_by(columns.size, x => (F64(x), 100.0 - columns[x] / tallest * heap_height))
+  "{path_through(top)} 100,100 0,100 Z"
+}

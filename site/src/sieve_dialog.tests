@@ -19,6 +19,7 @@ test "pasted weights are shown as a stack" {
   expect tab.texts(css(".caught")) == ["7.5 g", "12.5 g", "5.0 g"]
   expect tab.texts(css(".share")) == ["30.0%", "50.0%", "20.0%"]
   expect tab.is_visible("25.0 g in all")
+  expect tab.attribute(css("li:last-child .tray .heap"), "style")?.contains("36%") == true
 }
 
 test "pasted weights become the grinder's curve, and the screens are compared on it" {
