@@ -47,8 +47,7 @@ It's also proved that each sieve's point is the share of the sample that landed 
 
 It's all in site/src. The files named above have no vars or views, and nor do sifting, smoothing, sieve_test, pasting, passes, dragging or plot. bench.stet has the state, and app.stet lays out the views.
 
-The page uses Stet's look, icons, dialogs, tabs, shortcuts, undo and data table. It leaves out these parts:
+The page uses Stet's look, icons, dialogs, toasts, tabs, shortcuts, undo and data table. It leaves out these parts:
 - The data table, for the preview of a pasted test. That's a picture of the stack, whose order is fixed.
-- Toasts, since each change shows at once and Undo is in the header.
 - Tooltips, since each button has its words, and a selected point's figures are under its chart.
 - Uploads, since the weights are pasted.

@@ -1,6 +1,7 @@
 import icons { Icon }
 import widgets/dialog
 import widgets/shortcuts { Command }
+import widgets/toasts
 import ./advice_banner { AdviceBanner }
 import ./bench
 import ./grinder_panel { GrinderPanel }
@@ -51,6 +52,7 @@ view Page() {
     <ScreenTable trials={bench.trials} job={bench.mill.job}/>
     <Assumptions/>
     <dialog.ConfirmDialog/>
+    <toasts.ToastList/>
   </main>
 }
 

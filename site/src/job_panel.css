@@ -1,8 +1,5 @@
 .fields { display: grid; grid-template-columns: 1fr 1fr; gap: 0.6rem 0.75rem; align-items: end }
 label { min-width: 0; font-size: 0.82rem }
-input { width: 100%; min-width: 0; font-variant-numeric: tabular-nums }
-.input span { white-space: nowrap }
-.input:has(:invalid) { border-color: var(--bad) }
 
 @media (width >= 40rem) {
   .fields { grid-template: auto auto / repeat(3, 1fr); grid-auto-flow: column }

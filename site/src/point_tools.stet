@@ -1,4 +1,5 @@
 import ./curve { Point }
+import ./number_fields { PercentField, SizeField }
 import ./plot { Scale }
 import ./units { as_percent, as_share }
 
@@ -11,24 +12,14 @@ pub view PointTools(
   on.add,
   on.remove,
 ) {
-  <span class="input">
-    <input
-      inputmode="numeric"
-      aria-label="Size"
-      value={point.size}
-      on.change={on.move(Point { ..point, size: value })}
+  <div class="place">
+    <SizeField label="Size" size={point.size} on.enter={on.move(Point { ..point, size: value })}/>
+    <PercentField
+      label={scale.label}
+      percent={as_percent(scale.convert(point.share))}
+      on.enter={on.move(Point { ..point, share: scale.convert(as_share(value)) })}
     />
-    <span>"µm"</span>
-  </span>
-  <span class="input">
-    <input
-      inputmode="decimal"
-      aria-label={scale.label}
-      value={as_percent(scale.convert(point.share))}
-      on.change={on.move(Point { ..point, share: scale.convert(as_share(value)) })}
-    />
-    <span>"%"</span>
-  </span>
+  </div>
   <button class="ghost small" on.click={on.add()}>"Add point"</button>
   <button class="ghost small" disabled={not can_remove} on.click={on.remove()}>
     "Remove point"

@@ -1,0 +1,3 @@
+input { width: 100%; min-width: 0; font-variant-numeric: tabular-nums }
+.input::after { content: attr(data-unit); color: var(--muted-foreground); white-space: nowrap }
+.input:has(:invalid) { border-color: var(--bad) }
