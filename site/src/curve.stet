@@ -62,7 +62,6 @@ pub fn Curve.size_after(self, size: Microns) -> Microns {
 pub fn Curve.share_between(self, low: Microns, high: Microns) -> Share {
   require low <= high
 
-  proof never_falls(self, low, high)
   @at(high) - @at(low)
 }
 

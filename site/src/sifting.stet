@@ -42,6 +42,7 @@ fn tally_bands(finer: Curve, held: Curve) -> List<Tally> {
   var passed = finer.at(low) * (whole - held.at(low))
   var tallies: List<Tally> = [Tally { size: low, passed }]
   while low < largest {
+    // No more can have passed than the grinder makes below this size.
     invariant 0 <= passed <= finer.at(low) * whole
     invariant every tally in tallies { tally.size <= low and tally.passed <= passed }
 

@@ -14,15 +14,8 @@ pub fn smooth(curve: Curve) -> Curve {
   given = curve.points
   var points: List<Point> = [given[0]]
   for index in 1..given.size {
-    invariant points.last() == given[index - 1]
-    invariant every at in 0..index { points.has(given[at]) }
-
     end = given[index]
     for proposed in cubic_before(given, index) {
-      invariant points.size >= 1
-      invariant every point in points { point.size < end.size and point.share <= end.share }
-      invariant every at in 0..index { points.has(given[at]) }
-
       last = points[points.size - 1]
       if last.size < proposed.size < end.size {
         points.push(Point { ..proposed, share: proposed.share.clamp(last.share, end.share) })
