@@ -34,7 +34,7 @@ If a share *p* of the grinder's output passes the screen, the loop settles with 
 
 | Rule | What's proved | Where |
 |-|-|-|
-| The share finer than a size never falls as the size grows. | It holds between any two sizes of every curve, whether pasted, dragged, smoothed or worked out for the bag. A saved curve is checked as it's loaded. | curve.stet |
+| The share finer than a size never falls as the size grows. | It holds between any two sizes of every curve, whether pasted, dragged, smoothed or worked out for the bag. Where a list of points isn't proved to be in order, as with a saved one, that's checked each time it's made into a curve. | curve.stet |
 | At balance, the weight leaving equals the weight fed. | The weight bagged is the feed, to the gram, and the grinder's load is the feed plus the return. That load is feed / *p*, rounded up to a gram. A screen that passes nothing has no balance. | balance.stet, comparison.stet |
 | Every screen is listed once. | The comparison has just the mill's screens, once each, and no two of those have the same name. | comparison.stet, mill.stet |
 | Only screens that meet the target and the capacity are recommended. | A screen is recommended exactly when its bag's curve meets the target and its load is within the capacity. The best is a recommended one, and no other recommended screen takes fewer passes. | comparison.stet |

@@ -57,7 +57,9 @@ spec fn keeps_up(trial: Trial, job: Job) -> Bool {
 
 spec fn bags_the_feed(trial: Trial, job: Job) -> Bool {
   outcome = trial.outcome else return trial.verdict == :blocked
-  outcome.flows.bagged == job.feed.units * 100
+  (feed, load) = (job.feed.units * 100, outcome.flows.ground)
+  outcome.flows.bagged == feed
+    and (load - 1) * outcome.passing < feed * certain <= load * outcome.passing
 }
 
 fn try_screen(finer: Curve, screen: Screen, job: Job) -> Trial {
