@@ -6,7 +6,6 @@ import ./curve { Curve }
 import ./example { example_mill }
 import ./mill { Mill, Part }
 import ./screen { ScreenId }
-import ./smoothing { smooth_powder }
 
 // A curve that's being dragged. The whole page follows it, but it isn't saved until it's let go.
 data Draft { part: Part, curve: Curve }
@@ -17,8 +16,9 @@ var draft: Draft? = none
 var chosen: ScreenId? = none
 
 pub live mill = with_draft(@saved.value, @draft)
-pub live grind = smooth_powder(@mill.grind)
-pub live trials = comparison.compare(@grind, @mill.rack.screens, @mill.job)
+live compared = comparison.compare(@mill)
+pub live grind = @compared.grind
+pub live trials = @compared.trials
 pub live best = comparison.best(@trials)
 pub live can_undo = @history.can_undo()
 pub live can_redo = @history.can_redo()

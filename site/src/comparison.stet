@@ -2,9 +2,10 @@
 import ./balance { Flows, balance, top_output }
 import ./curve { Curve }
 import ./job { Job }
+import ./mill { Mill }
 import ./screen { Screen }
 import ./sifting { Chance, certain, sift }
-import ./smoothing { smooth }
+import ./smoothing { smooth, smooth_powder }
 import ./units { Rate, Share, as_rate, as_share, in_grams }
 
 // The loop, balanced with one screen in it.
@@ -22,24 +23,48 @@ pub type Verdict = recommended | too_coarse | overloads | too_coarse_and_overloa
 pub fn Verdict.is_too_coarse(self) -> Bool { self is :too_coarse | :too_coarse_and_overloads }
 pub fn Verdict.is_overloaded(self) -> Bool { self is :overloads | :too_coarse_and_overloads }
 
-// If a screen passes nothing, the loop fills up without end, and there's no outcome.
-pub data Trial { screen: Screen, outcome: Outcome?, verdict: Verdict }
+pub data Trial {
+  screen: Screen,
+  // The smooth line that the screen was sifted by, which is the one to draw.
+  line: Curve,
+  // If a screen passes nothing, the loop fills up without end, and there's no outcome.
+  outcome: Outcome?,
+  verdict: Verdict,
+}
 
 pub fn Trial.is_recommended(self) -> Bool { @verdict == :recommended }
 
 // The more that passes, the fewer times the powder is ground.
 fn Trial.passing(self) -> Chance { @outcome?.passing else 0 }
 
-// The recommended screens come first, and in each group, those with the fewest passes.
-pub fn compare(finer: Curve, screens: [Screen], job: Job) -> List<Trial> {
-  // Every screen is listed once.
-  claim is_permutation(result.map(trial => trial.screen), screens)
-  claim every trial in result { trial.is_recommended() == does_the_job(trial, job) }
-  claim every trial in result { not trial.is_recommended() or keeps_up(trial, job) }
-  claim every trial in result { bags_the_feed(trial, job) }
+// `grind` is the grinder's smooth line that the screens were tried on, which is the one to draw.
+pub data Comparison { grind: Curve, trials: List<Trial> }
 
-  trials = screens.map(screen => try_screen(finer, screen, job))
-  trials.sorted_by(trial => (not trial.is_recommended(), -trial.passing()))
+// The recommended screens come first, and in each group, those with the fewest passes.
+pub fn compare(mill: Mill) -> Comparison {
+  // Every screen is listed once.
+  claim is_permutation(result.trials.map(trial => trial.screen), mill.rack.screens)
+
+  // The figures come from the lines that are handed out, and those come from the miller's points.
+  claim result.grind == smooth_powder(mill.grind)
+  claim every trial in result.trials { trial.line == smooth(trial.screen.held) }
+  claim every trial in result.trials { is_sifted_from(trial, result.grind) }
+
+  claim every trial in result.trials { trial.is_recommended() == does_the_job(trial, mill.job) }
+  claim every trial in result.trials { not trial.is_recommended() or keeps_up(trial, mill.job) }
+  claim every trial in result.trials { bags_the_feed(trial, mill.job) }
+
+  grind = smooth_powder(mill.grind)
+  var trials = mill.rack.screens.map(screen => try_screen(grind, screen, mill.job))
+  trials.sort_by(trial => (not trial.is_recommended(), -trial.passing()))
+  Comparison { grind, trials }
+}
+
+// A screen goes without an outcome only if nothing at all passes it.
+spec fn is_sifted_from(trial: Trial, grind: Curve) -> Bool {
+  sifting = sift(grind, trial.line)
+  outcome = trial.outcome else return sifting.passing == 0
+  outcome.passing == sifting.passing and some(outcome.bag) == sifting.bag
 }
 
 spec fn does_the_job(trial: Trial, job: Job) -> Bool {
@@ -63,8 +88,9 @@ spec fn bags_the_feed(trial: Trial, job: Job) -> Bool {
 }
 
 fn try_screen(finer: Curve, screen: Screen, job: Job) -> Trial {
-  sifting = sift(finer, smooth(screen.held))
-  bag = sifting.bag else return Trial { screen, outcome: none, verdict: :blocked }
+  line = smooth(screen.held)
+  sifting = sift(finer, line)
+  bag = sifting.bag else return Trial { screen, line, outcome: none, verdict: :blocked }
   outcome = Outcome {
     passing: sifting.passing,
     flows: balance(in_grams(job.feed), sifting.passing),
@@ -76,7 +102,7 @@ fn try_screen(finer: Curve, screen: Screen, job: Job) -> Trial {
 
   is_fine = outcome.fineness >= as_share(job.target_share)
   fits_grinder = outcome.flows.ground <= in_grams(job.capacity)
-  Trial { screen, outcome, verdict: judge(is_fine, fits_grinder) }
+  Trial { screen, line, outcome, verdict: judge(is_fine, fits_grinder) }
 }
 
 table judge(is_fine: Bool, fits_grinder: Bool) -> Verdict {

@@ -1,18 +1,17 @@
-import ./helpers { curve_of }
+import ./helpers { curve_of, plain_mill }
+import ./mill { Rack }
 
-// This grinder makes four narrow sizes in equal parts, so that each screen's share is plain.
-fn grind() -> Curve {
-  curve_of([(20, 0), (30, 25), (120, 25), (130, 50), (220, 50), (230, 75), (420, 75), (430, 100)])
+// The plain mill's grinder makes four narrow sizes in equal parts, so each screen's share is plain.
+fn cutting_at(sizes: [Int], job: Job) -> List<Trial> {
+  var rack = Rack()
+  for size in sizes {
+    _ = rack.add("{size}", curve_of([(size - 1, 0), (size, 100)]))
+  }
+
+  compare(Mill { ..plain_mill(), rack, job }).trials
 }
 
-fn cutting_at(id: Int, size: Int) -> Screen {
-  Screen { id, name: "{size}", held: curve_of([(size - 1, 0), (size, 100)]) }
-}
-
-fn trials_for(job: Job) -> List<Trial> {
-  sizes = [15, 100, 500, 200, 300]
-  compare(grind(), List.filled_by(sizes.size, id => cutting_at(id, sizes[id])), job)
-}
+fn trials_for(job: Job) -> List<Trial> { cutting_at([15, 100, 500, 200, 300], job) }
 
 fn verdicts(job: Job) -> List<Text> {
   trials_for(job).map(trial => "{trial.screen.name} {trial.verdict.name}")
@@ -57,9 +56,17 @@ test "a screen that passes nothing isn't recommended, even with no target" {
 }
 
 test "screens that tie are both listed, and the first is best" {
-  trials = compare(grind(), [cutting_at(0, 310), cutting_at(1, 300)], usual)
+  trials = cutting_at([310, 300], usual)
   expect trials.map(trial => trial.screen.id) == [0, 1]
   expect best(trials)?.screen.id == 0
 }
 
-expect compare(grind(), [], usual).is_empty()
+test "a screen that passes very little still has a balance" {
+  var mill = plain_mill()
+  mill.rack.reshape(0, curve_of([(100, 99), (110, 100)]))
+  trial = compare(mill).trials[3]
+  expect (trial.screen.name, trial.verdict) == ("Silk", :overloads)
+  expect trial.outcome?.flows.ground == 400 * 60_000
+}
+
+expect cutting_at([], usual).is_empty()

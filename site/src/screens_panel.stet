@@ -2,11 +2,11 @@ import icons { Icon }
 import widgets/tabs
 import ./bench
 import ./chart { Layer }
+import ./comparison { Trial }
 import ./curve_editor { CurveEditor }
 import ./plot
 import ./screen { Screen, max_screens }
 import ./screen_dialogs { AddScreen, RenameScreen }
-import ./smoothing { smooth }
 
 pub view ScreensPanel() {
   <section class="panel screens" aria-label="The screens" tabindex="-1">
@@ -18,7 +18,7 @@ pub view ScreensPanel() {
       <Buttons/>
     </header>
     if bench.shown is some(trial) {
-      <Editor screen={trial.screen}/>
+      <Editor trial={trial}/>
     } else {
       <p class="empty">"Add a screen to close the loop."</p>
     }
@@ -49,7 +49,9 @@ view Buttons() {
   }
 }
 
-view Editor(screen: Screen) {
+view Editor(trial: Trial) {
+  screen = trial.screen
+
   <tabs.Tabs
     id="screens"
     aria-label="The screen in the loop"
@@ -67,22 +69,22 @@ view Editor(screen: Screen) {
       key={screen.id}
       part={:screen(screen.id)}
       curve={screen.held}
-      line={smooth(screen.held)}
+      line={trial.line}
       scale={:passing}
     >
-      <Backdrop shown={screen}/>
+      <Backdrop shown={trial}/>
     </CurveEditor>
   </tabs.Panel>
 }
 
-view Backdrop(shown: Screen) {
-  live heaps = plot.heaps(bench.grind, smooth(shown.held))
+view Backdrop(shown: Trial) {
+  live heaps = plot.heaps(bench.grind, shown.line)
 
   <Layer>
     <path class="heap going-around" d={@heaps.ground}/>
     <path class="heap to-the-bag" d={@heaps.passed}/>
-    for screen in bench.mill.rack.screens if screen.id != shown.id {
-      <path class="other screen-{screen.id}" d={plot.line(smooth(screen.held), :passing)}/>
+    for other in bench.trials if other.screen.id != shown.screen.id key other.screen.id {
+      <path class="other screen-{other.screen.id}" d={plot.line(other.line, :passing)}/>
     }
   </Layer>
   <ul class="legend">
