@@ -53,6 +53,12 @@ pub fn compare(mill: Mill) -> Comparison {
   claim every trial in result.trials { trial.is_recommended() == does_the_job(trial, mill.job) }
   claim every trial in result.trials { not trial.is_recommended() or keeps_up(trial, mill.job) }
   claim every trial in result.trials { bags_the_feed(trial, mill.job) }
+  claim every trial in result.trials { has_the_bags_figures(trial, mill.job) }
+  claim every trial in result.trials { gives_the_reason(trial, mill.job) }
+
+  claim every later in 0..result.trials.size {
+    every earlier in 0..later { may_precede(result.trials[earlier], result.trials[later]) }
+  }
 
   grind = smooth_powder(mill.grind)
   var trials = mill.rack.screens.map(screen => try_screen(grind, screen, mill.job))
@@ -85,6 +91,42 @@ spec fn bags_the_feed(trial: Trial, job: Job) -> Bool {
   (feed, load) = (job.feed.units * 100, outcome.flows.ground)
   outcome.flows.bagged == feed
     and (load - 1) * outcome.passing < feed * certain <= load * outcome.passing
+}
+
+// The top output is the capacity times the share that passes, rounded down to a gram.
+spec fn has_the_bags_figures(trial: Trial, job: Job) -> Bool {
+  outcome = trial.outcome else return true
+  full_load = job.capacity.units * 100
+  outcome.fineness == outcome.bag.at(job.target_size)
+    and outcome.dust == outcome.bag.at(job.dust_size)
+    and 0 <= full_load * outcome.passing - outcome.top_output * certain < certain
+}
+
+// The verdict names each limit that the screen's own figures miss, and no other.
+spec fn gives_the_reason(trial: Trial, job: Job) -> Bool {
+  outcome = trial.outcome else return trial.verdict == :blocked
+  is_coarse = outcome.fineness < job.target_share.units * 100
+  is_heavy = outcome.flows.ground > job.capacity.units * 100
+  is_named = match trial.verdict {
+    :recommended => not is_coarse and not is_heavy
+    :too_coarse => is_coarse and not is_heavy
+    :overloads => is_heavy and not is_coarse
+    :too_coarse_and_overloads => is_coarse and is_heavy
+    :blocked => false
+  }
+
+  // The page marks the figures that miss by these two.
+  is_named
+    and trial.verdict.is_too_coarse() == is_coarse
+    and trial.verdict.is_overloaded() == is_heavy
+}
+
+spec fn may_precede(earlier: Trial, later: Trial) -> Bool {
+  if (earlier.verdict == :recommended) != (later.verdict == :recommended) {
+    return earlier.verdict == :recommended
+  }
+
+  (earlier.outcome?.passing else 0) >= (later.outcome?.passing else 0)
 }
 
 fn try_screen(finer: Curve, screen: Screen, job: Job) -> Trial {
@@ -122,6 +164,13 @@ pub fn best(trials: [Trial]) -> Trial? {
   }
 
   trials.filter(trial => trial.is_recommended()).min_by(trial => -trial.passing())
+}
+
+// The page opens with the first screen in the loop, so that has to be the one that it advises.
+pub proof fn the_best_is_listed_first(mill: Mill) {
+  claim if compare(mill) returns compared {
+    if best(compared.trials) is some(chosen) { chosen == compared.trials[0] }
+  }
 }
 
 // Of the screens that only overload the grinder, the one that can be fed fastest, and that feed.
