@@ -175,8 +175,76 @@ pub proof fn the_best_is_listed_first(mill: Mill) {
 
 // Of the screens that only overload the grinder, the one that can be fed fastest, and that feed.
 pub fn slower_feed(trials: [Trial]) -> (Trial, Rate)? {
-  trial = try trials.filter(it => it.verdict == :overloads).min_by(it => -it.passing())
+  trial = try least_overloading(trials)
   outcome = try trial.outcome
   if outcome.top_output < 100 { return none }
   (trial, as_rate(outcome.top_output))
+}
+
+fn least_overloading(trials: [Trial]) -> Trial? {
+  claim (result is none) == every trial in trials { trial.verdict != :overloads }
+  claim if result is some(chosen) {
+    trials.has(chosen) and chosen.verdict == :overloads and every other in trials {
+      other.verdict != :overloads or other.passing() <= chosen.passing()
+    }
+  }
+
+  trials.filter(trial => trial.verdict == :overloads).min_by(trial => -trial.passing())
+}
+
+fn fed_at(mill: Mill, feed: Rate) -> Mill { Mill { ..mill, job: Job { ..mill.job, feed } } }
+
+// The feed that's offered is slower, and with it, the screen that was named is recommended.
+pub proof fn the_slower_feed_works(mill: Mill) {
+  claim if compare(mill) returns now and slower_feed(now.trials) is some((named, feed)) {
+    feed < mill.job.feed
+      and if compare(fed_at(mill, feed)) returns slowed {
+        any trial in slowed.trials { trial.screen == named.screen and trial.is_recommended() }
+      }
+  }
+
+  if compare(mill) returns now and slower_feed(now.trials) is some((named, feed)) {
+    prove now.trials.has(named) and named.verdict == :overloads
+    prove feed < mill.job.feed
+    if compare(fed_at(mill, feed)) returns slowed {
+      again = same_screen(now.trials, slowed.trials, mill.rack.screens, named)
+      prove again.line == named.line
+      prove again.passing() == named.passing()
+      prove again.outcome?.fineness == named.outcome?.fineness
+      prove feed.units * certain <= mill.job.capacity.units * named.passing()
+      prove again.is_recommended()
+    }
+  }
+}
+
+// If no screen does the job, but one would at some other feed, at least that feed is offered.
+pub proof fn no_feed_is_overlooked(mill: Mill, feed: Rate) {
+  claim if compare(mill) returns now and compare(fed_at(mill, feed)) returns other {
+    if best(now.trials) is none and best(other.trials) is not none {
+      slower_feed(now.trials) is some((_, offered)) and offered >= feed
+    }
+  }
+
+  if compare(mill) returns now and compare(fed_at(mill, feed)) returns other {
+    if best(now.trials) is none and best(other.trials) is some(chosen) {
+      refused = same_screen(other.trials, now.trials, mill.rack.screens, chosen)
+      prove refused.line == chosen.line
+      prove refused.passing() == chosen.passing()
+      prove refused.verdict == :overloads
+      named = least_overloading(now.trials) else refused
+      prove named.passing() >= chosen.passing()
+      prove (named.outcome?.top_output else 0) >= feed.units * 100
+    }
+  }
+}
+
+// Finds a screen from one comparison in another of the same screens.
+spec fn same_screen(these: [Trial], those: [Trial], screens: [Screen], trial: Trial) -> Trial {
+  require is_permutation(these.map(it => it.screen), screens) and these.has(trial)
+  require is_permutation(those.map(it => it.screen), screens)
+  claim those.has(result) and result.screen == trial.screen
+
+  prove those.map(it => it.screen).has(trial.screen)
+
+  those.first_where(it => it.screen == trial.screen) else trial
 }

@@ -55,6 +55,18 @@ test "a screen that passes nothing isn't recommended, even with no target" {
   expect verdicts(Job { ..usual, target_share: 0.0 }).has("15 blocked")
 }
 
+test "the slower feed is the most that any fine screen can take, rounded down to a tenth" {
+  (trial, feed) = slower_feed(trials_for(Job { ..usual, capacity: 70.1 })) else panic("one is fine")
+  expect (trial.screen.name, feed) == ("300", 52.5)
+  expect verdicts(Job { ..usual, capacity: 70.1, feed: 52.5 }).has("300 recommended")
+  expect verdicts(Job { ..usual, capacity: 70.1, feed: 52.6 }).has("300 overloads")
+}
+
+test "the least feed that can be set is still offered" {
+  expect slower_feed(cutting_at([200], Job { ..usual, capacity: 0.2 }))?.1 == 0.1
+  expect slower_feed(cutting_at([200], Job { ..usual, capacity: 0.1 })) is none
+}
+
 test "screens that tie are both listed, and the first is best" {
   trials = cutting_at([310, 300], usual)
   expect trials.map(trial => trial.screen.id) == [0, 1]
