@@ -29,7 +29,7 @@ pub fn sift(finer: Curve, held: Curve) -> Sifting {
   Sifting { passing, bag: Curve(points) }
 }
 
-// Cuts the sizes into bands at every point of both curves, and adds up what passes in each.
+// Cuts the sizes into bands in which both curves are straight, and adds up what passes in each.
 fn tally_bands(finer: Curve, held: Curve) -> List<Tally> {
   claim result.size >= 1
   claim every later in 0..result.size {
@@ -38,21 +38,49 @@ fn tally_bands(finer: Curve, held: Curve) -> List<Tally> {
     }
   }
 
-  var low: Microns = smallest
-  var passed = finer.at(low) * (whole - held.at(low))
-  var tallies: List<Tally> = [Tally { size: low, passed }]
-  while low < largest {
-    // No more can have passed than the grinder makes below this size.
-    invariant 0 <= passed <= finer.at(low) * whole
-    invariant every tally in tallies { tally.size <= low and tally.passed <= passed }
+  var low = edge_at(finer, held, smallest)
+  var passed = low.finer * (whole - low.held)
+  var tallies: List<Tally> = [Tally { size: low.size, passed }]
+  while low.size < largest {
+    invariant low == edge_at(finer, held, low.size)
 
-    high = min(finer.size_after(low), held.size_after(low))
-    share = finer.share_between(low, high)
-    chance = whole - (held.at(low) + held.at(high)) / 2
-    passed += share * chance
-    tallies.push(Tally { size: high, passed })
+    // No more can have passed than the grinder makes below this size.
+    invariant 0 <= passed <= low.finer * whole
+    invariant every tally in tallies { tally.size <= low.size and tally.passed <= passed }
+
+    high = next_edge(finer, held, low)
+    chance = whole - (low.held + high.held) / 2
+    passed += (high.finer - low.finer) * chance
+    tallies.push(Tally { size: high.size, passed })
     low = high
   }
 
   tallies
+}
+
+// Where one band ends and the next begins, with the share of each curve there.
+data Edge { size: Microns, finer: Share, held: Share }
+
+fn edge_at(finer: Curve, held: Curve, size: Microns) -> Edge {
+  Edge { size, finer: finer.at(size), held: held.at(size) }
+}
+
+// The bag's curve is straight across a band, though more gets through at the band's fine end. The
+// bend that this leaves out grows with the rise of both curves, and this is the most that's
+// allowed.
+const most_bend = 20 * whole
+
+fn bend(low: Edge, high: Edge) -> Int { (high.finer - low.finer) * (high.held - low.held) }
+
+// A band ends at the next point of either curve, or sooner where both are steep.
+fn next_edge(finer: Curve, held: Curve, low: Edge) -> Edge {
+  require low.size < largest
+  claim result.size > low.size and result == edge_at(finer, held, result.size)
+
+  var high = edge_at(finer, held, min(finer.size_after(low.size), held.size_after(low.size)))
+  while high.size > low.size + 1 and bend(low, high) > most_bend {
+    high = edge_at(finer, held, (low.size + high.size) / 2)
+  }
+
+  high
 }
