@@ -56,7 +56,13 @@ pub fn Curve.count_up_to(self, size: Microns) -> Size {
 
 // The size of the next point, or the largest size if there are no more.
 pub fn Curve.size_after(self, size: Microns) -> Microns {
+  claim (result > size or size == largest) and @is_straight(size, result)
+
   @points.get(@count_up_to(size))?.size else largest
+}
+
+pub spec fn Curve.is_straight(self, low: Int, high: Int) -> Bool {
+  every point in @points { point.size <= low or point.size >= high }
 }
 
 pub fn Curve.share_between(self, low: Microns, high: Microns) -> Share {
@@ -73,6 +79,69 @@ pub proof fn never_falls(curve: Curve, small: Microns, large: Microns) {
 pub proof fn meets_its_points(curve: Curve, index: Size) {
   require index < curve.points.size
   claim curve.at(curve.points[index].size) == curve.points[index].share
+}
+
+pub proof fn is_level_beyond_its_ends(curve: Curve, size: Microns) {
+  spec first = curve.points[0]
+  spec last = curve.points[curve.points.size - 1]
+  claim if size <= first.size { curve.at(size) == first.share }
+  claim if size >= last.size { curve.at(size) == last.share }
+}
+
+// Where it has no points, a curve is a straight line, to within a thousandth of a percent.
+pub proof fn follows_its_chord(curve: Curve, low: Microns, size: Microns, high: Microns) {
+  require low <= size <= high and low < high and curve.is_straight(low, high)
+
+  spec (risen, rise) = (curve.at(size) - curve.at(low), curve.at(high) - curve.at(low))
+  claim (risen * (high - low) - rise * (size - low)).abs() <= high - low
+
+  next = curve.count_up_to(low)
+  if 0 < next < curve.points.size {
+    (start, end) = (curve.points[next - 1], curve.points[next])
+    is_on_the_segment(curve, next, low)
+    is_on_the_segment(curve, next, size)
+    is_on_the_segment(curve, next, high)
+    (width, slope) = (end.size - start.size, end.share - start.share)
+    at_low = slope * (low - start.size) - width * (curve.at(low) - start.share)
+    at_size = slope * (size - start.size) - width * (curve.at(size) - start.share)
+    at_high = slope * (high - start.size) - width * (curve.at(high) - start.share)
+    off = risen * (high - low) - rise * (size - low)
+    prove width * off == (high - size) * at_low + (size - low) * at_high - (high - low) * at_size
+    prove 0 <= (high - size) * at_low <= (high - size) * width
+    prove 0 <= (size - low) * at_high <= (size - low) * width
+    prove 0 <= (high - low) * at_size <= (high - low) * width
+    prove -width * (high - low) <= width * off <= width * (high - low)
+  } else {
+    prove curve.at(size) == curve.at(low) and curve.at(high) == curve.at(low)
+  }
+}
+
+proof fn is_on_the_segment(curve: Curve, next: Int, size: Microns) {
+  require 0 < next < curve.points.size
+
+  spec (start, end) = (curve.points[next - 1], curve.points[next])
+
+  require start.size <= size <= end.size
+
+  spec width = end.size - start.size
+  claim 0
+    <= (end.share - start.share) * (size - start.size) - width * (curve.at(size) - start.share)
+    < width
+
+  if size == end.size {
+    meets_its_points(curve, next)
+  } else {
+    prove curve.count_up_to(size) == next
+  }
+}
+
+// Shares are rounded down, so a curve that's short of everything stays so until its next point.
+pub proof fn fills_only_at_a_point(curve: Curve, low: Microns, size: Microns) {
+  require low <= size and curve.is_straight(low, size + 1)
+  claim (curve.at(size) == whole) == (curve.at(low) == whole)
+
+  never_falls(curve, low, size)
+  prove curve.count_up_to(size) == curve.count_up_to(low)
 }
 
 // Sideways, a point stops short of its neighbors. Up and down, it pushes along any in its way.
