@@ -2,6 +2,8 @@
 import ./curve { Curve, Point }
 import ./units { Microns, Share, largest, smallest, whole }
 
+part proofs/sifting
+
 pub const certain = whole * whole
 
 // A share of the powder times its chance of passing. It's never rounded.
@@ -17,7 +19,35 @@ pub data Sifting {
 // How much of the grinder's output is finer than a size, and goes through.
 data Tally { size: Microns, passed: Chance }
 
+// The model that `sift` is held to. Of what's ground in each micrometer of size, the screen returns
+// the average of its chances at the two ends. This is twice the total up to a size, to keep it
+// whole.
+spec fn twice_returned(finer: Curve, held: Curve, size: Microns) -> Int {
+  if size == smallest { return 2 * finer.at(size) * held.at(size) }
+  ground = finer.at(size) - finer.at(size - 1)
+  twice_returned(finer, held, size - 1) + ground * (held.at(size - 1) + held.at(size))
+}
+
+// Up to this size, wherever the grinder has made any powder, the screen is sure to hold it back.
+spec fn holds_all(finer: Curve, held: Curve, top: Microns) -> Bool {
+  every size in smallest..=top {
+    finer.at(size) == 0 or held.at(max(size - 1, smallest)) == whole
+  }
+}
+
+// What's bagged and what's returned under a size make up what was ground under it, to within
+// `slack`.
+spec fn adds_up(finer: Curve, held: Curve, size: Microns, bagged: Int, slack: Share) -> Bool {
+  returned = twice_returned(finer, held, size) / 2
+  (bagged + returned - finer.at(size) * whole).abs() <= slack * whole
+}
+
 pub fn sift(finer: Curve, held: Curve) -> Sifting {
+  claim (result.passing == 0) == holds_all(finer, held, largest)
+
+  // The share that passes is right to within 0.004% of what's ground.
+  claim adds_up(finer, held, largest, result.passing, 4)
+
   claim (result.bag is none) == (result.passing == 0)
   claim if result.bag is some(bag) { bag.at(largest) == whole }
 
@@ -31,7 +61,10 @@ pub fn sift(finer: Curve, held: Curve) -> Sifting {
 
 // Cuts the sizes into bands in which both curves are straight, and adds up what passes in each.
 fn tally_bands(finer: Curve, held: Curve) -> List<Tally> {
-  claim result.size >= 1
+  claim result.size >= 1 and result[0].size == smallest and result[result.size - 1].size == largest
+  claim every tally in result { is_near(finer, held, tally) }
+  claim every at in 1..result.size { follows(finer, held, result[at - 1], result[at]) }
+  claim (result[result.size - 1].passed == 0) == holds_all(finer, held, largest)
   claim every later in 0..result.size {
     every earlier in 0..later {
       result[earlier].size < result[later].size and result[earlier].passed <= result[later].passed
@@ -47,10 +80,22 @@ fn tally_bands(finer: Curve, held: Curve) -> List<Tally> {
     // No more can have passed than the grinder makes below this size.
     invariant 0 <= passed <= low.finer * whole
     invariant every tally in tallies { tally.size <= low.size and tally.passed <= passed }
+    invariant tallies.size >= 1 and tallies[0].size == smallest
+    invariant tallies[tallies.size - 1] == Tally { size: low.size, passed }
+    invariant every tally in tallies { is_near(finer, held, tally) }
+    invariant every at in 1..tallies.size { follows(finer, held, tallies[at - 1], tallies[at]) }
+    invariant (passed == 0) == holds_all(finer, held, low.size)
 
     high = next_edge(finer, held, low)
+    proof curve.never_falls(finer, low.size, high.size)
     chance = whole - (low.held + high.held) / 2
     passed += (high.finer - low.finer) * chance
+    proof stays_near(finer, held, tallies[tallies.size - 1], Tally { size: high.size, passed })
+    proof is_exact_about_nothing(finer, held, tallies[tallies.size - 1], Tally {
+      size: high.size,
+      passed,
+    })
+
     tallies.push(Tally { size: high.size, passed })
     low = high
   }
@@ -74,8 +119,8 @@ fn bend(low: Edge, high: Edge) -> Int { (high.finer - low.finer) * (high.held - 
 
 // A band ends at the next point of either curve, or sooner where both are steep.
 fn next_edge(finer: Curve, held: Curve, low: Edge) -> Edge {
-  require low.size < largest
-  claim result.size > low.size and result == edge_at(finer, held, result.size)
+  proved require low.size < largest and low == edge_at(finer, held, low.size)
+  claim is_band(finer, held, low.size, result.size) and result == edge_at(finer, held, result.size)
 
   var high = edge_at(finer, held, min(finer.size_after(low.size), held.size_after(low.size)))
   while high.size > low.size + 1 and bend(low, high) > most_bend {
