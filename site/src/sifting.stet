@@ -48,6 +48,13 @@ pub fn sift(finer: Curve, held: Curve) -> Sifting {
   // The share that passes is right to within 0.004% of what's ground.
   claim adds_up(finer, held, largest, result.passing, 4)
 
+  // At each size, the bag and the return add up to what was ground, to within 0.02% of it all.
+  claim if result.bag is some(bag) {
+    every size: Microns {
+      adds_up(finer, held, size, bag.at(size) * result.passing / whole, 20)
+    }
+  }
+
   claim (result.bag is none) == (result.passing == 0)
   claim if result.bag is some(bag) { bag.at(largest) == whole }
 
@@ -56,7 +63,15 @@ pub fn sift(finer: Curve, held: Curve) -> Sifting {
   if passing == 0 { return Sifting { passing, bag: none } }
 
   points = tallies.map(tally => Point { size: tally.size, share: tally.passed * whole / passing })
-  Sifting { passing, bag: Curve(points) }
+  bag = Curve(points)
+  prove is_scaled_from(bag, tallies, passing)
+  prove every size: Microns {
+    adds_up(finer, held, size, bag.at(size) * passing / whole, 20)
+  } by {
+    bag_adds_up(finer, held, tallies, bag, passing, size)
+  }
+
+  Sifting { passing, bag }
 }
 
 // Cuts the sizes into bands in which both curves are straight, and adds up what passes in each.

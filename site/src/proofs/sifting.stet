@@ -152,3 +152,116 @@ proof fn is_exact_about_nothing(finer: Curve, held: Curve, low: Tally, high: Tal
     == (finer.at(high.size) == finer.at(low.size) or held.at(low.size) == whole)
   prove high.passed >= low.passed
 }
+
+spec fn is_scaled_from(bag: Curve, tallies: [Tally], passing: Chance) -> Bool {
+  passing > 0 and bag.points.size == tallies.size and every at, tally in tallies {
+    bag.points[at].size == tally.size and bag.points[at].share == tally.passed * whole / passing
+  }
+}
+
+proof fn bag_adds_up(
+  finer: Curve,
+  held: Curve,
+  tallies: [Tally],
+  bag: Curve,
+  passing: Chance,
+  size: Microns,
+) {
+  require is_scaled_from(bag, tallies, passing)
+  require tallies[0].size == smallest
+    and tallies[tallies.size - 1] == Tally { size: largest, passed: passing }
+  require every tally in tallies { is_near(finer, held, tally) }
+  require every at in 1..tallies.size { follows(finer, held, tallies[at - 1], tallies[at]) }
+  claim adds_up(finer, held, size, bag.at(size) * passing / whole, 20)
+
+  next = bag.count_up_to(size)
+  if next == tallies.size {
+    prove size == largest and bag.at(size) == whole
+    prove is_near(finer, held, tallies[next - 1])
+    return
+  }
+
+  (low, high) = (tallies[next - 1], tallies[next])
+  prove low.size <= size < high.size
+  prove follows(finer, held, low, high)
+  (width, gone) = (high.size - low.size, size - low.size)
+  (risen, rise) = (finer.at(size) - finer.at(low.size), finer.at(high.size) - finer.at(low.size))
+  chance = whole - (held.at(low.size) + held.at(high.size)) / 2
+  (start, end) = (low.passed * whole / passing, high.passed * whole / passing)
+  curve.never_falls(finer, low.size, high.size)
+  curve.follows_its_chord(finer, low.size, size, high.size)
+  prove start <= end and bag.at(size) == start + (end - start) * gone / width
+  scales_back(low.passed, high.passed, passing, gone, width, bag.at(size))
+  follows_the_grind(low.passed, chance, risen, rise, gone, width, bag.at(size) * passing)
+  return_in_band(finer, held, low, high, size)
+}
+
+// A share on the bag's line, times all that passes, is on the line between the two tallies.
+proof fn scales_back(low: Int, high: Int, passing: Chance, gone: Int, width: Int, share: Int) {
+  require passing > 0 and 0 <= low <= high and 0 <= gone < width
+
+  spec (start, end) = (low * whole / passing, high * whole / passing)
+
+  require start <= end and share == start + (end - start) * gone / width
+
+  claim 0
+    <= whole * (low * width + (high - low) * gone) - share * passing * width
+    <= 2 * certain * width
+
+  (at_start, at_end) = (low * whole - start * passing, high * whole - end * passing)
+  between = (end - start) * gone - (share - start) * width
+  prove 0 <= at_start < passing and 0 <= at_end < passing and 0 <= between < width
+  prove whole * (low * width + (high - low) * gone) - share * passing * width
+    == at_start * (width - gone) + at_end * gone + between * passing
+  prove 0 <= at_start * (width - gone) <= certain * (width - gone)
+  prove 0 <= at_end * gone <= certain * gone
+  prove 0 <= between * passing <= width * certain
+}
+
+proof fn follows_the_grind(
+  low: Int,
+  chance: Share,
+  risen: Int,
+  rise: Int,
+  gone: Int,
+  width: Int,
+  scaled: Int,
+) {
+  require width > 0 and (risen * width - rise * gone).abs() <= width
+  require 0 <= whole * (low * width + rise * chance * gone) - scaled * width <= 2 * certain * width
+  claim (scaled - whole * (low + risen * chance)).abs() <= 3 * certain
+
+  prove -width * whole <= (risen * width - rise * gone) * chance <= width * whole
+  prove -3 * certain * width
+    <= (scaled - whole * (low + risen * chance)) * width
+    <= 3 * certain * width
+}
+
+// Part of the way through a band, its one chance misses the model by the rounding and half the
+// bend.
+proof fn return_in_band(finer: Curve, held: Curve, low: Tally, high: Tally, size: Microns) {
+  require is_near(finer, held, low) and follows(finer, held, low, high)
+  require low.size <= size < high.size
+
+  spec risen = finer.at(size) - finer.at(low.size)
+  spec chance = whole - (held.at(low.size) + held.at(high.size)) / 2
+  claim (
+    2 * (low.passed + risen * chance)
+      + twice_returned(finer, held, size)
+      - 2 * finer.at(size) * whole
+  ).abs() <= 7 * whole + most_bend
+
+  excess_is_small(finer, held, low.size, size, high.size)
+  curve.never_falls(finer, low.size, size)
+  curve.never_falls(finer, size, high.size)
+  curve.never_falls(held, low.size, size)
+  curve.never_falls(held, size, high.size)
+  sum = held.at(low.size) + held.at(high.size)
+  prove 0 <= risen * sum - 2 * risen * (sum / 2) <= risen
+  if size > low.size {
+    prove 0
+      <= risen * (held.at(high.size) - held.at(size))
+      <= risen * (held.at(high.size) - held.at(low.size))
+    prove risen * (held.at(high.size) - held.at(low.size)) <= most_bend
+  }
+}
