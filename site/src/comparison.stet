@@ -42,6 +42,9 @@ pub data Comparison { grind: Curve, trials: List<Trial> }
 
 // The recommended screens come first, and in each group, those with the fewest passes.
 pub fn compare(mill: Mill) -> Comparison {
+  claim never panics
+  claim terminates
+
   // Every screen is listed once.
   claim is_permutation(result.trials.map(trial => trial.screen), mill.rack.screens)
 

@@ -59,6 +59,10 @@ pub fn SieveTest.measured(self) -> Curve {
 
 // The test can't say how coarse the top sieve's catch is, so this guesses up to twice its opening.
 pub fn SieveTest.grind(self) -> Curve {
+  claim never panics
+  claim result.points[..@sieves.size] == @measured().points
+  claim result.at(largest) == whole
+
   var points = @measured().points
   top = points[points.size - 1]
   if top.share < whole {

@@ -1,6 +1,6 @@
 // People shape a curve by a few points. This fills in the smooth line through them, which is both
 // what the page draws and what it balances.
-import ./curve { Curve, Point }
+import ./curve { Curve, Point, is_rising }
 import ./units { largest, smallest, whole }
 
 // The points that are filled in are no more than about 3% apart in size.
@@ -10,12 +10,21 @@ const fewest_steps = 8
 // Floating point proposes each share, and it's kept between its neighbors whatever is proposed.
 pub fn smooth(curve: Curve) -> Curve {
   claim every point in curve.points { result.points.has(point) }
+  claim result.points.first() == curve.points.first()
+    and result.points.last() == curve.points.last()
 
   given = curve.points
   var points: List<Point> = [given[0]]
   for index in 1..given.size {
+    invariant points.size >= 1 and is_rising(points)
+    invariant points[0] == given[0] and points[points.size - 1] == given[index - 1]
+
     end = given[index]
     for proposed in cubic_before(given, index) {
+      invariant points.size >= 1 and is_rising(points) and points[0] == given[0]
+      invariant points[points.size - 1].size < end.size
+        and points[points.size - 1].share <= end.share
+
       last = points[points.size - 1]
       if last.size < proposed.size < end.size {
         points.push(Point { ..proposed, share: proposed.share.clamp(last.share, end.share) })
@@ -31,6 +40,8 @@ pub fn smooth(curve: Curve) -> Curve {
 // A powder has nothing under the smallest size or over the largest, unless its points say so.
 pub fn smooth_powder(curve: Curve) -> Curve {
   claim every point in curve.points { result.points.has(point) }
+  claim curve.points[0].size == smallest or result.at(smallest) == 0
+  claim curve.points.last()?.size == largest or result.at(largest) == whole
 
   var points = curve.points
   if points[0].size > smallest { points.insert(0, Point { size: smallest, share: 0 }) }
@@ -40,6 +51,8 @@ pub fn smooth_powder(curve: Curve) -> Curve {
 
 // Points along a Hermite cubic, on a log scale of size, in the gap before the one at this index.
 fn cubic_before(points: [Point], index: Int) -> List<Point> {
+  require 0 < index < points.size
+
   (start, end) = (points[index - 1], points[index])
   width = log_gap(start, end)
   (start_rise, end_rise) = (slope_at(points, index - 1) * width, slope_at(points, index) * width)
@@ -58,6 +71,8 @@ fn cubic_before(points: [Point], index: Int) -> List<Point> {
 
 // This is Fritsch and Butland's weighted harmonic mean, with which the cubic never overshoots.
 fn slope_at(points: [Point], index: Int) -> F64 {
+  require 0 <= index < points.size
+
   if index == 0 or index == points.size - 1 { return 0.0 }
   (before, here, after) = (points[index - 1], points[index], points[index + 1])
   if before.share == here.share or here.share == after.share { return 0.0 }
