@@ -44,8 +44,12 @@ pub fn Rack.has_name(self, name: Str) -> Bool { @screens.any(screen => screen.na
 
 // A name that's taken gets a number after it. This returns none if the rack is full.
 pub fn Rack.add(edit self, name: Str, held: Curve) -> ScreenId? {
+  claim (result is none) == every id in 0..max_screens { (old self).find(id) is not none }
   claim if result is none { identical(self, old self) }
   claim every screen in old @screens { @screens.has(screen) }
+  claim if result is some(id) {
+    @screens.size == old @screens.size + 1 and @find(id)?.held == held
+  }
 
   id = try @free_id()
   var free_name: Text = name, number = 1
@@ -66,11 +70,19 @@ fn Rack.free_id(self) -> ScreenId? {
   none
 }
 
-pub fn Rack.remove(edit self, id: ScreenId) { @screens.retain(screen => screen.id != id) }
+pub fn Rack.remove(edit self, id: ScreenId) {
+  claim @find(id) is none
+  claim every screen in old @screens { screen.id == id or @screens.has(screen) }
+
+  @screens.retain(screen => screen.id != id)
+}
 
 // This returns false, and changes nothing, if the name is blank or is another screen's.
 pub fn Rack.rename(edit self, id: ScreenId, name: Str) -> Bool {
   claim result or identical(self, old self)
+  claim if result {
+    @screens == (old @screens).map(it => if it.id == id { Screen { ..it, name } } else { it })
+  }
 
   if name.is_blank() or @screens.any(other => other.id != id and other.name == name) {
     return false
@@ -82,6 +94,8 @@ pub fn Rack.rename(edit self, id: ScreenId, name: Str) -> Bool {
 }
 
 pub fn Rack.reshape(edit self, id: ScreenId, held: Curve) {
+  claim @screens == (old @screens).map(it => if it.id == id { Screen { ..it, held } } else { it })
+
   index = @screens.find_where(screen => screen.id == id) else return
   @screens[index].held = held
 }
