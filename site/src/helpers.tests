@@ -44,6 +44,14 @@ pub fn plain_mill() -> Mill {
   Mill { ..example_mill(), grind, rack, job }
 }
 
+// Here Steel misses both limits by a hair. It bags 66.67% under the target's size, and loads the
+// grinder with 80.13 kg/h, which leaves it a top output of 60.08 kg/h.
+pub fn near_miss_mill() -> Mill {
+  var mill = plain_mill()
+  mill.job = Job { ..mill.job, feed: 60.1, capacity: 80.1, target_share: 66.7, target_size: 150 }
+  mill
+}
+
 pub fn open_mill(mill: Mill) -> BrowserTab {
   tab = open_tab("/")
   tab.store(:local, "mill", json.encode(mill))

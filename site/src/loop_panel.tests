@@ -1,5 +1,5 @@
 import test_tabs { BrowserTab, css }
-import ./helpers { curve_of, open_mill, plain_mill }
+import ./helpers { curve_of, near_miss_mill, open_mill, plain_mill }
 
 with test_tabs
 
@@ -34,6 +34,15 @@ test "a coarse screen returns nothing, and misses the target" {
   tab.click("Put Punched in the loop")
   expect stream_widths(tab) == [30.0, 30.0, 0.0, 30.0]
   expect tab.texts(css(".loop .missed")) == ["75.0% fine"]
+}
+
+test "a near miss is rounded to the safe side, and the weights that are shown still add up" {
+  tab = open_mill(near_miss_mill())
+  tab.click("Put Steel in the loop")
+  expect tab.texts(css(".stations dt + dd")) == ["60.1 kg/h", "80.2 kg/h", "75.0%", "60.1 kg/h"]
+  expect tab.texts(css(".returning strong")) == ["20.1 kg/h"]
+  expect tab.texts(css(".loop dd.missed")) == ["66.6% fine"]
+  expect tab.is_visible("The grinder can't carry this balance. It can bag 60.0 kg/h at most.")
 }
 
 test "the bag is split by how often it was ground" {

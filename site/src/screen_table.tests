@@ -1,5 +1,7 @@
 import test_tabs { css }
-import ./helpers { column_of, curve_of, enter, open_mill, plain_mill }
+import ./example { example_mill }
+import ./helpers { column_of, curve_of, enter, near_miss_mill, open_mill, plain_mill }
+import ./mill { Mill }
 
 with test_tabs
 
@@ -14,6 +16,45 @@ test "each screen is listed once, with the figures worked out by hand" {
   expect column_of(tab, 7) == ["1.33", "2.00", "1.00", "4.00"]
   expect column_of(tab, 8) == ["87.1%", "81.8%", "90.0%", "69.2%"]
   expect tab.texts(css(".comparison .missed")) == ["75.0%", "240.0 kg/h"]
+  expect tab.texts(css(".comparison .success")) == ["Recommended", "Recommended"]
+}
+
+test "a screen that misses both limits by a hair is seen to miss them" {
+  tab = open_mill(near_miss_mill())
+  expect List.filled_by(6, column => column_of(tab, column + 1)[1])
+    == ["Steel", "Too coarse, and overloads", "66.6%", "33.3%", "60.0 kg/h", "80.2 kg/h"]
+  expect tab.texts(css(".comparison tbody tr:nth-child(2) .missed")) == ["66.6%", "80.2 kg/h"]
+  expect tab.count(css(".comparison .success")) == 0
+}
+
+// Reads "1,180.1 kg/h" or "93.3%" as a count of tenths.
+fn tenths_in(cell: Str) -> Int {
+  digits = cell.bytes.filter(byte => byte.is_digit())
+  digits.utf8()?.to_int() else panic("{cell} is a figure")
+}
+
+test "whatever the job, each verdict and the advice follow from the figures that are shown" (
+  job: Job,
+) {
+  tab = open_mill(Mill { ..example_mill(), job })
+  names = column_of(tab, 1)
+  expect names.sorted() == ["30 mesh", "40 mesh", "50 mesh", "60 mesh", "80 mesh"]
+
+  var will_do = List<Text>()
+  for row, verdict in column_of(tab, 2) {
+    is_fine = tenths_in(column_of(tab, 3)[row]) >= job.target_share.units
+    fits = tenths_in(column_of(tab, 6)[row]) <= job.capacity.units
+    expect (tenths_in(column_of(tab, 5)[row]) >= job.feed.units) == fits
+    expect (verdict == "Recommended") == (is_fine and fits)
+    expect verdict.contains("Too coarse") == not is_fine
+    expect verdict.contains("verloads") == not fits
+    if is_fine and fits { will_do.push(names[row]) }
+  }
+
+  // The lower a mesh's number, the more it passes.
+  advice = if will_do.min() is some(name) { "Use {name}." } else { "No screen does this job." }
+  expect tab.texts(css(".advice strong")) == [advice]
+  expect tab.count(css(".advice.is-good")) == min(will_do.size, 1)
 }
 
 test "each field of the job changes the comparison, and is kept" {
