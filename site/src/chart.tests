@@ -1,5 +1,8 @@
-import test_tabs { BoundingBox, BrowserTab, css }
+import test_tabs { BoundingBox, BrowserTab, css, open_tab }
+import ./example { example_mill }
 import ./helpers { open_mill, plain_mill }
+import ./plot
+import ./smoothing { smooth, smooth_powder }
 
 with test_tabs
 
@@ -49,4 +52,15 @@ test "the heap that's bagged is all that's ground only if the screen passes ever
   tab.click("Put {name} in the loop")
   bagged = tab.attribute(css(".heap.to-the-bag"), "d")
   expect (bagged == tab.attribute(css(".heap.going-around"), "d")) == passes_all
+}
+
+test "the shading under the grinder's line and the heaps follow the smooth lines" {
+  tab = open_tab("/")
+  line = tab.attribute(css(".grinder .line"), "d") else panic("the grinder's line is drawn")
+  expect tab.attribute(css(".grinder .area"), "d") == "{line} 100,100 0,100"
+
+  mill = example_mill()
+  heaps = plot.heaps(smooth_powder(mill.grind), smooth(mill.rack.screens[1].held))
+  expect tab.attribute(css(".heap.going-around"), "d") == heaps.ground
+  expect tab.attribute(css(".heap.to-the-bag"), "d") == heaps.passed
 }

@@ -25,6 +25,12 @@ test "there's no bag if the screen is finer than all of the powder" {
   expect sift(even_grind(), curve_of([(50, 0), (100, 100)])) == Sifting { passing: 0, bag: none }
 }
 
+test "powder under the smallest size is sifted as that size, and any over the largest is returned" {
+  sifting = sift(curve_of([(10, 20), (5000, 60)]), curve_of([(300, 50)]))
+  expect sifting.passing == certain * 30 / 100
+  expect sifting.bag?.at(10) == 33_333
+}
+
 test "the bands agree with sifting one micrometer at a time" (a: List<Point>, b: List<Point>) {
   (finer, held) = (dragged_through(a), dragged_through(b))
   var expected = finer.at(10) * (whole - held.at(10))
