@@ -60,6 +60,7 @@ pub fn sift(finer: Curve, held: Curve) -> Sifting {
 
   tallies = tally_bands(finer, held)
   passing = tallies[tallies.size - 1].passed
+  proof passing_adds_up(finer, held, tallies[tallies.size - 1])
   if passing == 0 { return Sifting { passing, bag: none } }
 
   points = tallies.map(tally => Point { size: tally.size, share: tally.passed * whole / passing })

@@ -130,6 +130,11 @@ proof fn stays_near(finer: Curve, held: Curve, low: Tally, high: Tally) {
   prove 0 <= rise * sum - 2 * rise * (sum / 2) <= rise
 }
 
+proof fn passing_adds_up(finer: Curve, held: Curve, last: Tally) {
+  require last.size == largest and is_near(finer, held, last)
+  claim adds_up(finer, held, largest, last.passed, 4)
+}
+
 // The sums in a band are zero only where the screen holds back all that's ground there.
 proof fn is_exact_about_nothing(finer: Curve, held: Curve, low: Tally, high: Tally) {
   require follows(finer, held, low, high)
