@@ -214,7 +214,6 @@ pub proof fn the_slower_feed_works(mill: Mill) {
       prove again.line == named.line
       prove again.passing() == named.passing()
       prove again.outcome?.fineness == named.outcome?.fineness
-      prove feed.units * certain <= mill.job.capacity.units * named.passing()
       prove again.is_recommended()
     }
   }

@@ -106,13 +106,12 @@ pub proof fn follows_its_chord(curve: Curve, low: Microns, size: Microns, high: 
     at_size = slope * (size - start.size) - width * (curve.at(size) - start.share)
     at_high = slope * (high - start.size) - width * (curve.at(high) - start.share)
     off = risen * (high - low) - rise * (size - low)
+
+    // All that's off the chord is what was rounded away at the three sizes.
     prove width * off == (high - size) * at_low + (size - low) * at_high - (high - low) * at_size
     prove 0 <= (high - size) * at_low <= (high - size) * width
     prove 0 <= (size - low) * at_high <= (size - low) * width
-    prove 0 <= (high - low) * at_size <= (high - low) * width
     prove -width * (high - low) <= width * off <= width * (high - low)
-  } else {
-    prove curve.at(size) == curve.at(low) and curve.at(high) == curve.at(low)
   }
 }
 
@@ -127,21 +126,12 @@ proof fn is_on_the_segment(curve: Curve, next: Int, size: Microns) {
   claim 0
     <= (end.share - start.share) * (size - start.size) - width * (curve.at(size) - start.share)
     < width
-
-  if size == end.size {
-    meets_its_points(curve, next)
-  } else {
-    prove curve.count_up_to(size) == next
-  }
 }
 
 // Shares are rounded down, so a curve that's short of everything stays so until its next point.
 pub proof fn fills_only_at_a_point(curve: Curve, low: Microns, size: Microns) {
   require low <= size and curve.is_straight(low, size + 1)
   claim (curve.at(size) == whole) == (curve.at(low) == whole)
-
-  never_falls(curve, low, size)
-  prove curve.count_up_to(size) == curve.count_up_to(low)
 }
 
 // Sideways, a point stops short of its neighbors. Up and down, it pushes along any in its way.

@@ -51,7 +51,6 @@ fn slid(curve: Curve, right: F64) -> Curve {
   var points = List<Point>(), lowest = smallest
   for index, point in curve.points {
     invariant points.size == index and is_rising(points)
-    invariant smallest <= lowest <= largest - (curve.points.size - 1 - index)
     invariant every at, point_so_far in points {
       point_so_far.size < lowest and point_so_far.share == curve.points[at].share
     }

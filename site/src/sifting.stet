@@ -65,7 +65,6 @@ pub fn sift(finer: Curve, held: Curve) -> Sifting {
 
   points = tallies.map(tally => Point { size: tally.size, share: tally.passed * whole / passing })
   bag = Curve(points)
-  prove is_scaled_from(bag, tallies, passing)
   prove every size: Microns {
     adds_up(finer, held, size, bag.at(size) * passing / whole, 20)
   } by {
@@ -91,16 +90,10 @@ fn tally_bands(finer: Curve, held: Curve) -> List<Tally> {
   var passed = low.finer * (whole - low.held)
   var tallies: List<Tally> = [Tally { size: low.size, passed }]
   while low.size < largest {
-    invariant low == edge_at(finer, held, low.size)
-
     // No more can have passed than the grinder makes below this size.
     invariant 0 <= passed <= low.finer * whole
-    invariant every tally in tallies { tally.size <= low.size and tally.passed <= passed }
-    invariant tallies.size >= 1 and tallies[0].size == smallest
     invariant tallies[tallies.size - 1] == Tally { size: low.size, passed }
     invariant every tally in tallies { is_near(finer, held, tally) }
-    invariant every at in 1..tallies.size { follows(finer, held, tallies[at - 1], tallies[at]) }
-    invariant (passed == 0) == holds_all(finer, held, low.size)
 
     high = next_edge(finer, held, low)
     proof curve.never_falls(finer, low.size, high.size)

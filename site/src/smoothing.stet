@@ -16,7 +16,6 @@ pub fn smooth(curve: Curve) -> Curve {
   given = curve.points
   var points: List<Point> = [given[0]]
   for index in 1..given.size {
-    invariant points.size >= 1 and is_rising(points)
     invariant points[0] == given[0] and points[points.size - 1] == given[index - 1]
 
     end = given[index]

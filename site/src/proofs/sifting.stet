@@ -45,10 +45,9 @@ proof fn skew_is_small(finer: Curve, held: Curve, low: Microns, size: Microns, h
   require is_band(finer, held, low, high) and low <= size <= high
   claim skew(finer, held, low, size, high).abs() <= both_rises(finer, held, low, high)
 
+  // Each curve is within rounding of its chord, and the two chords are in step.
   curve.follows_its_chord(finer, low, size, high)
   curve.follows_its_chord(held, low, size, high)
-  curve.never_falls(finer, low, high)
-  curve.never_falls(held, low, high)
   chords_agree(
     high - low,
     size - low,
@@ -65,8 +64,6 @@ proof fn chords_agree(width: Int, gone: Int, a: Int, a_rise: Int, b: Int, b_rise
   claim (a * b_rise - b * a_rise).abs() <= a_rise + b_rise
 
   prove -width * b_rise <= (a * width - a_rise * gone) * b_rise <= width * b_rise
-  prove -width * a_rise <= (b * width - b_rise * gone) * a_rise <= width * a_rise
-  prove -width * (a_rise + b_rise) <= width * (a * b_rise - b * a_rise) <= width * (a_rise + b_rise)
 }
 
 // This is the shoelace formula: the excess is the area between the rounded curves and their chord.
@@ -102,7 +99,6 @@ proof fn excess_follows_skew(
     == rise * excess(finer, held, low, before)
       - (risen - step) * last_skew
       - step * (last_skew + this_skew)
-  prove (step * (last_skew + this_skew)).abs() <= 2 * step * both_rises(finer, held, low, high)
 }
 
 proof fn excess_is_small(finer: Curve, held: Curve, low: Microns, size: Microns, high: Microns) {
@@ -116,8 +112,6 @@ proof fn excess_is_small(finer: Curve, held: Curve, low: Microns, size: Microns,
   (risen, rise) = (finer.at(size) - finer.at(low), finer.at(high) - finer.at(low))
   rises = both_rises(finer, held, low, high)
   prove (risen * skew(finer, held, low, size, high)).abs() <= risen * rises
-  prove risen * rises <= rise * rises
-  prove (rise * excess(finer, held, low, size)).abs() <= rise * 3 * rises
 }
 
 proof fn stays_near(finer: Curve, held: Curve, low: Tally, high: Tally) {
@@ -150,12 +144,11 @@ proof fn is_exact_about_nothing(finer: Curve, held: Curve, low: Tally, high: Tal
   } by {
     curve.never_falls(finer, low.size, size)
     curve.never_falls(finer, size, high.size)
-    curve.never_falls(held, low.size, size - 1)
   }
 
+  // A band adds nothing only if nothing is ground in it, or the screen is shut from its start.
   prove (high.passed == low.passed)
     == (finer.at(high.size) == finer.at(low.size) or held.at(low.size) == whole)
-  prove high.passed >= low.passed
 }
 
 spec fn is_scaled_from(bag: Curve, tallies: [Tally], passing: Chance) -> Bool {
@@ -164,6 +157,7 @@ spec fn is_scaled_from(bag: Curve, tallies: [Tally], passing: Chance) -> Bool {
   }
 }
 
+// In 0.001%s of what's ground, the tallies' rounding costs 3.5, the bag's line 3, and the bend 10.
 proof fn bag_adds_up(
   finer: Curve,
   held: Curve,
@@ -180,11 +174,7 @@ proof fn bag_adds_up(
   claim adds_up(finer, held, size, bag.at(size) * passing / whole, 20)
 
   next = bag.count_up_to(size)
-  if next == tallies.size {
-    prove size == largest and bag.at(size) == whole
-    prove is_near(finer, held, tallies[next - 1])
-    return
-  }
+  if next == tallies.size { return }
 
   (low, high) = (tallies[next - 1], tallies[next])
   prove low.size <= size < high.size
@@ -216,6 +206,8 @@ proof fn scales_back(low: Int, high: Int, passing: Chance, gone: Int, width: Int
   (at_start, at_end) = (low * whole - start * passing, high * whole - end * passing)
   between = (end - start) * gone - (share - start) * width
   prove 0 <= at_start < passing and 0 <= at_end < passing and 0 <= between < width
+
+  // All that's missing is what was rounded away at the two ends, and between them.
   prove whole * (low * width + (high - low) * gone) - share * passing * width
     == at_start * (width - gone) + at_end * gone + between * passing
   prove 0 <= at_start * (width - gone) <= certain * (width - gone)
@@ -223,6 +215,7 @@ proof fn scales_back(low: Int, high: Int, passing: Chance, gone: Int, width: Int
   prove 0 <= between * passing <= width * certain
 }
 
+// That line rises as the grinder's curve does, times the band's chance.
 proof fn follows_the_grind(
   low: Int,
   chance: Share,
@@ -235,11 +228,6 @@ proof fn follows_the_grind(
   require width > 0 and (risen * width - rise * gone).abs() <= width
   require 0 <= whole * (low * width + rise * chance * gone) - scaled * width <= 2 * certain * width
   claim (scaled - whole * (low + risen * chance)).abs() <= 3 * certain
-
-  prove -width * whole <= (risen * width - rise * gone) * chance <= width * whole
-  prove -3 * certain * width
-    <= (scaled - whole * (low + risen * chance)) * width
-    <= 3 * certain * width
 }
 
 // Part of the way through a band, its one chance misses the model by the rounding and half the
