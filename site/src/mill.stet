@@ -79,6 +79,8 @@ pub fn Rack.remove(edit self, id: ScreenId) {
 
 // This returns false, and changes nothing, if the name is blank or is another screen's.
 pub fn Rack.rename(edit self, id: ScreenId, name: Str) -> Bool {
+  spec is_free = every other in old @screens { other.id == id or other.name != name }
+  claim result == (is_free and not name.is_blank() and (old self).find(id) is not none)
   claim result or identical(self, old self)
   claim if result {
     @screens == (old @screens).map(it => if it.id == id { Screen { ..it, name } } else { it })
