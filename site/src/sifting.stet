@@ -20,8 +20,7 @@ pub data Sifting {
 data Tally { size: Microns, passed: Chance }
 
 // The model that `sift` is held to. Of what's ground in each micrometer of size, the screen returns
-// the average of its chances at the two ends. This is twice the total up to a size, to keep it
-// whole.
+// the average of its chances at the two ends. The total up to a size is doubled, to keep it whole.
 spec fn twice_returned(finer: Curve, held: Curve, size: Microns) -> Int {
   if size == smallest { return 2 * finer.at(size) * held.at(size) }
   ground = finer.at(size) - finer.at(size - 1)
@@ -35,8 +34,7 @@ spec fn holds_all(finer: Curve, held: Curve, top: Microns) -> Bool {
   }
 }
 
-// What's bagged and what's returned under a size make up what was ground under it, to within
-// `slack`.
+// Under a size, what's bagged and what's returned make up what was ground, to within `slack`.
 spec fn adds_up(finer: Curve, held: Curve, size: Microns, bagged: Int, slack: Share) -> Bool {
   returned = twice_returned(finer, held, size) / 2
   (bagged + returned - finer.at(size) * whole).abs() <= slack * whole
@@ -99,13 +97,10 @@ fn tally_bands(finer: Curve, held: Curve) -> List<Tally> {
     proof curve.never_falls(finer, low.size, high.size)
     chance = whole - (low.held + high.held) / 2
     passed += (high.finer - low.finer) * chance
-    proof stays_near(finer, held, tallies[tallies.size - 1], Tally { size: high.size, passed })
-    proof is_exact_about_nothing(finer, held, tallies[tallies.size - 1], Tally {
-      size: high.size,
-      passed,
-    })
-
-    tallies.push(Tally { size: high.size, passed })
+    next = Tally { size: high.size, passed }
+    proof stays_near(finer, held, tallies[tallies.size - 1], next)
+    proof is_exact_about_nothing(finer, held, tallies[tallies.size - 1], next)
+    tallies.push(next)
     low = high
   }
 
@@ -120,8 +115,7 @@ fn edge_at(finer: Curve, held: Curve, size: Microns) -> Edge {
 }
 
 // The bag's curve is straight across a band, though more gets through at the band's fine end. The
-// bend that this leaves out grows with the rise of both curves, and this is the most that's
-// allowed.
+// bend that this leaves out grows with the rise of both curves, so their product is limited.
 const most_bend = 20 * whole
 
 fn bend(low: Edge, high: Edge) -> Int { (high.finer - low.finer) * (high.held - low.held) }
