@@ -27,25 +27,38 @@ If a share *p* of the grinder's output passes the screen, the loop settles with 
 - Dust stays in the bag. It's reported, and doesn't affect what's recommended.
 - Each pass takes the same share of the aroma that's left, and that share is the miller's estimate.
 - A larger particle is never more likely to pass a screen than a smaller one.
-- Sizes run from 10 to 5000 µm. Beyond the test's finest and coarsest sieves, the curve is a guess.
+- Sizes run from 10 to 5000 µm. Anything finer is sifted as 10 µm, and anything coarser is always returned. Beyond the test's finest and coarsest sieves, the curve is a guess.
 - Fineness and output are rounded down, and load is rounded up, so that a near miss never looks like a pass.
 
 ## The rules
 
 | Rule | What's proved | Where |
 |-|-|-|
-| The share finer than a size never falls as the size grows. | It holds between any two sizes of every curve, whether pasted, dragged, smoothed or worked out for the bag. Where a list of points isn't proved to be in order, as with a saved one, that's checked each time it's made into a curve. | curve.stet |
-| At balance, the weight leaving equals the weight fed. | The weight bagged is the feed, to the gram, and the grinder's load is the feed plus the return. That load is feed / *p*, rounded up to a gram. A screen that passes nothing has no balance. | balance.stet, comparison.stet |
-| Every screen is listed once. | The comparison has just the mill's screens, once each, and no two of those have the same name. | comparison.stet, mill.stet |
-| Only screens that meet the target and the capacity are recommended. | A screen is recommended exactly when its bag's curve meets the target and its load is within the capacity. The best is a recommended one, and no other recommended screen takes fewer passes. | comparison.stet |
+| The share finer than a size never falls as the size grows. | It holds between any two sizes of every curve, whether pasted, dragged, smoothed or worked out for the bag. A saved curve's order is checked as it's loaded. | curve.stet |
+| At balance, the weight leaving equals the weight fed. | The weight bagged is the feed, to the gram, and the grinder's load is the feed plus the return. That load is feed / *p*, rounded up to a gram. At each size, the bag and the return add up to what was ground, to within 0.02% of all that's ground. | balance.stet, sifting.stet, comparison.stet |
+| Every screen is listed once. | The comparison has just the mill's screens, once each, and no two of those have the same name. Adding, removing, renaming or reshaping one keeps the others. | comparison.stet, mill.stet |
+| Only screens that meet the target and the capacity are recommended. | A screen is recommended exactly when its bag's curve meets the target and its load is within the capacity. The best is a recommended one, it's first in the comparison, and no other recommended screen takes fewer passes. | comparison.stet |
 
-It's also proved that each sieve's point is the share of the sample that landed below it, rounded down to 0.001%, and that smoothing keeps every point that was set.
+What those rules rest on is proved too:
+- **The figures come from the smooth lines.** The comparison smooths the miller's points, sifts by those lines, and hands out the same lines to be drawn. Smoothing keeps every point that was set.
+- **The share that passes** is within 0.004% of all that's ground, compared with sifting a micrometer at a time. That's also how the return is counted above. A screen is called blocked, and has no balance, exactly when it's sure to hold back every size that the grinder makes.
+- **Fineness and dust** are read from the bag's curve at the job's sizes, and that fineness is the one that's judged. The top output is capacity × *p*, rounded down to a gram.
+- **A verdict** names each limit that the screen misses, and no other.
+- **The slower feed** that's offered makes its screen recommended. If no screen does the job, but one would at some feed, then at least that feed is offered.
+- **Each sieve's point** is the share of the sample that landed below it, rounded down to 0.001%, and the grinder's curve from that test has those points.
+- **No mill** can make the comparison panic or run forever.
 
-**The rest is only tested.** That includes working out *p* and the bag's curve from the two curves, which the rules above take as given. Both are checked against cases done by hand, and *p* against sifting a micrometer at a time. It also includes reading pasted text, the smooth line between points, the figures for dust, passes and aroma, the slower feed that's offered, and all that the page draws and does.
+**Where the proofs stop.** The two margins are shares of what's ground, so they loosen as less of it reaches the bag. If half passes, the bag's curve is proved right to about 0.04 of a percentage point, and if a twentieth passes, to about 0.4. A screen that's closer to a limit than the margins is judged by the figures that the page worked out.
+
+**The rest is only tested:**
+- All that the page draws and does, since no claim can say what a view shows. Tests read the lines back off the charts and sift them afresh to check the table. Others try generated jobs, to see that the verdicts and the advice follow from the figures that are shown, and that a near miss never looks like a pass.
+- The shape of the smooth line between its points, and how far a drag moves a curve.
+- Reading pasted text, the table of mesh sizes, saving and undo.
+- The figures for passes and aroma.
 
 ## The code
 
-It's all in site/src. The files named above have no vars or views, and nor do sifting, smoothing, sieve_test, pasting, passes, dragging or plot. bench.stet has the state, and app.stet lays out the views.
+It's all in site/src. The files named above have no vars or views, and nor do smoothing, sieve_test, pasting, passes, dragging or plot. The lemmas for sifting are in proofs/sifting.stet there. bench.stet has the state, and app.stet lays out the views.
 
 The page uses Stet's look, icons, dialogs, toasts, tabs, shortcuts, undo and data table. It leaves out these parts:
 - The data table, for the preview of a pasted test. That's a picture of the stack, whose order is fixed.
