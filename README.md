@@ -48,7 +48,7 @@ What those rules rest on is proved too:
 - **Each sieve's point** is the share of the sample that landed below it, rounded down to 0.001%, and the grinder's curve from that test has those points.
 - **No mill** can make the comparison panic or run forever.
 
-**Where the proofs stop.** The two margins are shares of what's ground, so they loosen as less of it reaches the bag. If half passes, the bag's curve is proved right to about 0.04 of a percentage point, and if a twentieth passes, to about 0.4. A screen that's closer to a limit than the margins is judged by the figures that the page worked out.
+**Where the proofs stop.** The two margins are shares of what's ground, so they loosen as less of it reaches the bag. If half passes, the bag's curve is proved right to within 0.05 of a percentage point, and if a twentieth passes, to within 0.5. A screen that's closer to a limit than the margins is judged by the figures that the page worked out.
 
 **The rest is only tested:**
 - All that the page draws and does, since no claim can say what a view shows. Tests read the lines back off the charts and sift them afresh to check the table. Others try generated jobs, to see that the verdicts and the advice follow from the figures that are shown, and that a near miss never looks like a pass.
