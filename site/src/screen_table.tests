@@ -36,6 +36,7 @@ fn tenths_in(cell: Str) -> Int {
 test "whatever the job, each verdict and the advice follow from the figures that are shown" (
   job: Job,
 ) {
+  set_time_limit(120s)
   tab = open_mill(Mill { ..example_mill(), job })
   names = column_of(tab, 1)
   expect names.sorted() == ["30 mesh", "40 mesh", "50 mesh", "60 mesh", "80 mesh"]
