@@ -34,7 +34,7 @@ If a share *p* of the grinder's output passes the screen, the loop settles with 
 
 | Rule | What's proved | Where |
 |-|-|-|
-| The share finer than a size never falls as the size grows. | It holds between any two sizes of every curve, whether pasted, dragged, smoothed or worked out for the bag. A saved curve's order is checked as it's loaded. | curve.stet |
+| The share finer than a size never falls as the size grows. | It holds between any two sizes of every curve, whether pasted, guessed for a new screen, dragged, smoothed or worked out for the bag. A saved curve's order is checked as it's loaded. | curve.stet |
 | At balance, the weight leaving equals the weight fed. | The weight bagged is the feed, to the gram, and the grinder's load is the feed plus the return. That load is feed / *p*, rounded up to a gram. At each size, the bag and the return add up to what was ground, to within 0.02% of all that's ground. | balance.stet, sifting.stet, comparison.stet |
 | Every screen is listed once. | The comparison has just the mill's screens, once each, and no two of those have the same name. Adding, removing, renaming or reshaping one keeps the others. | comparison.stet, mill.stet |
 | Only screens that meet the target and the capacity are recommended. | A screen is recommended exactly when its bag's curve meets the target and its load is within the capacity. The best is a recommended one, it's first in the comparison, and no other recommended screen takes fewer passes. | comparison.stet |
@@ -58,7 +58,7 @@ What those rules rest on is proved too:
 
 ## The code
 
-It's all in site/src. The files named above have no vars or views, and nor do smoothing, sieve_test, pasting, passes, dragging or plot. The lemmas for sifting are in proofs/sifting.stet there. bench.stet has the state, and app.stet lays out the views.
+It's all in site/src. The files named above have no vars or views, and nor do smoothing, sieve_test, pasting, passes, dragging or plot. The lemmas for sifting are in site/src/proofs. bench.stet has the state, and app.stet lays out the views.
 
 The page uses Stet's look, icons, dialogs, toasts, tabs, shortcuts, undo and data table. It leaves out these parts:
 - The data table, for the preview of a pasted test. That's a picture of the stack, whose order is fixed.

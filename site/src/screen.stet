@@ -16,6 +16,7 @@ pub Screen is Json
 // and a little of even the finest powder rides over on the coarse.
 pub fn woven_wire(opening: Int) -> Curve {
   require 40 <= opening <= 5000
+  claim never panics
 
   Curve([
     Point { size: opening * 3 / 10, share: 2 * one_percent },
