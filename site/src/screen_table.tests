@@ -41,11 +41,12 @@ test "whatever the job, each verdict and the advice follow from the figures that
   names = column_of(tab, 1)
   expect names.sorted() == ["30 mesh", "40 mesh", "50 mesh", "60 mesh", "80 mesh"]
 
+  (finenesses, outputs, loads) = (column_of(tab, 3), column_of(tab, 5), column_of(tab, 6))
   var will_do = List<Text>()
   for row, verdict in column_of(tab, 2) {
-    is_fine = tenths_in(column_of(tab, 3)[row]) >= job.target_share.units
-    fits = tenths_in(column_of(tab, 6)[row]) <= job.capacity.units
-    expect (tenths_in(column_of(tab, 5)[row]) >= job.feed.units) == fits
+    is_fine = tenths_in(finenesses[row]) >= job.target_share.units
+    fits = tenths_in(loads[row]) <= job.capacity.units
+    expect (tenths_in(outputs[row]) >= job.feed.units) == fits
     expect (verdict == "Recommended") == (is_fine and fits)
     expect verdict.contains("Too coarse") == not is_fine
     expect verdict.contains("verloads") == not fits
