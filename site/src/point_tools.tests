@@ -61,3 +61,12 @@ test "a new point goes on the smooth line, and not on the straight one" {
   tab.click("Add point")
   expect selected_point(tab) == "400 µm, 50.0% passes"
 }
+
+test "a figure that's been typed is kept when another point is pressed" {
+  tab = open_mill(plain_mill())
+  tab.click("30 µm, 25.0% finer")
+  tab.type("Share finer", "20")
+  if each(false, true) { tab.tap("230 µm, 75.0% finer") } else { tab.click("230 µm, 75.0% finer") }
+  expect tab.is_visible("30 µm, 20.0% finer")
+  expect selected_point(tab) == "230 µm, 75.0% finer"
+}
