@@ -118,3 +118,52 @@ test "Undo during a drag takes back the drag" {
   tab.pointer_up()
   expect returned(tab) == "20.0 kg/h"
 }
+
+type Device = mouse | finger
+
+// Presses the middle of something, and lets go this many pixels to its right.
+fn pull(tab: BrowserTab, device: Device, target: Str, right: F64) {
+  (area, item) = (tab.bounding_box(css("main")), tab.bounding_box(target))
+  (x, y) = (item.x + item.width / 2.0 - area.x, item.y + item.height / 2.0 - area.y)
+  match device {
+    :mouse => {
+      tab.point_at(css("main"), x, y)
+      tab.pointer_down()
+      tab.point_at(css("main"), x + right, y)
+      tab.pointer_up()
+    }
+    :finger if right == 0.0 => tab.tap(target)
+    :finger => {
+      tab.finger_down(css("main"), x, y)
+      tab.finger_move(css("main"), x + right, y)
+      tab.finger_up()
+    }
+  }
+}
+
+test "whatever is pressed on a chart, what was being typed counts as if it had been entered" {
+  set_time_limit(120s)
+  (field, typed) = each(("Size", "280"), ("Chance of passing", "90"), ("Grinder capacity", "125"))
+  (target, right) = each(
+    ("300 µm, 0.0% passes", 0.0),
+    ("300 µm, 0.0% passes", 30.0),
+    (css(".screens .grip"), 0.0),
+    ("30 µm, 25.0% finer", 30.0),
+  )
+  device = each(Device.mouse, :finger)
+
+  saved = [true, false].map(is_entered => {
+    tab = open_mill(plain_mill())
+    tab.resize(1360, 1000)
+    tab.focus("290 µm, 100.0% passes")
+    tab.type(field, typed)
+    if is_entered { tab.press("enter") }
+    pull(tab, device, target, right)
+    mill = tab.stored(:local, "mill")
+    tab.close()
+    mill
+  })
+
+  expect saved[0] != json.encode(plain_mill())
+  expect saved[1] == saved[0]
+}
