@@ -78,9 +78,13 @@ pub fn reshape(part: Part, curve: Curve) {
   keep_draft()
 }
 
-pub fn set_draft(part: Part, curve: Curve) {
-  // A screen stays in the loop while it's shaped, even if it stops being the best.
+// A screen stays in the loop while it's worked on, even if it stops being the best.
+pub fn keep_in_loop(part: Part) {
   if part is :screen(id) { @chosen = id }
+}
+
+pub fn set_draft(part: Part, curve: Curve) {
+  keep_in_loop(part)
   @draft = Draft { part, curve }
 }
 

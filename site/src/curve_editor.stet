@@ -1,4 +1,5 @@
 // A chart whose curve can be dragged by its points, or slid sideways by its line.
+import browser
 import ./bench
 import ./chart { Chart, Layer }
 import ./curve { Curve, Point }
@@ -21,9 +22,14 @@ pub view CurveEditor(part: Part, curve: Curve, line: Curve, scale: Scale, childr
 
   fn grab(grip: Grip, event: PointerEvent) {
     if event.button != 0 or bench.drafted_part is not none { return }
-    @drag = Drag { grip, start: curve, pointer: event.id, x: event.client_x, y: event.client_y }
+    bench.keep_in_loop(part)
+    await finish_typing()
+
+    // `curve` is the one that was last drawn, which doesn't have what was just typed.
+    start = copy bench.mill.curve_of(part) else return
+    @drag = Drag { grip, start, pointer: event.id, x: event.client_x, y: event.client_y }
     if grip is :point(index) { @selected = index }
-    bench.set_draft(part, curve)
+    bench.set_draft(part, start)
   }
 
   fn is_dragging(event: PointerEvent) -> Bool {
@@ -72,7 +78,7 @@ pub view CurveEditor(part: Part, curve: Curve, line: Curve, scale: Scale, childr
   >
     children()
     <Layer>
-      <path class="grip" d={@path} on.pointerdown={grab(:line, event)} on.pointermove={}/>
+      <path class="grip" d={@path} on.pointerdown={await grab(:line, event)} on.pointermove={}/>
       <path class="line" d={@path}/>
     </Layer>
     for index, point in curve.points key index {
@@ -83,7 +89,7 @@ pub view CurveEditor(part: Part, curve: Curve, line: Curve, scale: Scale, childr
         on.focus={@selected = index}
         on.keydown={press(index, event)}
         on.dblclick={event.stop_propagation()}
-        on.pointerdown={grab(:point(index), event)}
+        on.pointerdown={await grab(:point(index), event)}
         on.pointermove={}
       />
     }
@@ -105,6 +111,12 @@ pub view CurveEditor(part: Part, curve: Curve, line: Curve, scale: Scale, childr
       </p>
     }
   </div>
+}
+
+// A field hands over its entry when it loses the focus, which a finger doesn't take as it lands.
+fn finish_typing() {
+  if document.active_element is some(focused) { focused.blur() }
+  await next_draw()
 }
 
 view Handle(point: Point, scale: Scale, ...button) {

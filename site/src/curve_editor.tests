@@ -167,3 +167,13 @@ test "whatever is pressed on a chart, what was being typed counts as if it had b
   expect saved[0] != json.encode(plain_mill())
   expect saved[1] == saved[0]
 }
+
+test "the screen that's pressed is the one that's dragged, even if what was typed favors another" {
+  tab = open_mill(plain_mill())
+  tab.resize(1360, 1000)
+  tab.type("Fineness target", "70")
+  pull(tab, each(Device.mouse, :finger), "300 µm, 0.0% passes", 100.0)
+  expect tab.texts(css(".advice strong")) == ["Use Punched."]
+  expect tab.texts(css(".loop h2")) == ["The loop with Steel"]
+  expect tab.is_visible("290 µm, 100.0% passes") and not tab.is_visible("300 µm, 0.0% passes")
+}

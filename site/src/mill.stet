@@ -16,6 +16,13 @@ pub fn Mill.use_test(edit self, stack: SieveTest) {
 // The parts of the mill that have a curve to shape.
 pub type Part = grinder | screen(ScreenId)
 
+pub fn Mill.curve_of(self, part: Part) -> Curve? {
+  match part {
+    :grinder => @grind
+    :screen(id) => @rack.find(id)?.held
+  }
+}
+
 pub fn Mill.reshape(edit self, part: Part, curve: Curve) {
   match part {
     :grinder => @grind = curve

@@ -70,3 +70,10 @@ test "a figure that's been typed is kept when another point is pressed" {
   expect tab.is_visible("30 µm, 20.0% finer")
   expect selected_point(tab) == "230 µm, 75.0% finer"
 }
+
+test "a point that's been clicked has the keys, even if it had them already" {
+  tab = open_mill(plain_mill())
+  for _ in 0..2 { tab.click("30 µm, 25.0% finer") }
+  tab.press("down")
+  expect selected_point(tab) == "30 µm, 24.0% finer"
+}
