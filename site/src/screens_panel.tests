@@ -52,3 +52,11 @@ test "every screen can be removed, and the page says what to do next" {
   add_screen(tab)
   expect column_of(tab, 1) == ["100 mesh"]
 }
+
+test "Remove takes the screen that was showing, even if what was typed favors another" {
+  tab = open_mill(plain_mill())
+  tab.type("Fineness target", "70")
+  expect tab.texts(css(".loop h2")) == ["The loop with Steel"]
+  tab.click("Remove")
+  expect column_of(tab, 1) == ["Punched", "Brass", "Silk"]
+}
