@@ -1,5 +1,5 @@
 import test_tabs { BrowserTab, css, role }
-import ./helpers { column_of, open_mill, plain_mill }
+import ./helpers { column_of, enter, open_mill, plain_mill }
 
 with test_tabs
 
@@ -59,4 +59,17 @@ test "Remove takes the screen that was showing, even if what was typed favors an
   expect tab.texts(css(".loop h2")) == ["The loop with Steel"]
   tab.click("Remove")
   expect column_of(tab, 1) == ["Punched", "Brass", "Silk"]
+}
+
+test "whichever field makes another screen the best, a button acts on the one that was showing" {
+  (field, typed) =
+    each(("Fineness target", "70"), ("Finer than", "150"), ("Grinder capacity", "70"))
+  (button, names) =
+    each(("Remove", "Brass, Punched, Silk"), ("Rename", "Brass, Mine, Punched, Silk"))
+  tab = open_mill(plain_mill())
+  tab.type(field, typed)
+  if each(false, true) { tab.tap(button) } else { tab.click(button) }
+  if button == "Rename" { enter(tab, "Name", "Mine") }
+  expect column_of(tab, 1).sorted().join(", ") == names
+  expect column_of(tab, 1).first() != "Mine"
 }
