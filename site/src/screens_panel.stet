@@ -31,8 +31,12 @@ view Buttons() {
 
   <div class="row">
     if bench.shown is some(trial) {
-      <button class="ghost small" on.click={@renaming = trial.screen}>"Rename"</button>
-      <button class="ghost small" on.click={bench.remove_screen(trial.screen.id)}>"Remove"</button>
+      <ScreenButton screen={trial.screen} on.click={@renaming = trial.screen}>
+        "Rename"
+      </ScreenButton>
+      <ScreenButton screen={trial.screen} on.click={bench.remove_screen(trial.screen.id)}>
+        "Remove"
+      </ScreenButton>
     }
     <button class="small" disabled={bench.mill.rack.is_full()} on.click={@is_adding = true}>
       if bench.mill.rack.is_full() {
@@ -47,6 +51,14 @@ view Buttons() {
   if @renaming is some(screen) {
     <RenameScreen key={screen.id} screen={screen} on.close={@renaming = none}/>
   }
+}
+
+// Pressing a button enters what was being typed, which may make another screen the best. The one
+// that was showing is kept in the loop, so that it's still the one there when the click comes.
+view ScreenButton(screen: Screen, children: view(), ...button) {
+  <button class="ghost small" on.pointerdown={bench.keep_in_loop(:screen(screen.id))} ...>
+    children()
+  </button>
 }
 
 view Editor(trial: Trial) {
