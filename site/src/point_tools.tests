@@ -77,3 +77,11 @@ test "a point that's been clicked has the keys, even if it had them already" {
   tab.press("down")
   expect selected_point(tab) == "30 µm, 24.0% finer"
 }
+
+test "a point in the middle of a curve can be typed with only a keyboard" {
+  tab = open_mill(plain_mill())
+  tab.press_in("130 µm, 50.0% finer", "enter")
+  expect tab.is_focused("Size") and tab.value("Size") == "130"
+  enter(tab, "Size", "150")
+  expect selected_point(tab) == "150 µm, 50.0% finer"
+}
