@@ -85,3 +85,30 @@ test "a point in the middle of a curve can be typed with only a keyboard" {
   enter(tab, "Size", "150")
   expect selected_point(tab) == "150 µm, 50.0% finer"
 }
+
+fn tab_to(tab: BrowserTab, target: Str) {
+  for _ in 0..40 {
+    if tab.is_focused(target) { return }
+    tab.press("tab")
+  }
+
+  panic("Tab never reaches {target}")
+}
+
+test "the keys reach each of the tools for every point, as a mouse does" {
+  (panel, share_field, count) =
+    each((".grinder", "Share finer", 8), (".screens", "Chance of passing", 2))
+  point = css("{panel} .handle:nth-of-type({each(0..count) + 1})")
+  tab = open_mill(plain_mill())
+  tab_to(tab, point)
+  name = tab.name_of(point)
+  tab.press("enter")
+  for tool in [
+    css("{panel} [aria-label=Size]"),
+    share_field,
+    css("{panel} button", text: "Add point"),
+  ] {
+    tab_to(tab, tool)
+    expect tab.name_of(css("{panel} .handle[aria-current=true]")) == name
+  }
+}
