@@ -33,3 +33,7 @@
 .handle[aria-current="true"]::after { background: var(--color) }
 
 .tools { display: flex; flex-wrap: wrap; align-items: center; gap: 0.3rem; min-height: 2rem; outline: none }
+
+/* The keys are only explained while a point has them. */
+.keys { display: none; margin-inline-start: auto }
+:global(.chart):has(.handle:focus-visible) + .tools .keys { display: block }

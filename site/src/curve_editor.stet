@@ -6,7 +6,7 @@ import ./curve { Curve, Point }
 import ./dragging { Grip, dragged, nudged, with_point }
 import ./mill { Part }
 import ./plot { Scale, size_at, x_of }
-import ./point_tools { PointTools }
+import ./point_tools { PointTools, focus_point_tools }
 import ./units { as_percent }
 
 // A press has to move this many pixels to be a drag, so that a click changes nothing.
@@ -88,6 +88,8 @@ pub view CurveEditor(part: Part, curve: Curve, line: Curve, scale: Scale, childr
         aria-current={@selected == index}
         on.focus={@selected = index}
         on.keydown={press(index, event)}
+        // Tab would select each of the later points on its way to the tools.
+        on.keydown.enter.prevent={focus_point_tools(scale)}
         on.dblclick={event.stop_propagation()}
         on.pointerdown={await grab(:point(index), event)}
         on.pointermove={}
@@ -105,6 +107,7 @@ pub view CurveEditor(part: Part, curve: Curve, line: Curve, scale: Scale, childr
         on.add={add_point((x_of(point.size) + x_of(curve.size_after(point.size))) / 2.0)}
         on.remove={remove_point(index)}
       />
+      <p class="hint keys">"Arrows move it. Enter to type."</p>
     } else {
       <p class="hint">
         "Drag a point to shape the curve, or the line to slide it. Double-click to add a point."

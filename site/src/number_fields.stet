@@ -22,13 +22,13 @@ pub view PercentField(label: Str, percent: Tenths, on.enter: Percent) {
   </span>
 }
 
-pub view SizeField(label: Str, size: Int, on.enter: Microns) {
+pub view SizeField(label: Str, size: Int, on.enter: Microns, ...input) {
   fn enter(typed: Int) {
     on.enter(Microns.of(typed) else return refuse(label, "10 to 5000 µm"))
   }
 
   <span class="input" data-unit="µm">
-    <input inputmode="numeric" aria-label={label} value={size} on.change={enter(value)}/>
+    <input inputmode="numeric" aria-label={label} value={size} on.change={enter(value)} .../>
   </span>
 }
 

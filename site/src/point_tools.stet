@@ -13,7 +13,12 @@ pub view PointTools(
   on.remove,
 ) {
   <div class="place">
-    <SizeField label="Size" size={point.size} on.enter={on.move(Point { ..point, size: value })}/>
+    <SizeField
+      id="size-{scale.name}"
+      label="Size"
+      size={point.size}
+      on.enter={on.move(Point { ..point, size: value })}
+    />
     <PercentField
       label={scale.label}
       percent={as_percent(scale.convert(point.share))}
@@ -25,3 +30,5 @@ pub view PointTools(
     "Remove point"
   </button>
 }
+
+pub fn focus_point_tools(scale: Scale) { Window.focus("size-{scale.name}") }
