@@ -81,4 +81,13 @@ test "a screen that passes very little still has a balance" {
   expect trial.outcome?.flows.ground == 400 * 60_000
 }
 
+test "a screen that passes everything isn't recommended for powder that's coarser than the chart" {
+  var mill = plain_mill()
+  mill.grind = curve_of([(20, 0), (200, 80), (each(4999, 5000), 80)])
+  mill.rack.reshape(3, curve_of([(100, 0), (500, 0)]))
+  trial = compare(mill).trials.first_where(it => it.screen.id == 3) else panic("it's listed")
+  expect trial.verdict == :too_coarse
+  expect (trial.outcome?.fineness, trial.outcome?.flows.returned) == (80_000, 0)
+}
+
 expect cutting_at([], usual).is_empty()
