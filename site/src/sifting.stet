@@ -27,6 +27,12 @@ spec fn twice_returned(finer: Curve, held: Curve, size: Microns) -> Int {
   twice_returned(finer, held, size - 1) + ground * (held.at(size - 1) + held.at(size))
 }
 
+// All that the screen returns. A curve is level beyond its ends, so powder that's over the largest
+// size has that size's chance.
+spec fn all_returned(finer: Curve, held: Curve) -> Int {
+  twice_returned(finer, held, largest) / 2 + (whole - finer.at(largest)) * held.at(largest)
+}
+
 // Up to this size, wherever the grinder has made any powder, the screen is sure to hold it back.
 spec fn holds_all(finer: Curve, held: Curve, top: Microns) -> Bool {
   every size in smallest..=top {
@@ -45,6 +51,9 @@ pub fn sift(finer: Curve, held: Curve) -> Sifting {
 
   // The share that passes is right to within 0.004% of what's ground.
   claim adds_up(finer, held, largest, result.passing, 4)
+
+  // Nothing goes around again unless the screen holds it back.
+  claim (result.passing + all_returned(finer, held) - certain).abs() <= 4 * whole
 
   // At each size, the bag and the return add up to what was ground, to within 0.02% of it all.
   claim if result.bag is some(bag) {
