@@ -27,7 +27,7 @@ If a share *p* of the grinder's output passes the screen, the loop settles with 
 - Dust stays in the bag. It's reported, and doesn't affect what's recommended.
 - Each pass takes the same share of the aroma that's left, and that share is the miller's estimate.
 - A larger particle is never more likely to pass a screen than a smaller one.
-- Sizes run from 10 to 5000 µm. Anything finer is sifted as 10 µm, and anything coarser is always returned. Beyond the test's finest and coarsest sieves, the curve is a guess.
+- Sizes run from 10 to 5000 µm. Anything finer or coarser has the screen's chance at that end. Beyond the test's finest and coarsest sieves, the curve is a guess.
 - Fineness and output are rounded down, and load is rounded up, so that a near miss never looks like a pass.
 
 ## The rules

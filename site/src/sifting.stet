@@ -47,12 +47,9 @@ spec fn adds_up(finer: Curve, held: Curve, size: Microns, bagged: Int, slack: Sh
 }
 
 pub fn sift(finer: Curve, held: Curve) -> Sifting {
-  claim (result.passing == 0) == holds_all(finer, held, largest)
+  claim (result.passing == 0) == (holds_all(finer, held, largest) and held.at(largest) == whole)
 
-  // The share that passes is right to within 0.004% of what's ground.
-  claim adds_up(finer, held, largest, result.passing, 4)
-
-  // Nothing goes around again unless the screen holds it back.
+  // All that's ground passes unless the screen holds it back, to within 0.004% of it.
   claim (result.passing + all_returned(finer, held) - certain).abs() <= 4 * whole
 
   // At each size, the bag and the return add up to what was ground, to within 0.02% of it all.
@@ -63,10 +60,15 @@ pub fn sift(finer: Curve, held: Curve) -> Sifting {
   }
 
   claim (result.bag is none) == (result.passing == 0)
-  claim if result.bag is some(bag) { bag.at(largest) == whole }
+
+  // The bag has powder over the largest size just if the grinder makes some, and some can pass.
+  claim if result.bag is some(bag) {
+    (bag.at(largest) < whole) == (finer.at(largest) < whole and held.at(largest) < whole)
+  }
 
   tallies = tally_bands(finer, held)
-  passing = tallies[tallies.size - 1].passed
+  oversize = whole - finer.at(largest)
+  passing = tallies[tallies.size - 1].passed + oversize * (whole - held.at(largest))
   proof passing_adds_up(finer, held, tallies[tallies.size - 1])
   if passing == 0 { return Sifting { passing, bag: none } }
 
@@ -84,6 +86,7 @@ pub fn sift(finer: Curve, held: Curve) -> Sifting {
 // Cuts the sizes into bands in which both curves are straight, and adds up what passes in each.
 fn tally_bands(finer: Curve, held: Curve) -> List<Tally> {
   claim result.size >= 1 and result[0].size == smallest and result[result.size - 1].size == largest
+  claim result[result.size - 1].passed <= finer.at(largest) * whole
   claim every tally in result { is_near(finer, held, tally) }
   claim every at in 1..result.size { follows(finer, held, result[at - 1], result[at]) }
   claim (result[result.size - 1].passed == 0) == holds_all(finer, held, largest)

@@ -25,10 +25,14 @@ test "there's no bag if the screen is finer than all of the powder" {
   expect sift(even_grind(), curve_of([(50, 0), (100, 100)])) == Sifting { passing: 0, bag: none }
 }
 
-test "powder under the smallest size is sifted as that size, and any over the largest is returned" {
+test "powder beyond either end of the sizes has the screen's chance at that end" {
   sifting = sift(curve_of([(10, 20), (5000, 60)]), curve_of([(300, 50)]))
-  expect sifting.passing == certain * 30 / 100
-  expect sifting.bag?.at(10) == 33_333
+  expect sifting.passing == certain / 2
+  expect (sifting.bag?.at(10), sifting.bag?.at(5000)) == (20_000, 60_000)
+
+  // This one passes all of the fine fifth, and none of the two fifths that are over the largest.
+  shut = sift(curve_of([(10, 20), (20, 20), (30, 60)]), curve_of([(10, 0), (20, 100)]))
+  expect (shut.passing, shut.bag?.at(10)) == (certain / 5, whole)
 }
 
 test "the bands agree with sifting one micrometer at a time" (a: List<Point>, b: List<Point>) {
@@ -38,6 +42,8 @@ test "the bands agree with sifting one micrometer at a time" (a: List<Point>, b:
     weight = finer.at(size + 1) - finer.at(size)
     expected += weight * (2 * whole - held.at(size) - held.at(size + 1)) / 2
   }
+
+  expected += (whole - finer.at(5000)) * (whole - held.at(5000))
 
   // The two round the curves at different sizes, which is worth a few thousandths of a percent.
   expect (sift(finer, held).passing - expected).abs() <= 3 * whole

@@ -167,8 +167,7 @@ proof fn bag_adds_up(
   size: Microns,
 ) {
   require is_scaled_from(bag, tallies, passing)
-  require tallies[0].size == smallest
-    and tallies[tallies.size - 1] == Tally { size: largest, passed: passing }
+  require tallies[0].size == smallest and tallies[tallies.size - 1].size == largest
   require every tally in tallies { is_near(finer, held, tally) }
   require every at in 1..tallies.size { follows(finer, held, tallies[at - 1], tallies[at]) }
   claim adds_up(finer, held, size, bag.at(size) * passing / whole, 20)
