@@ -26,6 +26,11 @@ test "a line that could be misread is refused, by its number" {
   expect read("500 1\n{line}\npan 1") fails Problem { mistake: :unreadable, line: 2 }
 }
 
+test "a comma in a number isn't taken for the one between the columns" {
+  line = each("250,1,250", "250,12,500", "250,1,250.5", "250,12,5.5")
+  expect read("500 1\n{line}\npan 1") fails Problem { mistake: :unreadable, line: 2 }
+}
+
 expect read("0.5 3\npan 1") fails Problem { mistake: :odd_opening, line: 1 }
 expect read("#61 3\npan 1") fails Problem { mistake: :unknown_mesh, line: 1 }
 expect read("250 3\n60 mesh 4") fails Problem { mistake: :repeated, line: 2 }
