@@ -50,6 +50,35 @@ test "what's written reads back" (pan: Milligrams, sieves: List<Sieve>) {
   expect read(write(stack)) == stack
 }
 
+// Writes thousandths with no needless zeros, unless it's to have all three decimals.
+fn written(thousandths: Int, mark: Str, groups: Bool, is_padded: Bool) -> Text {
+  units = if groups { (thousandths / 1000).with_commas() } else { "{thousandths / 1000}" }
+  var decimals = (thousandths % 1000).zero_pad(3)
+  while not is_padded and decimals.ends_with("0") { decimals.truncate(decimals.size - 1) }
+  if decimals.is_empty() { units } else { "{units}{mark}{decimals}" }
+}
+
+test "however a row's numbers are written, it's read as it was meant or else refused" (
+  opening: Opening,
+  caught: Milligrams,
+  is_padded: Bool,
+) {
+  for (mark, groups) in [(".", false), (".", true), (",", false)] {
+    weight = written(caught, mark, groups, is_padded)
+    in_microns = written(opening * 1000, mark, groups, false)
+    for (unit, size) in [("µm", in_microns), ("mm", written(opening, mark, groups, is_padded))] {
+      for gap in ["\t", ";", " ", ",", ", ", ": "] {
+        read_back = levels("{unit}\n{size}{gap}{weight}\npan 1") catch _ {
+          expect size.has(',') or weight.has(',')
+          continue
+        }
+
+        expect read_back == [(0, 1000), (Int(opening), Int(caught))]
+      }
+    }
+  }
+}
+
 test "any text is either read or refused" (before: Text, after: Text) {
   stack = read("500 1\n{before} {after}\npan 1") catch _ { return }
   expect stack.total() >= 2000
