@@ -93,14 +93,13 @@ fn opening_of(amount: F64, unit: Unit) -> Opening {
 
 fn nearest(amount: F64) -> Int { amount.round().to_int_clamped() }
 
-// A comma can part the columns or mark a decimal. So this tries every place where the line could
-// be cut, and only accepts it if they all agree.
+// This tries every place where the line could be cut, and only accepts it if they all agree.
 fn read_row(line: Str) -> Row? {
   if line.size > longest_row { return none }
   separators = if line.has('\t') or line.has(';') { "\t;" } else { " ,:" }
   var found: Row? = none
   for at, byte in line.bytes {
-    if not separators.bytes.has(byte) { continue }
+    if not separators.bytes.has(byte) or may_be_in_a_number(line, at) { continue }
     level = read_level(line[..at].trim()) else continue
     grams = read_grams(line[at + 1..].trim()) else continue
     if found is some(other) and other != (Row { level, grams }) { return none }
@@ -108,6 +107,12 @@ fn read_row(line: Str) -> Row? {
   }
 
   found
+}
+
+// A comma just before a digit is only sure to part the columns if the line has no other like it.
+fn may_be_in_a_number(line: Str, at: Size) -> Bool {
+  digit_commas = line.split(',').list()[1..].count(part => part.bytes.first()?.is_digit() == true)
+  line[at] == ',' and line.bytes.get(at + 1)?.is_digit() == true and digit_commas > 1
 }
 
 fn read_level(cell: Str) -> Level? {

@@ -10,6 +10,7 @@ test "the same test reads alike however it's written" {
     "Sieve,Retained\r\n500,2.5\r\n250,40\r\npan,7\r\nTotal,49.5\r\n",
     "pan 7 g\n\n250 µm, 40 g\n500um: 2.5g",
     "0,5 mm 2,5\n0,250 mm 0.04 kg\n0 7",
+    "0,5 mm, 2,5\n250,40,\npan, 7,0",
     "Opening (mm);Weight\n0,5;2,5\n0,25;40\npan;7",
     "Mesh\tWeight\n35\t2.5\n60\t40\npan\t7",
     "Sieve No.\tWeight\n35\t2.5\n60\t40\npan\t7",
