@@ -21,6 +21,15 @@ test "the same test reads alike however it's written" {
   expect levels(text) == [(0, 7000), (250, 40_000), (500, 2500)]
 }
 
+test "a heading's units are taken as they're meant" {
+  text = each(
+    "Lot no. A\nOpening\tWeight\n500\t2.5\n200\t40\npan\t7",
+    "Mesh size (micrometers)\tWeight\n500\t2.5\n200\t40\npan\t7",
+    "Opening\tWeight (kg)\n500\t0.0025\n200\t0.04\npan\t7 g",
+  )
+  expect levels(text) == [(0, 7000), (200, 40_000), (500, 2500)]
+}
+
 test "a line that could be misread is refused, by its number" {
   line =
     each("250", "250 -4", "250 lots", "250\t310\t352", "250,12,5", "250\t1,250", "250 4%", "oops")
