@@ -30,6 +30,31 @@ test "a heading's units are taken as they're meant" {
   expect levels(text) == [(0, 7000), (200, 40_000), (500, 2500)]
 }
 
+test "each column is in its heading's unit, whatever the title and the other column say" {
+  title = each("", "Turmeric, no drying\n", "No drying\n", "Batch no.\n", "Sample # B\n")
+
+  // Each of these numbers is a mesh too, so a wrong unit wouldn't be refused.
+  (openings, number, microns) = each(
+    ("Opening", "200", 200),
+    ("Mesh opening (µm)", "200", 200),
+    ("Mesh size in microns", "200", 200),
+    ("Mesh size, micrometres", "200", 200),
+    ("Mesh opening (mm)", "4", 4000),
+    ("Mesh size in millimeters", "4", 4000),
+    ("Mesh", "200", 75),
+    ("No.", "200", 75),
+    ("U.S. No.", "200", 75),
+    ("Sieve no", "200", 75),
+    ("Sieve #", "200", 75),
+    ("Sieve number", "200", 75),
+  )
+  (weights, milligrams) =
+    each(("Weight", 1500), ("Weight (g)", 1500), ("kg", 1_500_000), ("Kilograms caught", 1_500_000))
+  heading = "{openings}\t{weights}\n"
+  top = each(title + heading, heading + title)
+  expect levels("{top}{number}\t1.5\npan\t2 g") == [(0, 2000), (microns, milligrams)]
+}
+
 test "a line that could be misread is refused, by its number" {
   line =
     each("250", "250 -4", "250 lots", "250\t310\t352", "250,12,5", "250\t1,250", "250 4%", "oops")
