@@ -25,8 +25,13 @@ type Unit = microns | millimeters | mesh
 type Level = pan | sieve(amount: F64, unit: Unit?)
 data Row { level: Level, grams: F64 }
 
-// What has been read so far. `unit` is for openings that don't give their own.
-data Reading { unit: Unit = :microns, pan: Milligrams? = none, sieves: List<Sieve> = [] }
+// What has been read so far. The units are for openings and weights that don't give their own.
+data Reading {
+  unit: Unit = :microns,
+  unit_grams: F64 = 1.0,
+  pan: Milligrams? = none,
+  sieves: List<Sieve> = [],
+}
 
 pub fn read(text: Str) -> SieveTest {
   var reading = Reading {}
@@ -43,12 +48,9 @@ pub fn read(text: Str) -> SieveTest {
 
 fn Reading.add_line(edit self, line: Str) {
   if line.is_blank() or line.trim().starts_with("total") { return }
-  if @sieves.is_empty() and @pan is none and is_heading(line) {
-    @unit = heading_unit(line) else @unit
-    return
-  }
+  if @sieves.is_empty() and @pan is none and is_heading(line) { return @add_heading(line) }
 
-  row = read_row(line) else fail Mistake.unreadable
+  row = read_row(line, @unit_grams) else fail Mistake.unreadable
   caught = Milligrams.of(nearest(row.grams * 1000.0)) else fail Mistake.odd_weight
   match row.level {
     :pan if @pan is none => @pan = caught
@@ -67,17 +69,45 @@ fn Reading.add_sieve(edit self, sieve: Sieve) {
 fn is_heading(line: Str) -> Bool { not line.bytes.any(byte => byte.is_digit()) }
 
 // A heading such as "Mesh opening (µm)" means micrometers, so "mesh" is looked for last.
-fn heading_unit(heading: Str) -> Unit? {
-  spaced = heading.bytes.map(byte => if byte is 'a'..='z' or byte >= 128 { byte } else { ' ' })
-  units = spaced.words().list().filter_map(word => unit_named(word.utf8_lossy()))
-  units.min_by(unit => Int(unit))
+fn Reading.add_heading(edit self, heading: Str) {
+  words = words_in(heading)
+  @unit = words.filter_map(word => unit_named(word)).min_by(unit => Int(unit))
+    else if numbers_its_sieves(heading.trim()) { :mesh } else { @unit }
+  @unit_grams = words.filter_map(word => grams_in(word)).first() else @unit_grams
+}
+
+fn words_in(heading: Str) -> List<Text> {
+  letters = heading.replace("u.s.", "us ").replace("#", " no ").bytes.map(byte => {
+    if byte is 'a'..='z' or byte >= 128 { byte } else { ' ' }
+  })
+
+  letters.words().list().map(word => word.utf8_lossy())
+}
+
+// "Sieve No." is over mesh numbers, and so is a plain "No.", but "Lot no." and "No drying" aren't.
+fn numbers_its_sieves(heading: Str) -> Bool {
+  if ["no.", "no\t", "no;", "no,"].any(start => heading.starts_with(start)) { return true }
+  words = words_in(heading)
+  for at in 1..words.size {
+    is_a_sieve = words[at - 1] is "sieve" | "screen" | "us" | "astm" | "standard"
+    if is_a_sieve and words[at] is "no" | "number" { return true }
+  }
+
+  false
 }
 
 table unit_named(word: Str) -> Unit? {
   "µm" or "μm" or "µ" or "μ" or "um" or "micron" or "microns" => :microns
-  "mm"                  => :millimeters
-  "mesh" or "#" or "no" => :mesh
-  else                  => none
+  "micrometer" or "micrometers" or "micrometre" or "micrometres" => :microns
+  "mm" or "millimeter" or "millimeters" or "millimetre" or "millimetres" => :millimeters
+  "mesh" => :mesh
+  else   => none
+}
+
+table grams_in(word: Str) -> F64? {
+  "g" or "gm" or "gram" or "grams"  => 1.0
+  "kg" or "kilogram" or "kilograms" => 1000.0
+  else                              => none
 }
 
 fn opening_of(amount: F64, unit: Unit) -> Opening {
@@ -94,14 +124,14 @@ fn opening_of(amount: F64, unit: Unit) -> Opening {
 fn nearest(amount: F64) -> Int { amount.round().to_int_clamped() }
 
 // This tries every place where the line could be cut, and only accepts it if they all agree.
-fn read_row(line: Str) -> Row? {
+fn read_row(line: Str, unit_grams: F64) -> Row? {
   if line.size > longest_row { return none }
   separators = if line.has('\t') or line.has(';') { "\t;" } else { " ,:" }
   var found: Row? = none
   for at, byte in line.bytes {
     if not separators.bytes.has(byte) or may_be_in_a_number(line, at) { continue }
     level = read_level(line[..at].trim()) else continue
-    grams = read_grams(line[at + 1..].trim()) else continue
+    grams = read_grams(line[at + 1..].trim(), unit_grams) else continue
     if found is some(other) and other != (Row { level, grams }) { return none }
     found = Row { level, grams }
   }
@@ -124,16 +154,16 @@ fn read_level(cell: Str) -> Level? {
   }
 
   (amount, word) = try read_amount(cell)
-  if word.is_empty() { :sieve(amount, none) } else { :sieve(amount, try unit_named(word)) }
+  match word {
+    "" => :sieve(amount, none)
+    "#" | "no" => :sieve(amount, :mesh)
+    else => :sieve(amount, try unit_named(word))
+  }
 }
 
-fn read_grams(cell: Str) -> F64? {
+fn read_grams(cell: Str, unit_grams: F64) -> F64? {
   (amount, word) = try read_amount(cell)
-  match word {
-    "" | "g" | "gm" | "grams" => amount
-    "kg" => amount * 1000.0
-    else => none
-  }
+  amount * if word.is_empty() { unit_grams } else { try grams_in(word) }
 }
 
 // Reads a number, and returns it with the word that follows it.

@@ -16,6 +16,7 @@ test "the same test reads alike however it's written" {
     "Sieve No.\tWeight\n35\t2.5\n60\t40\npan\t7",
     "Hammer mill\nMesh opening (µm)\tWeight\n500\t2.5\n250\t40\npan\t7",
     "#35 2.5\n60 mesh 40\npan 7",
+    "35# 2.5\n60 no 40\npan 7",
     "No. 35 2.5\nMesh 60 40\npan 7",
   )
   expect levels(text) == [(0, 7000), (250, 40_000), (500, 2500)]
@@ -31,7 +32,8 @@ test "a heading's units are taken as they're meant" {
 }
 
 test "each column is in its heading's unit, whatever the title and the other column say" {
-  title = each("", "Turmeric, no drying\n", "No drying\n", "Batch no.\n", "Sample # B\n")
+  title =
+    each("", "Turmeric, no drying\n", "No drying\n", "Batch no.\n", "Sample # B\n", "# Mill\n")
 
   // Each of these numbers is a mesh too, so a wrong unit wouldn't be refused.
   (openings, number, microns) = each(

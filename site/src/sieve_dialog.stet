@@ -52,8 +52,9 @@ pub view SieveDialog(last_test: SieveTest, on.accept: SieveTest, on.close) {
         }
       </div>
       <p class="hint">
-        "Paste two columns, with a line for each sieve and one for the pan. Openings are in µm, "
-        "unless the line or the heading says “mm” or “mesh”. Weights are in grams, without the sieve's own."
+        "Paste two columns, with a line for each sieve and one for the pan. They're in µm and "
+        "grams, unless the line or the heading says “mm”, “mesh” or “kg”. A mesh is a US one. "
+        "Give just what each sieve caught, without its own weight."
       </p>
       <footer>
         if @text.is_blank() {
