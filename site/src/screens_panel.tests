@@ -1,4 +1,4 @@
-import test_tabs { BrowserTab, css, role }
+import test_tabs { BrowserTab, css, open_tab, role }
 import ./helpers { column_of, enter, open_mill, plain_mill }
 
 with test_tabs
@@ -41,6 +41,13 @@ test "a screen is renamed, but not to a blank or to another's name" {
   tab.type("Name", "New steel")
   tab.press("enter")
   expect column_of(tab, 1) == ["New steel", "Brass", "Punched", "Silk"]
+}
+
+test "a screen can't take a name that only looks like another's, or looks blank" {
+  tab = open_tab("/")
+  tab.click("Rename")
+  tab.type("Name", each("30  mesh", "30\u{a0}mesh", "30 Mesh", "\u{a0}", "\u{200b}"))
+  expect tab.is_disabled("Save")
 }
 
 test "every screen can be removed, and the page says what to do next" {
