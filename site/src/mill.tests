@@ -1,4 +1,5 @@
 import json
+import unicode
 import ./example { example_mill }
 import ./screen { woven_wire }
 
@@ -24,6 +25,32 @@ test "a screen can't take a blank name, or another's" {
   expect rack.rename(0, "30 mesh")
   expect rack.rename(0, "Old brass")
   expect rack.find(0)?.name == "Old brass"
+}
+
+// The ways to write a name that a reader can't tell apart, or would take for the same.
+type Gap = space | two_spaces | no_break | wide
+data Spelling { gap: Gap, is_upper: Bool, is_decomposed: Bool, is_padded: Bool, is_marked: Bool }
+
+fn Spelling.of(self, words: [Str]) -> Text {
+  gap = [" ", "  ", "\u{a0}", "\u{3000}"][Int(@gap)]
+  var name = words.join(gap)
+  if @is_upper { name = unicode.upper(name) }
+  if @is_decomposed { name = unicode.nfd(name) }
+  if @is_padded { name = "{gap}{name}{gap}" }
+  if @is_marked { name = "\u{200b}{name}\u{200e}" }
+  name
+}
+
+test "names are the same just when they read the same" (first: Spelling, second: Spelling) {
+  var rack = Rack()
+  _ = rack.add(first.of(["très", "fin"]), woven_wire(250))
+  _ = rack.add("Spare", woven_wire(250))
+  expect not rack.rename(1, second.of(["très", "fin"]))
+  expect not rack.rename(1, second.of([]))
+  expect rack.rename(1, second.of(["tres", "fin"]))
+  expect rack.rename(0, second.of(["très", "fin"]))
+  expect rack.add(first.of(["très", "fin"]), woven_wire(250)) == 2
+  expect rack.screens[2].name.ends_with(" (2)")
 }
 
 test "a saved mill reads back, unless it's been changed to break a rule" {
