@@ -2,7 +2,7 @@
 import json { Json }
 import ./curve { Curve }
 import ./job { Job }
-import ./screen { Screen, ScreenId, max_screens }
+import ./screen { Screen, ScreenId, as_read, max_screens }
 import ./sieve_test { SieveTest }
 
 pub data Mill { sieve_test: SieveTest, grind: Curve, rack: Rack, job: Job }
@@ -47,7 +47,10 @@ pub fn Rack.is_full(self) -> Bool { @screens.size >= max_screens }
 
 pub fn Rack.find(self, id: ScreenId) -> Screen? { @screens.first_where(screen => screen.id == id) }
 
-pub fn Rack.has_name(self, name: Str) -> Bool { @screens.any(screen => screen.name == name) }
+// Whether any screen but this one has a name that reads the same.
+pub fn Rack.is_taken(self, name: Str, id: ScreenId) -> Bool {
+  @screens.any(other => other.id != id and as_read(other.name) == as_read(name))
+}
 
 // A name that's taken gets a number after it. This returns none if the rack is full.
 pub fn Rack.add(edit self, name: Str, held: Curve) -> ScreenId? {
@@ -60,7 +63,7 @@ pub fn Rack.add(edit self, name: Str, held: Curve) -> ScreenId? {
 
   id = try @free_id()
   var free_name: Text = name, number = 1
-  while @has_name(free_name) {
+  while @is_taken(free_name, id) {
     number += 1
     free_name = "{name} ({number})"
   }
@@ -86,17 +89,17 @@ pub fn Rack.remove(edit self, id: ScreenId) {
 
 // This returns false, and changes nothing, if the name is blank or is another screen's.
 pub fn Rack.rename(edit self, id: ScreenId, name: Str) -> Bool {
-  spec is_free = every other in old @screens { other.id == id or other.name != name }
-  claim result == (is_free and not name.is_blank() and (old self).find(id) is not none)
+  spec is_free = every other in old @screens {
+    other.id == id or as_read(other.name) != as_read(name)
+  }
+
+  claim result == (is_free and as_read(name) != "" and (old self).find(id) is not none)
   claim result or identical(self, old self)
   claim if result {
     @screens == (old @screens).map(it => if it.id == id { Screen { ..it, name } } else { it })
   }
 
-  if name.is_blank() or @screens.any(other => other.id != id and other.name == name) {
-    return false
-  }
-
+  if as_read(name).is_empty() or @is_taken(name, id) { return false }
   index = @screens.find_where(screen => screen.id == id) else return false
   @screens[index].name = name
   true

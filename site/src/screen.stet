@@ -1,5 +1,6 @@
 // A production screen, which passes fine powder to the bag and returns the rest.
 import json { Json }
+import unicode
 import ./curve { Curve, Point }
 import ./units { one_percent, whole }
 
@@ -11,6 +12,12 @@ pub type ScreenId = Int where 0 <= it < max_screens
 // `held` is the chance that a particle is held back. The page shows the chance that it passes.
 pub data Screen { key id: ScreenId, name: Text, held: Curve }
 pub Screen is Json
+
+// What a reader takes a name to be, which leaves out its case, extra spaces and invisible marks.
+pub fn as_read(name: Str) -> Text {
+  visible = unicode.split_where(name, unicode.is_default_ignorable).join("")
+  unicode.name_key(unicode.words(visible).join(" "))
+}
 
 // A first guess for woven wire. Particles near the opening's size seldom find their way through,
 // and a little of even the finest powder rides over on the coarse.

@@ -1,7 +1,7 @@
 import widgets/dialog
 import ./bench
 import ./mesh
-import ./screen { Screen, woven_wire }
+import ./screen { Screen, as_read, woven_wire }
 
 // Finer meshes than this are for the laboratory.
 const finest_opening = 45
@@ -40,7 +40,7 @@ pub view AddScreen(on.close) {
 pub view RenameScreen(screen: Screen, on.close) {
   var typed = screen.name
   live name: Text = @typed.trim()
-  live is_taken = @name != screen.name and bench.mill.rack.has_name(@name)
+  live is_taken = bench.mill.rack.is_taken(@name, screen.id)
 
   fn rename() {
     bench.change(it => { _ = it.rack.rename(screen.id, @name) })
@@ -56,7 +56,7 @@ pub view RenameScreen(screen: Screen, on.close) {
       }
       <footer>
         <button type="button" class="ghost" on.click={on.close()}>"Cancel"</button>
-        <button class="primary" disabled={@name.is_blank() or @is_taken}>"Save"</button>
+        <button class="primary" disabled={as_read(@name).is_empty() or @is_taken}>"Save"</button>
       </footer>
     </form>
   </dialog.Dialog>
