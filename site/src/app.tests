@@ -1,3 +1,4 @@
+import json
 import test_tabs { css, open_tab }
 import ./helpers { column_of, enter, open_mill, plain_mill }
 
@@ -41,6 +42,16 @@ test "two tabs share one mill, and neither can undo the other's work" {
   second.click("Remove")
   expect second.value("Feed") == "30.0"
   expect column_of(first, 1).size == 3 and first.is_disabled("Undo")
+}
+
+test "a tab that missed another's work doesn't save over it" {
+  tab = open_mill(plain_mill())
+  var other = plain_mill()
+  _ = other.rack.rename(0, "Nylon")
+  tab.store(:local, "mill", json.encode(other), is_heard: false)
+  enter(tab, "Feed", "30")
+  tab.reload()
+  expect column_of(tab, 1).has("Nylon") and tab.value("Feed") == "30.0"
 }
 
 test "a saved mill that can't be read gives way to the example" {
