@@ -1,5 +1,5 @@
 import json
-import test_tabs { css, open_tab }
+import test_tabs { BrowserTab, css, open_tab }
 import ./helpers { column_of, enter, open_mill, plain_mill }
 
 with test_tabs
@@ -44,14 +44,41 @@ test "two tabs share one mill, and neither can undo the other's work" {
   expect column_of(first, 1).size == 3 and first.is_disabled("Undo")
 }
 
-test "a tab that missed another's work doesn't save over it" {
-  tab = open_mill(plain_mill())
+// Another tab renames Silk, and this one doesn't hear of it.
+fn miss_a_change(tab: BrowserTab) {
   var other = plain_mill()
   _ = other.rack.rename(0, "Nylon")
   tab.store(:local, "mill", json.encode(other), is_heard: false)
+}
+
+test "a tab that missed another's work doesn't save over it" {
+  tab = open_mill(plain_mill())
+  miss_a_change(tab)
   enter(tab, "Feed", "30")
   tab.reload()
   expect column_of(tab, 1).has("Nylon") and tab.value("Feed") == "30.0"
+}
+
+test "no kind of change erases work that its tab had missed" {
+  tab = open_mill(plain_mill())
+  for feed in ["30", "40"] { enter(tab, "Feed", feed) }
+  tab.click("Undo")
+  miss_a_change(tab)
+  match each("Undo", "Redo", "Remove", "Match the test", "a key") {
+    "a key" => tab.press_in("30 µm, 25.0% finer", "up")
+    button => tab.click(button)
+  }
+
+  tab.reload()
+  expect column_of(tab, 1).has("Nylon")
+}
+
+test "a tab catches up when it's shown again" {
+  tab = open_mill(plain_mill())
+  tab.hide()
+  miss_a_change(tab)
+  tab.show()
+  expect column_of(tab, 1).has("Nylon")
 }
 
 test "a saved mill that can't be read gives way to the example" {
