@@ -93,6 +93,14 @@ test "the page still works when nothing can be saved" {
   tab.set_storage_full(true)
   enter(tab, "Feed", "30")
   expect column_of(tab, 6).first() == "40.0 kg/h"
+
+  // Catching up with what's saved mustn't drop the changes that couldn't be.
+  tab.hide()
+  tab.show()
+  tab.click("Remove")
+  expect column_of(tab, 6) == ["60.0 kg/h", "120.0 kg/h", "30.0 kg/h"]
+  tab.click("Undo")
+  expect column_of(tab, 6) == ["40.0 kg/h", "60.0 kg/h", "120.0 kg/h", "30.0 kg/h"]
 }
 
 test "the page fits a phone" {

@@ -40,7 +40,7 @@ pub fn choose(id: ScreenId) {
 // Every change comes through here, and cancels any drag that's under way.
 pub fn change(make_change: fn(edit Mill)) {
   drop_draft()
-  var changed = copy @saved.value
+  var changed = newest()
   @history.change(edit changed, make_change)
   @saved.set(changed)
 }
@@ -48,14 +48,27 @@ pub fn change(make_change: fn(edit Mill)) {
 pub fn step_back() {
   // During a drag, it's the drag that's undone.
   if @draft is not none { return drop_draft() }
-  var changed = copy @saved.value
+  var changed = newest()
   if @history.undo(edit changed) { @saved.set(changed) }
 }
 
 pub fn step_forward() {
   drop_draft()
-  var changed = copy @saved.value
+  var changed = newest()
   if @history.redo(edit changed) { @saved.set(changed) }
+}
+
+// A tab that's been frozen, or left for another site, hasn't heard what other tabs saved meanwhile.
+fn newest() -> Mill {
+  @saved.read_again()
+  @saved.value
+}
+
+task catch_up {
+  loop {
+    await Window.wait_for(["visibilitychange", "pageshow"])
+    @saved.read_again()
+  }
 }
 
 // Undo mustn't erase what another tab has saved.
