@@ -50,6 +50,16 @@ test "a screen can't take a name that only looks like another's, or looks blank"
   expect tab.is_disabled("Save")
 }
 
+test "a name isn't given to the screen that another tab put in this one's place" {
+  tab = open_mill(plain_mill())
+  other = open_tab("/")
+  tab.click("Rename")
+  other.click("Remove")
+  add_screen(other)
+  enter(tab, "Name", "Old steel")
+  expect column_of(other, 1).sorted() == ["100 mesh", "Brass", "Punched", "Silk"]
+}
+
 test "every screen can be removed, and the page says what to do next" {
   tab = open_mill(plain_mill())
   tab.click("Remove")
