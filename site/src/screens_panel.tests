@@ -60,6 +60,34 @@ test "a name isn't given to the screen that another tab put in this one's place"
   expect column_of(other, 1).sorted() == ["100 mesh", "Brass", "Punched", "Silk"]
 }
 
+test "whatever another tab does meanwhile, a dialog does as it offered or says why it can't" {
+  tab = open_mill(plain_mill())
+  other = open_tab("/")
+  is_renaming = each(true, false)
+  tab.click(if is_renaming { "Rename" } else { "Add screen" })
+  if is_renaming { tab.type("Name", "Old steel") }
+
+  (removes, adds) = (each(false, true), each(0, 1, 4))
+  if removes { other.click("Remove") }
+  for _ in 0..adds { add_screen(other) }
+
+  before = column_of(other, 1)
+  button = if is_renaming { "Save" } else { "Add" }
+  is_possible = if is_renaming { not removes } else { before.size < 8 }
+  expect tab.is_enabled(button) == is_possible
+  expect tab.count(css("dialog [role=alert]")) == if is_possible { 0 } else { 1 }
+  if not is_possible { return }
+
+  tab.click(button)
+  after = if is_renaming {
+    before.map(name => name.replace("Steel", "Old steel"))
+  } else {
+    before + ["60 mesh"]
+  }
+
+  expect column_of(other, 1).sorted() == after.sorted()
+}
+
 test "every screen can be removed, and the page says what to do next" {
   tab = open_mill(plain_mill())
   tab.click("Remove")
