@@ -60,4 +60,5 @@ test "a screen that passes nothing has no balance to draw" {
   tab.click("Put Silk in the loop")
   expect tab.has_text(css(".loop"), "never balances")
   expect tab.count(css(".stream")) == 0
+  expect not tab.has_text(css(".loop"), "the bag gets just as much as is fed")
 }
