@@ -62,3 +62,19 @@ test "a screen that passes nothing has no balance to draw" {
   expect tab.count(css(".stream")) == 0
   expect not tab.has_text(css(".loop"), "the bag gets just as much as is fed")
 }
+
+test "the bag is said to get the feed just when the grinder can carry the balance" {
+  (name, verdict, is_carried) = each(
+    ("Steel", "Recommended", true),
+    ("Punched", "Too coarse", true),
+    ("Brass", "Overloads grinder", false),
+    ("Silk", "Nothing passes", false),
+  )
+  var mill = plain_mill()
+  mill.job.capacity = 100.0
+  mill.rack.reshape(0, curve_of([(10, 100), (20, 100)]))
+  tab = open_mill(mill)
+  tab.click("Put {name} in the loop")
+  expect tab.texts(css("tr:has([aria-current=true]) .badge")) == [verdict]
+  expect tab.has_text(css(".loop"), "the bag gets just as much as is fed") == is_carried
+}
