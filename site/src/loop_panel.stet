@@ -15,7 +15,7 @@ pub view LoopPanel(trial: Trial, job: Job) {
         <p class="caution">
           "The grinder can't carry this balance. It can bag {figures.output(outcome.top_output)} at most."
         </p>
-      } else {
+      } else if trial.outcome is not none {
         <p>"At balance, the bag gets just as much as is fed."</p>
       }
     </hgroup>
