@@ -16,7 +16,7 @@
 }
 
 .advice.is-good { --tone: var(--good) }
-p { max-width: none; margin: 0; color: var(--foreground) }
+p { max-width: none; margin: 0; color: var(--foreground); overflow-wrap: anywhere }
 strong { color: var(--tone); font-size: 1.05rem }
 
 @media (width < 60rem) {
