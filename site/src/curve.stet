@@ -158,6 +158,7 @@ fn pushed_by(moved: Point, other: Point) -> Point {
 // Puts a point on the curve at this size, unless there's one already, and returns its index.
 pub fn Curve.add(edit self, size: Microns) -> Size {
   claim result < @points.size and @points[result] == Point { size, share: (old self).at(size) }
+  claim every point in old @points { @points.has(point) }
 
   index = @count_up_to(size)
   if index > 0 and @points[index - 1].size == size { return index - 1 }
@@ -170,6 +171,9 @@ pub fn Curve.can_lose_point(self) -> Bool { @points.size > 2 }
 
 pub fn Curve.remove(edit self, index: Size) {
   require index < @points.size
+
+  spec before = old @points
+  claim @points == if before.size > 2 { before[..index] + before[index + 1..] } else { before }
 
   if @can_lose_point() { _ = @points.remove(index) }
 }

@@ -9,6 +9,8 @@ pub data Mill { sieve_test: SieveTest, grind: Curve, rack: Rack, job: Job }
 pub Mill is Json
 
 pub fn Mill.use_test(edit self, stack: SieveTest) {
+  claim self == Mill { ..old self, sieve_test: stack, grind: stack.grind() }
+
   @sieve_test = stack
   @grind = stack.grind()
 }
@@ -24,6 +26,14 @@ pub fn Mill.curve_of(self, part: Part) -> Curve? {
 }
 
 pub fn Mill.reshape(edit self, part: Part, curve: Curve) {
+  claim @job == old @job and @sieve_test == old @sieve_test
+  claim @grind == if part == :grinder { curve } else { old @grind }
+  claim @rack.screens == (old @rack.screens).map(it => if part == :screen(it.id) {
+    Screen { ..it, held: curve }
+  } else {
+    it
+  })
+
   match part {
     :grinder => @grind = curve
     :screen(id) => @rack.reshape(id, curve)

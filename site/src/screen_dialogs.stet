@@ -30,7 +30,9 @@ pub view AddScreen(on.close) {
       <p class="hint">
         "It starts with a guess at woven wire's curve. Drag that to match your screen."
       </p>
-      if @is_full { <p class="danger" role="alert">"Another tab has taken the last place."</p> }
+      if @is_full {
+        <p class="danger" role="alert">"Another tab has taken the last place."</p>
+      }
       <footer>
         <button type="button" class="ghost" on.click={on.close()}>"Cancel"</button>
         <button class="primary" disabled={@is_full}>"Add"</button>
@@ -63,7 +65,9 @@ pub view RenameScreen(screen: Screen, on.close) {
       }
       <footer>
         <button type="button" class="ghost" on.click={on.close()}>"Cancel"</button>
-        <button class="primary" disabled={as_read(@name).is_empty() or @is_taken or @is_gone}>"Save"</button>
+        <button class="primary" disabled={as_read(@name).is_empty() or @is_taken or @is_gone}>
+          "Save"
+        </button>
       </footer>
     </form>
   </dialog.Dialog>

@@ -27,6 +27,10 @@ fn are_in_order(sieves: [Sieve]) -> Bool {
 
 // This is none if there are no sieves, if two are alike, or if nothing was caught.
 pub fn stacked(pan: Milligrams, take sieves: List<Sieve>) -> SieveTest? {
+  claim if result is some(stack) {
+    stack.pan == pan and is_permutation(stack.sieves, old sieves)
+  }
+
   if sieves.is_empty() or pan + sieves.sum(sieve => sieve.caught) == 0 { return none }
   sieves.sort_by(sieve => sieve.opening)
   if are_in_order(sieves) { SieveTest { pan, sieves } } else { none }
@@ -42,10 +46,11 @@ pub fn SieveTest.share_of(self, weight: Int) -> Share {
 
 // A point for each sieve, with the share of the sample that went through it.
 pub fn SieveTest.measured(self) -> Curve {
+  spec sample = @pan + @sieves.sum(s => s.caught)
   claim result.points.size == @sieves.size
   claim every at in 0..@sieves.size {
     result.points[at].size == @sieves[at].opening
-      and result.points[at].share == (@pan + @sieves[..at].sum(s => s.caught)) * whole / @total()
+      and result.points[at].share == (@pan + @sieves[..at].sum(s => s.caught)) * whole / sample
   }
 
   var points = List<Point>(), below: Int = @pan
