@@ -103,6 +103,8 @@ fn tally_bands(finer: Curve, held: Curve) -> List<Tally> {
     // No more can have passed than the grinder makes below this size.
     invariant 0 <= passed <= low.finer * whole
     invariant tallies[tallies.size - 1] == Tally { size: low.size, passed }
+
+    // The rounding so far stays within its bound, however many bands there are.
     invariant every tally in tallies { is_near(finer, held, tally) }
 
     high = next_edge(finer, held, low)

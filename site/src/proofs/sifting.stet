@@ -142,6 +142,7 @@ proof fn is_exact_about_nothing(finer: Curve, held: Curve, low: Tally, high: Tal
     finer.at(low.size) <= finer.at(size) <= finer.at(high.size)
       and held.at(low.size) <= held.at(size - 1)
   } by {
+    // The grinder's share at this size is between those at the band's ends.
     curve.never_falls(finer, low.size, size)
     curve.never_falls(finer, size, high.size)
   }
