@@ -28,10 +28,8 @@ pub fn Mill.curve_of(self, part: Part) -> Curve? {
 pub fn Mill.reshape(edit self, part: Part, curve: Curve) {
   claim @job == old @job and @sieve_test == old @sieve_test
   claim @grind == if part == :grinder { curve } else { old @grind }
-  claim @rack.screens == (old @rack.screens).map(it => if part == :screen(it.id) {
-    Screen { ..it, held: curve }
-  } else {
-    it
+  claim @rack.screens == (old @rack.screens).map(it => {
+    if part == :screen(it.id) { Screen { ..it, held: curve } } else { it }
   })
 
   match part {
