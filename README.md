@@ -4,14 +4,21 @@ A page for a spice miller. Turmeric that's too coarse for the screen goes back t
 
 It's written in Stet, whose pages are experimental. It has only been tried in Chromium.
 
+## Questions for the owner
+
+- **Should a paste be refused when its heading says "% passing" or "cumulative", or names Tyler or BSS mesh?** Its numbers are read as weights caught on US sieves, which gives the wrong curve. Only the dialog's hint and its picture of the stack warn of that.
+- **Does the fineness matter for a screen that passes under 1%?** It can be understated by a few points, and by much more under 0.1%. Such a screen takes over 100 passes. Sifting it more finely would slow each drag.
+- **Is the browser's ordinary storage safe enough?** A browser that's killed can lose its last minute of changes, and a saved mill that can't be read gives way to the example with no notice. There's no file to export.
+- **Should Escape keep the weights that were typed into the dialog?** It discards them, as Cancel does.
+
 ## Using it
 
-1. **Paste sieve weights**: a line for each test sieve, in µm, mm or US mesh, and one for the pan. They become the grinder's curve.
+1. **Paste sieve weights**: a line for each test sieve, in µm, mm or US mesh, and one for the pan. They become the grinder's curve. A heading can give the units, and a row whose commas could be read in two ways is refused.
 2. **Shape the curves** of the grinder and of up to eight screens. Drag a point, or slide the whole line, and Escape cancels the drag. A point can also be moved by the arrow keys, and Shift makes those slide the line. Its figures can be typed, and Enter goes from the point to its fields. A double click adds a point, and Delete removes one.
 3. **Set the job**: the feed, the grinder's capacity and the target.
 4. **Compare the screens** by fineness, dust, top hourly output, grinder load, average passes and aroma. Choose one to see its loop.
 
-The mill is saved in the browser, and changes can be undone until the page is reloaded.
+The mill is saved in the browser and shared by its tabs. Changes can be undone until the page is reloaded, or another tab changes the mill. Names that differ only in case, spacing or invisible marks count as the same.
 
     stet run --watch    # serves the page
     stet prove          # proves the claims
@@ -45,7 +52,7 @@ What those rules rest on is proved too:
 - **Fineness and dust** are read from the bag's curve at the job's sizes, and that fineness is the one that's judged. The top output is capacity × *p*, rounded down to a gram.
 - **A verdict** names each limit that the screen misses, and no other.
 - **The slower feed** that's offered makes its screen recommended. If no screen does the job, but one would at some feed, then at least that feed is offered.
-- **Each sieve's point** is the share of the sample that landed below it, rounded down to 0.001%, and the grinder's curve from that test has those points.
+- **Each sieve's point** is the share of the sample that landed below it, rounded down to 0.001%, and the grinder's curve from that test has those points. Using a test leaves the screens and the job as they were, and reshaping one curve leaves all else.
 - **No mill** can make the comparison panic or run forever.
 
 **Where the proofs stop.** The two margins are shares of what's ground, so they loosen as less of it reaches the bag. If half passes, the bag's curve is proved right to within 0.05 of a percentage point, and if a twentieth passes, to within 0.5. A screen that's closer to a limit than the margins is judged by the figures that the page worked out.
@@ -53,7 +60,7 @@ What those rules rest on is proved too:
 **The rest is only tested:**
 - All that the page draws and does, since no claim can say what a view shows. Tests read the lines back off the charts and sift them afresh to check the table. Others try generated jobs, to see that the verdicts and the advice follow from the figures that are shown, and that a near miss never looks like a pass.
 - The shape of the smooth line between its points, and how far a drag moves a curve.
-- Reading pasted text, the table of mesh sizes, saving and undo.
+- Reading pasted text, the table of mesh sizes, which names read the same, saving and undo.
 - The figures for passes and aroma.
 
 ## The code
