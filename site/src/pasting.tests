@@ -57,6 +57,9 @@ test "each column is in its heading's unit, whatever the title and the other col
   expect levels("{top}{number}\t1.5\npan\t2 g") == [(0, 2000), (microns, milligrams)]
 }
 
+expect levels("Cumin, second pass\nMesh % retained\n30 4.1\n40 11.8\n60 30.2\npan 53.9")
+  == [(0, 53_900), (250, 30_200), (425, 11_800), (600, 4100)]
+
 test "a line that could be misread is refused, by its number" {
   line =
     each("250", "250 -4", "250 lots", "250\t310\t352", "250,12,5", "250\t1,250", "250 4%", "oops")

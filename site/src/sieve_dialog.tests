@@ -38,6 +38,27 @@ test "a mistake is pointed out by its line, and can't be used" {
   expect tab.is_disabled("Use these weights")
 }
 
+fn expect_refused(text: Str, message: Str) {
+  tab = paste_weights(text)
+  saved = tab.stored(:local, "mill")
+  expect tab.texts(css(".sieve-test .alert")) == [message]
+  expect tab.is_disabled("Use these weights")
+  tab.click("Cancel")
+  expect tab.stored(:local, "mill") == saved
+  expect column_of(tab, 7) == ["1.33", "2.00", "1.00", "4.00"]
+}
+
+test "running totals are refused at their heading, before a missing pan is" {
+  rows = "850 1\n600 5\n425 14\n300 27\n212 44\n150 61\n90 80\n45 93\npan 100"
+  (text, line) = each(
+    ("Size (µm) Cumulative % retained\n{rows}", 1),
+    ("Mesh Cum. wt (g)\n30 4.1\n40 15.9\npan 100", 1),
+    ("Turmeric\nSize (µm) % PASSING\n500 96\n250 54", 2),
+  )
+  advice = "Running totals can't be used. Give what each sieve caught by itself."
+  expect_refused(text, "Line {line}: {advice}")
+}
+
 test "Cancel changes nothing, and the next paste starts afresh" {
   tab = paste_weights(weights)
   tab.click("Cancel")
