@@ -4,6 +4,11 @@ fn levels(text: Str) -> List<(Int, Int)> {
   [(0, Int(stack.pan))] + stack.sieves.map(sieve => (Int(sieve.opening), Int(sieve.caught)))
 }
 
+fn problem_in(text: Str) -> Problem? {
+  _ = read(text) catch problem { return problem }
+  none
+}
+
 test "the same test reads alike however it's written" {
   text = each(
     "500\t2.5\n250\t40\nPan\t7",
@@ -56,6 +61,51 @@ test "each column is in its heading's unit, whatever the title and the other col
   top = each(title + heading, heading + title)
   expect levels("{top}{number}\t1.5\npan\t2 g") == [(0, 2000), (microns, milligrams)]
 }
+
+// The ways in which a word can stand in a heading, which is where the * is.
+const settings: List<Text> = [
+  "*", "Size\t* %", "Size,*,g", "%*", "(*)", "*. wt", "Wt.*", "wt_*", "Size/*", "“*”", "Size—*",
+  "*’s", "%\u{a0}*", "%\u{202f}*", "\u{feff}*", "Total *", "Total of 200 g, *",
+]
+
+fn in_each_case(word: Str) -> List<Text> { [word, word.lower_ascii(), word.upper_ascii()] }
+
+test "a word for running totals is refused wherever it is in a heading, whatever follows" {
+  // Text that's copied from a PDF may have one character for "fi".
+  word = each("Cumulative", "Cum", "Passing", "Finer", "ﬁner", "Undersize")
+  (above, line) = each(("", 1), ("Turmeric\n\nMesh\n", 4))
+  for spelling in in_each_case(word) {
+    for setting in settings + ["Lot 12, *"] {
+      for below in ["", "500 96", "Size (µm)\n500 4\npan 100", "oops 1 2"] {
+        heading = setting.replace("*", spelling)
+        expect problem_in("{above}{heading}\n{below}") == Problem { mistake: :running_totals, line }
+      }
+    }
+  }
+}
+
+test "any other word in a heading leaves the weights as they were caught" {
+  word = each(
+    "% retained",
+    "Cumin",
+    "Curcuma",
+    "Cumé",
+    "Pass",
+    "Bypassing",
+    "Refiner",
+    "Undersized",
+    "cu.m",
+  )
+  for spelling in in_each_case(word) {
+    for setting in settings {
+      expect levels("{setting.replace("*", spelling)}\n500 2.5\n60 mesh 40\npan 7")
+        == [(0, 7000), (250, 40_000), (500, 2500)]
+    }
+  }
+}
+
+// Below the rows, a total isn't a heading.
+expect levels("500 2.5\npan 7\nTotal (cum.) 9.5") == [(0, 7000), (500, 2500)]
 
 expect levels("Cumin, second pass\nMesh % retained\n30 4.1\n40 11.8\n60 30.2\npan 53.9")
   == [(0, 53_900), (250, 30_200), (425, 11_800), (600, 4100)]
