@@ -14,6 +14,7 @@ It's written in Stet, whose pages are experimental. It has only been tried in Ch
 ## Using it
 
 1. **Paste sieve weights**: a line for each test sieve, in µm, mm or US mesh, and one for the pan. They become the grinder's curve. A heading can give the units, and a row whose commas could be read in two ways is refused.
+   - Running totals are refused: that's a paste whose heading has the whole word "cumulative", "cum", "passing", "finer" or "undersize", in any case.
 2. **Shape the curves** of the grinder and of up to eight screens. Drag a point, or slide the whole line, and Escape cancels the drag. A point can also be moved by the arrow keys, and Shift makes those slide the line. Its figures can be typed, and Enter goes from the point to its fields. A double click adds a point, and Delete removes one.
 3. **Set the job**: the feed, the grinder's capacity and the target.
 4. **Compare the screens** by fineness, dust, top hourly output, grinder load, average passes and aroma. Choose one to see its loop.

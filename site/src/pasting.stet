@@ -1,5 +1,7 @@
 // Reads a sieve test from text, as it's copied from a spreadsheet or typed from a notebook.
+import unicode
 import ./mesh
+import ./screen { as_read }
 import ./sieve_test { Milligrams, Opening, Sieve, SieveTest, stacked }
 
 const max_sieves = 32
@@ -48,8 +50,12 @@ pub fn read(text: Str) -> SieveTest {
 }
 
 fn Reading.add_line(edit self, line: Str) {
+  // A line can say how to read the rows below it even if it has a digit, or starts with "total".
+  is_above_rows = @sieves.is_empty() and @pan is none
+  if is_above_rows and names_running_totals(line) { fail Mistake.running_totals }
+
   if line.is_blank() or line.trim().starts_with("total") { return }
-  if @sieves.is_empty() and @pan is none and is_heading(line) { return @add_heading(line) }
+  if is_above_rows and is_heading(line) { return @add_heading(line) }
 
   row = read_row(line, @unit_grams) else fail Mistake.unreadable
   caught = Milligrams.of(nearest(row.grams * 1000.0)) else fail Mistake.odd_weight
@@ -65,6 +71,11 @@ fn Reading.add_sieve(edit self, sieve: Sieve) {
   if @sieves.any(other => other.opening == sieve.opening) { fail Mistake.repeated }
   if @sieves.size == max_sieves { fail Mistake.too_many }
   @sieves.push(sieve)
+}
+
+fn names_running_totals(heading: Str) -> Bool {
+  words = unicode.split_where(as_read(heading), c => not unicode.is_word_char(c))
+  words.any(word => word is "cumulative" | "cum" | "passing" | "finer" | "undersize")
 }
 
 fn is_heading(line: Str) -> Bool { not line.bytes.any(byte => byte.is_digit()) }
