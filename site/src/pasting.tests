@@ -110,6 +110,12 @@ expect levels("500 2.5\npan 7\nTotal (cum.) 9.5") == [(0, 7000), (500, 2500)]
 expect levels("Cumin, second pass\nMesh % retained\n30 4.1\n40 11.8\n60 30.2\npan 53.9")
   == [(0, 53_900), (250, 30_200), (425, 11_800), (600, 4100)]
 
+expect levels("BSS sieve (µm)\n500 4.1\n250 30.2\npan 45.7")
+  == [(0, 45_700), (250, 30_200), (500, 4100)]
+
+expect levels("Tyler mesh\n425 µm 4.1\n0.25 mm 30.2\npan 45.7")
+  == [(0, 45_700), (250, 30_200), (425, 4100)]
+
 test "a line that could be misread is refused, by its number" {
   line =
     each("250", "250 -4", "250 lots", "250\t310\t352", "250,12,5", "250\t1,250", "250 4%", "oops")

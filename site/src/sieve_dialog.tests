@@ -59,6 +59,16 @@ test "running totals are refused at their heading, before a missing pan is" {
   expect_refused(text, "Line {line}: {advice}")
 }
 
+test "a Tyler or British mesh number is refused at its row" {
+  (text, line) = each(
+    ("BSS g\n30 4.1\n60 30.2\n100 20\npan 45.7", 2),
+    ("B.S.S. No.\n30 4.1\n60 30.2\n100 20\npan 45.7", 2),
+    ("Tyler mesh\n35 4.1\npan 45.7", 2),
+    ("BSS sieve (µm)\n500 4.1\n60 mesh 30.2\npan 45.7", 3),
+  )
+  expect_refused(text, "Line {line}: Only US mesh is known. Give this sieve's opening in µm.")
+}
+
 test "Cancel changes nothing, and the next paste starts afresh" {
   tab = paste_weights(weights)
   tab.click("Cancel")
