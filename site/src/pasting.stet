@@ -12,6 +12,7 @@ const longest_row = 80
 pub table Mistake | advice: Str {
   unreadable      | "Give one opening and one weight, such as “250 31.5”, with no thousands separators."
   running_totals  | "Running totals can't be used. Give what each sieve caught by itself."
+  other_mesh      | "Only US mesh is known. Give this sieve's opening in µm."
   unknown_mesh    | "That isn't a US standard mesh. Give its opening in µm."
   odd_opening     | "Openings run from 20 to 4750 µm. For other units, write “mm” or “mesh”."
   odd_weight      | "A weight can't be over 1000 kg."

@@ -84,7 +84,7 @@ test "a word for running totals is refused wherever it is in a heading, whatever
   }
 }
 
-test "any other word in a heading leaves the weights as they were caught" {
+test "any other word in a heading leaves the rows as weights caught on US sieves" {
   word = each(
     "% retained",
     "Cumin",
@@ -95,6 +95,15 @@ test "any other word in a heading leaves the weights as they were caught" {
     "Refiner",
     "Undersized",
     "cu.m",
+    "Styler",
+    "Lbs.",
+    "ABS",
+    "A.B.S.",
+    "B.Sc.",
+    "BSI",
+    "Lot B",
+    "Lot B, S",
+    "U.S.",
   )
   for spelling in in_each_case(word) {
     for setting in settings {
@@ -109,6 +118,54 @@ expect levels("500 2.5\npan 7\nTotal (cum.) 9.5") == [(0, 7000), (500, 2500)]
 
 expect levels("Cumin, second pass\nMesh % retained\n30 4.1\n40 11.8\n60 30.2\npan 53.9")
   == [(0, 53_900), (250, 30_200), (425, 11_800), (600, 4100)]
+
+const other_meshes: List<Text> = [
+  "Tyler", "BSS", "BS", "B.S.S.", "B.S.S", "B. S. S.", "B.S.", "B.S", "B. S.", "A. B.S.",
+]
+
+test "a bare number is refused wherever a heading names another mesh" {
+  for spelling in in_each_case(each(other_meshes)) {
+    for setting in settings + ["*.Sieve", "Mesh.*"] {
+      expect problem_in("{setting.replace("*", spelling)}\npan 7\n60 40\n30 2.5")
+        == Problem { mistake: :other_mesh, line: 3 }
+    }
+  }
+}
+
+test "under another mesh, an opening is read just when it's given in µm or mm" {
+  // Each has the micrometers that a bare 1 stands for, if it gives a length.
+  (heading, bare) = each(
+    ("*", none),
+    ("* mesh", none),
+    ("* No.", none),
+    ("*\nUS mesh", none),
+    ("Sizes in µm\n* mesh", none),
+    ("Sizes in µm\n* No.", none),
+    ("Sizes in mm\nWeight by * #", none),
+    ("* mesh (µm)", some(1)),
+    ("* mesh\nOpening in microns", some(1)),
+    ("Opening (µm)\n* sieves, lot no. A", some(1)),
+    ("* No. (mm)", some(1000)),
+  )
+  for name in other_meshes {
+    top = "{heading.replace("*", name)}\n850 µm 1"
+    refusal = Problem { mistake: :other_mesh, line: top.lines().size + 1 }
+    for sieve in ["250 µm", "250um", "0.25 mm"] {
+      expect levels("{top}\n{sieve} 2\npan 3") == [(0, 3000), (250, 2000), (850, 1000)]
+    }
+
+    // Neither 65 nor 2.5 is a US mesh, but that isn't what's wrong with them.
+    for sieve in ["60 mesh", "#60", "No. 60", "65 mesh", "2.5 mesh"] {
+      expect problem_in("{top}\n{sieve} 2\npan 3") == refusal
+    }
+
+    if bare is some(microns) {
+      expect levels("{top}\n{2000 / microns} 2\npan 3") == [(0, 3000), (850, 1000), (2000, 2000)]
+    } else {
+      for number in [4, 60, 65] { expect problem_in("{top}\n{number} 2\npan 3") == refusal }
+    }
+  }
+}
 
 expect levels("BSS sieve (µm)\n500 4.1\n250 30.2\npan 45.7")
   == [(0, 45_700), (250, 30_200), (500, 4100)]
