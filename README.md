@@ -15,6 +15,9 @@ It's written in Stet, whose pages are experimental. It has only been tried in Ch
 
 1. **Paste sieve weights**: a line for each test sieve, in µm, mm or US mesh, and one for the pan. They become the grinder's curve. A heading can give the units, and a row whose commas could be read in two ways is refused.
    - Running totals are refused: that's a paste whose heading has the whole word "cumulative", "cum", "passing", "finer" or "undersize", in any case.
+   - If a heading has the whole word "Tyler", "BSS" or "BS", in any case and with or without dots, each opening has to be given in µm or mm, by its row or by a heading. Only US mesh is known.
+   - Those two lists are the whole rule. A paste without those words is taken as weights caught, and any mesh in it as a US one.
+   - The words count in any line above the first row. If headings give different units, the last one counts, so "BSS No." under a title in µm is a mesh.
 2. **Shape the curves** of the grinder and of up to eight screens. Drag a point, or slide the whole line, and Escape cancels the drag. A point can also be moved by the arrow keys, and Shift makes those slide the line. Its figures can be typed, and Enter goes from the point to its fields. A double click adds a point, and Delete removes one.
 3. **Set the job**: the feed, the grinder's capacity and the target.
 4. **Compare the screens** by fineness, dust, top hourly output, grinder load, average passes and aroma. Choose one to see its loop.

@@ -31,8 +31,9 @@ data Row { level: Level, grams: F64 }
 
 // What has been read so far. The units are for openings and weights that don't give their own.
 data Reading {
-  unit: Unit = :microns,
+  unit: Unit? = none,
   unit_grams: F64 = 1.0,
+  has_other_mesh: Bool = false,
   pan: Milligrams? = none,
   sieves: List<Sieve> = [],
 }
@@ -53,7 +54,10 @@ pub fn read(text: Str) -> SieveTest {
 fn Reading.add_line(edit self, line: Str) {
   // A line can say how to read the rows below it even if it has a digit, or starts with "total".
   is_above_rows = @sieves.is_empty() and @pan is none
-  if is_above_rows and names_running_totals(line) { fail Mistake.running_totals }
+  if is_above_rows {
+    if names_running_totals(line) { fail Mistake.running_totals }
+    @note_other_mesh(line)
+  }
 
   if line.is_blank() or line.trim().starts_with("total") { return }
   if is_above_rows and is_heading(line) { return @add_heading(line) }
@@ -64,8 +68,14 @@ fn Reading.add_line(edit self, line: Str) {
     :pan if @pan is none => @pan = caught
     :pan => fail Mistake.repeated
     :sieve(amount, unit) =>
-      @add_sieve(Sieve { opening: opening_of(amount, unit else @unit), caught })
+      @add_sieve(Sieve { opening: opening_of(amount, @unit_for(unit)), caught })
   }
+}
+
+fn Reading.unit_for(self, own: Unit?) -> Unit {
+  given = if own is none { @unit } else { own }
+  if @has_other_mesh and given is none | some(:mesh) { fail Mistake.other_mesh }
+  given else :microns
 }
 
 fn Reading.add_sieve(edit self, sieve: Sieve) {
@@ -77,6 +87,40 @@ fn Reading.add_sieve(edit self, sieve: Sieve) {
 fn names_running_totals(heading: Str) -> Bool {
   words = unicode.split_where(as_read(heading), c => not unicode.is_word_char(c))
   words.any(word => word is "cumulative" | "cum" | "passing" | "finer" | "undersize")
+}
+
+// Tyler and British sieves are numbered as US ones are, but have other openings.
+fn Reading.note_other_mesh(edit self, heading: Str) {
+  // The space after a dot is within the name in "B. S. S.", and before it in "Lot A. B.S.".
+  for spelling in [heading, heading.replace(". ", ".")] {
+    words = undotted_words(spelling.replace("#", " no "))
+    at = words.find_where(word => word is "tyler" | "bss" | "bs") else continue
+    @has_other_mesh = true
+
+    // "BSS No." is over mesh numbers, even if the title spoke of micrometers.
+    if words.get(at + 1) is some("no" | "number") { @unit = :mesh }
+  }
+}
+
+// Initials make one word, so "B.S.S.No." is "bss" and "no".
+fn undotted_words(heading: Str) -> List<Text> {
+  visible = as_read(heading)
+  var words = List<Text>()
+  for dotted in unicode.split_where(visible, c => c != '.' and not unicode.is_word_char(c)) {
+    var follows_initial = false
+    for piece in dotted.split('.') {
+      is_initial = piece.char_count() == 1
+      if is_initial and follows_initial {
+        words[words.size - 1].add(piece)
+      } else if not piece.is_empty() {
+        words.push(piece)
+      }
+
+      follows_initial = is_initial
+    }
+  }
+
+  words
 }
 
 fn is_heading(line: Str) -> Bool { not line.bytes.any(byte => byte.is_digit()) }
