@@ -1,5 +1,5 @@
 import json
-import test_tabs { BrowserTab, css, open_tab }
+import test_tabs { BrowserTab, css, open_tab, role }
 import ./helpers { column_of, enter, open_mill, plain_mill }
 
 with test_tabs
@@ -81,11 +81,25 @@ test "a tab catches up when it's shown again" {
   expect column_of(tab, 1).has("Nylon")
 }
 
-test "a saved mill that can't be read gives way to the example" {
-  tab = open_mill(plain_mill())
+fn has_notice(tab: BrowserTab) -> Bool {
+  tab.texts(role(:alert))
+    .has("Your saved mill couldn't be read. This is the example, not your mill.")
+}
+
+test "a saved mill that can't be read gives way to the example, with a notice until one is saved" {
+  tab = open_tab("/")
+  expect not has_notice(tab)
   tab.store(:local, "mill", "[1, 2")
+  for _ in 0..2 {
+    tab.reload()
+    expect column_of(tab, 1).first() == "40 mesh" and has_notice(tab)
+  }
+
+  expect tab.count(css("[role=alert] + .advice")) == 1
+  enter(tab, "Feed", "90")
+  expect not has_notice(tab)
   tab.reload()
-  expect column_of(tab, 1).first() == "40 mesh"
+  expect tab.value("Feed") == "90.0" and not has_notice(tab)
 }
 
 test "the page still works when nothing can be saved" {
