@@ -1,6 +1,7 @@
 import json
 import test_tabs { BrowserTab, css, open_tab, role }
 import ./helpers { column_of, enter, open_mill, plain_mill }
+import ./mill { Mill }
 
 with test_tabs
 
@@ -100,6 +101,73 @@ test "a saved mill that can't be read gives way to the example, with a notice un
   expect not has_notice(tab)
   tab.reload()
   expect tab.value("Feed") == "90.0" and not has_notice(tab)
+}
+
+test "every kind of unreadable save brings the notice, and a readable one doesn't" {
+  readable = json.encode(plain_mill())
+  tab = open_mill(plain_mill())
+  expect not has_notice(tab)
+
+  // The last three are a whole mill but for a missing field, a range and a claim.
+  for text in [
+    "",
+    "null",
+    "\{}",
+    readable[..readable.size - 1],
+    readable.replace("\"feed\"", "\"food\""),
+    readable.replace("\"dust_size\":45", "\"dust_size\":1"),
+    readable.replace("Brass", "Steel"),
+  ] {
+    tab.store(:local, "mill", text)
+    tab.reload()
+    expect column_of(tab, 1).first() == "40 mesh" and has_notice(tab)
+  }
+}
+
+fn is_save_readable(tab: BrowserTab) -> Bool {
+  tab.stored(:local, "mill") is some(text) and json.try_decode<Mill>(text) is not none
+}
+
+test "whatever is done, each tab has the notice until a readable mill is saved" {
+  first = open_tab("/")
+  first.store(:local, "mill", "[1, 2")
+  second = open_tab("/")
+  is_full = each(false, true)
+  second.set_storage_full(is_full)
+  step = each("a feed", "a screen", "a click", "the example", "a reload")
+  match step {
+    "a feed" => enter(second, "Feed", "90")
+    "a screen" => second.click("Remove")
+    "a click" => second.click("300 µm, 73.0% finer")
+    "a reload" => second.reload()
+    else => {
+      second.click("Back to the example")
+      second.click("Replace")
+    }
+  }
+
+  is_saved = not is_full and step is "a feed" | "a screen"
+  expect is_save_readable(second) == is_saved
+  expect has_notice(first) == not is_saved and has_notice(second) == not is_saved
+
+  second.set_storage_full(false)
+  enter(first, "Feed", "80")
+  expect is_save_readable(first) and not has_notice(first) and not has_notice(second)
+}
+
+test "a tab that still has the miller's own mill doesn't call it the example" {
+  tab = open_tab("/")
+  tab.store(:local, "mill", "[1, 2")
+  tab.click("300 µm, 73.0% finer")
+  match each("this tab", "another tab") {
+    "this tab" => enter(tab, "Feed", "60")
+    else => tab.store(:local, "mill", json.encode(plain_mill()))
+  }
+
+  tab.store(:local, "mill", "[1, 2")
+  expect tab.value("Feed").to_float() == 60.0 and not has_notice(tab)
+  tab.reload()
+  expect tab.value("Feed") == "100.0" and has_notice(tab)
 }
 
 test "the page still works when nothing can be saved" {
