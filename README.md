@@ -24,6 +24,8 @@ It's written in Stet, whose pages are experimental. It has only been tried in Ch
 
 The mill is saved in the browser and shared by its tabs. Changes can be undone until the page is reloaded, or another tab changes the mill. Names that differ only in case, spacing or invisible marks count as the same.
 
+If the saved mill can't be read, the page opens with the example, and says so above the advice. That notice stays until any tab saves a readable mill, which takes a change to the example: "Back to the example" alone saves nothing. A tab that holds a change that it couldn't save keeps both that change and the notice. A tab that already has the miller's own mill keeps it, with no notice, and saves it at the next change.
+
     stet run --watch    # serves the page
     stet prove          # proves the claims
     stet test           # runs the tests

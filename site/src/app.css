@@ -12,6 +12,14 @@ header { align-items: center; justify-content: space-between }
 h1 { font-size: 1.7rem }
 .toolbar { display: flex }
 
+.alert {
+  display: block;
+  margin: 0;
+  padding-inline: 1.25rem;
+  border: 1px solid var(--turmeric-deep);
+  border-radius: 14px;
+}
+
 footer {
   display: grid;
   grid-template-columns: repeat(auto-fit, minmax(16rem, 1fr));

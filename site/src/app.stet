@@ -38,6 +38,11 @@ view Page() {
       </hgroup>
       <Toolbar/>
     </header>
+    if bench.is_example_standing_in {
+      <p class="alert warning" role="alert">
+        <strong>"Your saved mill couldn't be read."</strong> " This is the example, not your mill."
+      </p>
+    }
     <AdviceBanner/>
     <div class="overview">
       <div class="half">

@@ -146,13 +146,18 @@ test "whatever is done, each tab has the notice until a readable mill is saved" 
     }
   }
 
-  is_saved = not is_full and step is "a feed" | "a screen"
+  is_changed = step is "a feed" | "a screen"
+  is_saved = is_changed and not is_full
   expect is_save_readable(second) == is_saved
   expect has_notice(first) == not is_saved and has_notice(second) == not is_saved
 
   second.set_storage_full(false)
   enter(first, "Feed", "80")
-  expect is_save_readable(first) and not has_notice(first) and not has_notice(second)
+  expect is_save_readable(first) and not has_notice(first)
+
+  // A tab keeps a change that it couldn't save, so it's still showing the example.
+  is_behind = is_changed and is_full
+  expect has_notice(second) == is_behind and (second.value("Feed") != "80.0") == is_behind
 }
 
 test "a tab that still has the miller's own mill doesn't call it the example" {

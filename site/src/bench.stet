@@ -15,6 +15,9 @@ var history = History<Mill>.new()
 var draft: Draft? = none
 var chosen: ScreenId? = none
 
+// Whether the example was changed while it stood in for a save, and that change couldn't be saved.
+var has_changed_stand_in = false
+
 pub live mill = with_draft(@saved.value, @draft)
 live compared = comparison.compare(@mill)
 pub live grind = @compared.grind
@@ -23,6 +26,10 @@ pub live best = comparison.best(@trials)
 pub live can_undo = @history.can_undo()
 pub live can_redo = @history.can_redo()
 pub live drafted_part = @draft?.part
+
+// A tab that's open when the save turns unreadable keeps the mill that it had.
+pub live is_example_standing_in =
+  @saved.is_unreadable and (@has_changed_stand_in or @saved.value == example_mill())
 
 // The screen that's in the loop. Until someone chooses one, it's the first in the comparison.
 pub live shown = @trials.get(@trials.find_where(trial => trial.screen.id == @chosen) else 0)
@@ -42,20 +49,26 @@ pub fn change(make_change: fn(edit Mill)) {
   drop_draft()
   var changed = newest()
   @history.change(edit changed, make_change)
-  @saved.set(changed)
+  save(changed)
 }
 
 pub fn step_back() {
   // During a drag, it's the drag that's undone.
   if @draft is not none { return drop_draft() }
   var changed = newest()
-  if @history.undo(edit changed) { @saved.set(changed) }
+  if @history.undo(edit changed) { save(changed) }
 }
 
 pub fn step_forward() {
   drop_draft()
   var changed = newest()
-  if @history.redo(edit changed) { @saved.set(changed) }
+  if @history.redo(edit changed) { save(changed) }
+}
+
+fn save(changed: Mill) {
+  was_standing_in = @is_example_standing_in
+  @saved.set(changed)
+  @has_changed_stand_in = was_standing_in and @saved.is_unreadable
 }
 
 // A tab that's been frozen, or left for another site, hasn't heard what other tabs saved meanwhile.
@@ -75,6 +88,7 @@ task catch_up {
 fn follow_other_tab() {
   drop_draft()
   @history.clear()
+  @has_changed_stand_in = false
 }
 
 pub fn reset() {
