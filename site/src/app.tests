@@ -190,6 +190,22 @@ test "the page still works when nothing can be saved" {
   expect column_of(tab, 6) == ["40.0 kg/h", "60.0 kg/h", "120.0 kg/h", "30.0 kg/h"]
 }
 
+test "a tab whose save failed doesn't later save over another's work" {
+  tab = open_tab("/")
+  tab.store(:local, "mill", each(json.encode(plain_mill()), "[1, 2"))
+  tab.set_storage_full(true)
+  enter(tab, "Feed", "30")
+  tab.set_storage_full(false)
+
+  var other = plain_mill()
+  _ = other.rack.rename(0, "Nylon")
+  tab.store(:local, "mill", json.encode(other))
+  tab.click(each("Remove", "Undo"))
+  expect tab.has_text(css("body"), "Your changes couldn't be saved")
+  tab.reload()
+  expect column_of(tab, 1).has("Nylon")
+}
+
 test "the page fits a phone" {
   tab = open_tab("/")
   tab.resize(360, 740)
