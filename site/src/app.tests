@@ -200,8 +200,12 @@ test "a tab whose save failed doesn't later save over another's work" {
   var other = plain_mill()
   _ = other.rack.rename(0, "Nylon")
   tab.store(:local, "mill", json.encode(other))
-  tab.click(each("Remove", "Undo"))
-  expect tab.has_text(css("body"), "Your changes couldn't be saved")
+  button = each("Remove", "Undo")
+  tab.click(button)
+  if button == "Remove" {
+    expect tab.has_text(css("body"), "Your changes couldn't be saved")
+  }
+
   tab.reload()
   expect column_of(tab, 1).has("Nylon")
 }

@@ -67,7 +67,9 @@ pub fn step_forward() {
 
 fn save(changed: Mill) {
   was_standing_in = @is_example_standing_in
-  @saved.set(changed)
+
+  // Unlike `set`, this won't erase what another tab has saved since a save failed here.
+  @saved.change(it => it = copy changed)
   @has_changed_stand_in = was_standing_in and @saved.is_unreadable
 }
 
