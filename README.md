@@ -56,6 +56,7 @@ What those rules rest on is proved too:
 - **The figures come from the smooth lines.** The comparison smooths the miller's points, sifts by those lines, and hands out the same lines to be drawn. Smoothing keeps every point that was set.
 - **The share that passes** is within 0.004% of all that's ground, compared with sifting a micrometer at a time. That's also how the return is counted above. A screen is called blocked, and has no balance, exactly when it's sure to hold back every size that the grinder makes.
 - **Fineness and dust** are read from the bag's curve at the job's sizes, and that fineness is the one that's judged. The top output is capacity × *p*, rounded down to a gram.
+- **Passes and aroma**, for every share above zero that passes and every loss that can be entered. The average number of passes is 1 / *p*, to twelve digits. The aroma kept follows from *p* and the loss, tenths included, to within 0.001 of a percentage point. Those two claims are in passes.stet, and take the browser's arithmetic to be standard floating point.
 - **A verdict** names each limit that the screen misses, and no other.
 - **The slower feed** that's offered makes its screen recommended. If no screen does the job, but one would at some feed, then at least that feed is offered.
 - **Each sieve's point** is the share of the sample that landed below it, rounded down to 0.001%, and the grinder's curve from that test has those points. Using a test leaves the screens and the job as they were, and reshaping one curve leaves all else.
@@ -67,11 +68,11 @@ What those rules rest on is proved too:
 - All that the page draws and does, since no claim can say what a view shows. Tests read the lines back off the charts and sift them afresh to check the table. Others try generated jobs, to see that the verdicts and the advice follow from the figures that are shown, and that a near miss never looks like a pass.
 - The shape of the smooth line between its points, and how far a drag moves a curve.
 - Reading pasted text, the table of mesh sizes, which names read the same, saving and undo.
-- The figures for passes and aroma.
+- The split of the bag by how often it was ground, and that the table and the loop show each screen's own passes and aroma.
 
 ## The code
 
-It's all in site/src. The files named above have no vars or views, and nor do smoothing, sieve_test, pasting, passes, dragging or plot. The lemmas for sifting are in site/src/proofs. bench.stet has the state, and app.stet lays out the views.
+It's all in site/src. The files named above have no vars or views, and nor do smoothing, sieve_test, pasting, dragging or plot. The lemmas for sifting are in site/src/proofs. bench.stet has the state, and app.stet lays out the views.
 
 The page uses Stet's look, icons, dialogs, toasts, tabs, shortcuts, undo and data table. It leaves out these parts:
 - The data table, for the preview of a pasted test. That's a picture of the stack, whose order is fixed.

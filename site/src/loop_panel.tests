@@ -1,5 +1,8 @@
 import test_tabs { BrowserTab, css }
-import ./helpers { curve_of, near_miss_mill, open_mill, plain_mill }
+import ./curve { Curve, Point }
+import ./helpers { column_of, curve_of, enter, near_miss_mill, open_mill, plain_mill }
+import ./mill { Mill, Rack }
+import ./units { whole }
 
 with test_tabs
 
@@ -51,6 +54,26 @@ test "the bag is split by how often it was ground" {
   expect tab.texts(css(".passes strong")) == ["2.00 times", "81.8%"]
   expect tab.texts(css(".passes li"))[..3] == ["Once: 50.0%", "Twice: 25.0%", "3 times: 12.5%"]
   expect tab.attribute(css(".bar .pass-1"), "style")?.contains("25") == true
+}
+
+test "the loop and the table both show the passes and aroma of odd shares and losses" {
+  // These were worked out in exact fractions, for a screen that passes the same share of each size.
+  (share, loss, times, aroma, parts) = each(
+    (7, "0", "14285.71", "100.0%", ["0.0%", "0.0%", "0.0%", "0.0%", "100.0%"]),
+    (130, "0.1", "769.23", "56.5%", ["0.1%", "0.1%", "0.1%", "0.1%", "99.5%"]),
+    (3271, "0.7", "30.57", "82.3%", ["3.3%", "3.2%", "3.1%", "3.0%", "87.5%"]),
+    (38_460, "12.3", "2.60", "73.3%", ["38.5%", "23.7%", "14.6%", "9.0%", "14.3%"]),
+    (81_234, "57.9", "1.23", "37.1%", ["81.2%", "15.2%", "2.9%", "0.5%", "0.1%"]),
+    (99_870, "99.9", "1.00", "0.1%", ["99.9%", "0.1%", "0.0%", "0.0%", "0.0%"]),
+  )
+  var mill = Mill { ..plain_mill(), rack: Rack() }
+  _ = mill.rack.add("Even", Curve([10, 5000].map(size => Point { size, share: whole - share })))
+  tab = open_mill(mill)
+  enter(tab, "Aroma lost per pass", loss)
+  expect tab.texts(css(".passes strong")) == ["{times} times", aroma]
+  expect column_of(tab, 7) == [times] and column_of(tab, 8) == [aroma]
+  names = ["Once", "Twice", "3 times", "4 times", "5 or more"]
+  expect tab.texts(css(".passes li")) == List.filled_by(5, at => "{names[at]}: {parts[at]}")
 }
 
 test "a screen that passes nothing has no balance to draw" {

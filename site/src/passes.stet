@@ -5,7 +5,12 @@ import ./units { Percent, as_share, whole }
 
 pub fn as_fraction(passing: Chance) -> F64 { F64(passing) / F64(certain) }
 
-pub fn average(passing: Chance) -> F64 { 1.0 / as_fraction(passing) }
+pub fn average(passing: Chance) -> F64 {
+  // Ground this many times, with this much leaving each time, all of the powder leaves.
+  claim if passing > 0 { (result * F64(passing) / F64(certain) - 1.0).abs() <= 1e-12 }
+
+  1.0 / as_fraction(passing)
+}
 
 // The fractions of the bag that were ground once, twice and so on. The last is `most` or more.
 pub fn spread(passing: Chance, most: Size) -> List<F64> {
@@ -18,6 +23,12 @@ pub fn spread(passing: Chance, most: Size) -> List<F64> {
 
 // The fraction of the feed's aroma that reaches the bag.
 pub fn aroma_kept(passing: Chance, loss: Percent) -> F64 {
+  // Each pass bags some of the aroma and destroys some, and in the end it has all gone one way or
+  // the other. The loss is in tenths of a percent, just as it was entered.
+  spec bagged = F64(1000 - loss.units) * F64(passing)
+  spec destroyed = F64(loss.units) * F64(certain)
+  claim if passing > 0 { (result - bagged / (bagged + destroyed)).abs() <= 1e-5 }
+
   leaves = as_fraction(passing)
   kept = 1.0 - F64(as_share(loss)) / F64(whole)
   leaves * kept / (1.0 - (1.0 - leaves) * kept)

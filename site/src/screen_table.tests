@@ -77,6 +77,14 @@ test "each field of the job changes the comparison, and is kept" {
   expect column_of(tab, 8) == ["42.9%", "50.0%", "33.3%", "20.0%"]
 }
 
+test "the aroma follows from the tenths of the loss too" {
+  tab = open_mill(example_mill())
+  enter(tab, "Aroma lost per pass", "6.9")
+  expect column_of(tab, 1) == ["40 mesh", "50 mesh", "30 mesh", "60 mesh", "80 mesh"]
+  expect column_of(tab, 8) == ["90.9%", "88.8%", "92.1%", "87.1%", "82.5%"]
+  expect tab.texts(css(".passes strong")) == ["1.35 times", "90.9%"]
+}
+
 test "a feed that makes no sense changes nothing" {
   tab = open_mill(plain_mill())
   enter(tab, "Feed", each("", "0", "-5", "lots", "999999"))
