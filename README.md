@@ -4,16 +4,9 @@ A page for a spice miller. Turmeric that's too coarse for the screen goes back t
 
 It's written in Stet, whose pages are experimental. It has only been tried in Chromium.
 
-## Questions for the owner
-
-- **Should a paste be refused when its heading says "% passing" or "cumulative", or names Tyler or BSS mesh?** Its numbers are read as weights caught on US sieves, which gives the wrong curve. Only the dialog's hint and its picture of the stack warn of that.
-- **Does the fineness matter for a screen that passes under 1%?** It can be understated by a few points, and by much more under 0.1%. Such a screen takes over 100 passes. Sifting it more finely would slow each drag.
-- **Is the browser's ordinary storage safe enough?** A browser that's killed can lose its last minute of changes, and a saved mill that can't be read gives way to the example with no notice. There's no file to export.
-- **Should Escape keep the weights that were typed into the dialog?** It discards them, as Cancel does.
-
 ## Using it
 
-1. **Paste sieve weights**: a line for each test sieve, in µm, mm or US mesh, and one for the pan. They become the grinder's curve. A heading can give the units, and a row whose commas could be read in two ways is refused.
+1. **Paste sieve weights**: a line for each test sieve, in µm, mm or US mesh, and one for the pan. They become the grinder's curve. A heading can give the units, and a row whose commas could be read in two ways is refused. Escape discards the typed weights, as Cancel does.
    - Running totals are refused: that's a paste whose heading has the whole word "cumulative", "cum", "passing", "finer" or "undersize", in any case.
    - If a heading has the whole word "Tyler", "BSS" or "BS", in any case and with or without dots, each opening has to be given in µm or mm, by its row or by a heading. Only US mesh is known.
    - Those two lists are the whole rule. A paste without those words is taken as weights caught, and any mesh in it as a US one.
@@ -22,7 +15,7 @@ It's written in Stet, whose pages are experimental. It has only been tried in Ch
 3. **Set the job**: the feed, the grinder's capacity and the target.
 4. **Compare the screens** by fineness, dust, top hourly output, grinder load, average passes and aroma. Choose one to see its loop.
 
-The mill is saved in the browser and shared by its tabs. Changes can be undone until the page is reloaded, or another tab changes the mill. If a tab's save fails and another tab then saves, the first has to be reloaded before it can save again. Names that differ only in case, spacing or invisible marks count as the same.
+The mill is saved in the browser and shared by its tabs. A browser that's killed can lose its last minute of changes, and there's no file to export. Changes can be undone until the page is reloaded, or another tab changes the mill. If a tab's save fails and another tab then saves, the first has to be reloaded before it can save again. Names that differ only in case, spacing or invisible marks count as the same.
 
 If the saved mill can't be read, the page opens with the example, and says so above the advice. That notice stays until any tab saves a readable mill, which takes a change to the example: "Back to the example" alone saves nothing. A tab that holds a change that it couldn't save keeps both that change and the notice. A tab that already has the miller's own mill keeps it, with no notice, and saves it at the next change.
 
@@ -41,6 +34,7 @@ If a share *p* of the grinder's output passes the screen, the loop settles with 
 - Each pass takes the same share of the aroma that's left, and that share is the miller's estimate.
 - A larger particle is never more likely to pass a screen than a smaller one.
 - Sizes run from 10 to 5000 µm. Anything finer or coarser has the screen's chance at that end. Beyond the test's finest and coarsest sieves, the curve is a guess.
+- The fineness of a screen that passes under 1% can be understated by a few points, and by much more under 0.1%. Such a screen takes over 100 passes.
 - Fineness and output are rounded down, and load is rounded up, so that a near miss never looks like a pass.
 
 ## The rules
@@ -67,7 +61,7 @@ What those rules rest on is proved too:
 **The rest is only tested:**
 - All that the page draws and does, since no claim can say what a view shows. Tests read the lines back off the charts and sift them afresh to check the table. Others try generated jobs, to see that the verdicts and the advice follow from the figures that are shown, and that a near miss never looks like a pass.
 - The shape of the smooth line between its points, and how far a drag moves a curve.
-- Reading pasted text, the table of mesh sizes, which names read the same, saving and undo.
+- Reading or refusing pasted text, the table of mesh sizes, which names read the same, saving, the notice of an unreadable save, and undo.
 - The split of the bag by how often it was ground, and that the table and the loop show each screen's own passes and aroma.
 
 ## The code
@@ -77,4 +71,5 @@ It's all in site/src. The files named above have no vars or views, and nor do sm
 The page uses Stet's look, icons, dialogs, toasts, tabs, shortcuts, undo and data table. It leaves out these parts:
 - The data table, for the preview of a pasted test. That's a picture of the stack, whose order is fixed.
 - Tooltips, since each button has its words, and a selected point's figures are under its chart.
+- Toasts, for the notice of an unreadable save. It has to stay above the advice, and can't be dismissed.
 - Uploads, since the weights are pasted.
