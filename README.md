@@ -1,21 +1,22 @@
 # Grind and Sieve Loop
 
-A page for a spice miller. Turmeric that's too coarse for the screen goes back through the grinder, and loses aroma each time. The page balances that loop, and finds the screen that meets a fineness target in the fewest passes. It runs in the browser, with no server.
+A page for a spice miller. Turmeric that's too coarse for the screen goes back through the grinder, and loses aroma each time. The page balances that loop, and finds the grinder setting and the screen that do the job and keep the most aroma. It runs in the browser, with no server.
 
 It's written in Stet, whose pages are experimental. It has only been tried in Chromium.
 
 ## Using it
 
-1. **Paste sieve weights**: a line for each test sieve, in µm, mm or US mesh, and one for the pan. They become the grinder's curve. A heading can give the units, and a row whose commas could be read in two ways is refused. Escape discards the typed weights, as Cancel does.
+1. **Paste sieve weights**: a line for each test sieve, in µm, mm or US mesh, and one for the pan. They become the grinder's curve at the setting that's shown. A heading can give the units, and a row whose commas could be read in two ways is refused. Escape discards the typed weights, as Cancel does.
    - Running totals are refused: that's a paste whose heading has the whole word "cumulative", "cum", "passing", "finer" or "undersize", in any case.
    - If a heading has the whole word "Tyler", "BSS" or "BS", in any case and with or without dots, each opening has to be given in µm or mm, by its row or by a heading. Only US mesh is known.
    - Those two lists are the whole rule. A paste without those words is taken as weights caught, and any mesh in it as a US one.
    - The words count in any line above the first row. If headings give different units, the last one counts, so "BSS No." under a title in µm is a mesh.
 2. **Shape the curves** of the grinder and of up to eight screens. Drag a point, or slide the whole line, and Escape cancels the drag. A point can also be moved by the arrow keys, and Shift makes those slide the line. Its figures can be typed, and Enter goes from the point to its fields. A double click adds a point, and Delete removes one.
-3. **Set the job**: the feed, the grinder's capacity and the target.
-4. **Compare the screens** by fineness, dust, top hourly output, grinder load, average passes and aroma. Choose one to see its loop.
+3. **Add settings** of the grinder, up to six. Each has its own name, sieve test, curve, capacity and aroma loss, and the grinder's panel acts on the one that's shown. "Add setting" copies that one, as "Setting N" with the lowest N that's free. The only setting can't be removed.
+4. **Set the job**: the feed, the target and, if there is one, the most dust. The job and the screens are shared by the settings. A field that's given anything but a number says what it takes, and goes back to what it had.
+5. **Compare the screens** at the shown setting by fineness, dust, top hourly output, grinder load, average passes and aroma. With two or more settings, a grid has every *pair* of a setting and a screen. Choose a row or a cell to see its loop. Tab and the arrow keys move among the cells.
 
-The mill is saved in the browser and shared by its tabs. A browser that's killed can lose its last minute of changes, and there's no file to export. Changes can be undone until the page is reloaded, or another tab changes the mill. If a tab's save fails and another tab then saves, the first has to be reloaded before it can save again. Names that differ only in case, spacing or invisible marks count as the same.
+The mill is saved in the browser and shared by its tabs. A browser that's killed can lose its last minute of changes, and there's no file to export. Changes can be undone until the page is reloaded, or another tab changes the mill. If a tab's save fails and another tab then saves, the first has to be reloaded before it can save again. Names that differ only in case, spacing or invisible marks count as the same. A mill that was saved before there were settings opens with one, "Setting 1", and no dust limit.
 
 If the saved mill can't be read, the page opens with the example, and says so above the advice. That notice stays until any tab saves a readable mill, which takes a change to the example: "Back to the example" alone saves nothing. A tab that holds a change that it couldn't save keeps both that change and the notice. A tab that already has the miller's own mill keeps it, with no notice, and saves it at the next change.
 
@@ -24,18 +25,34 @@ If the saved mill can't be read, the page opens with the example, and says so ab
     stet test           # runs the tests
     stet release        # writes the site to site/dist
 
+## The advice
+
+A pair is recommended if it's fine enough, isn't too dusty and doesn't overload its setting. The banner gives the first of these that applies:
+
+1. The recommended pair that keeps the most aroma.
+2. Of the pairs that only overload the grinder, the one with the highest top output, and that feed, if it's at least 0.1 kg/h.
+3. If some pairs are fine enough but all of those are too dusty, the least dusty of them.
+4. "Grind finer".
+
+Ties go to more aroma, then to fewer passes, then to the setting and then the screen that was added first. Aroma is compared exactly, top output to the gram, and dust to 0.001%.
+
+The loop shows the pair that the banner names, or else the first setting and the first screen in its table, until the miller chooses:
+- Choosing a cell, a row or a screen's tab, or shaping a screen, keeps that pair shown.
+- Choosing a setting, or working on one, keeps that setting shown. Unless a screen was chosen, it has the one that the banner names at that setting, or else the first in its table.
+- A choice lasts until what was chosen is removed, the page is reloaded, or he goes back to the example. Each tab has its own.
+
 ## The model, and what was decided
 
 If a share *p* of the grinder's output passes the screen, the loop settles with the grinder carrying feed / *p*. Powder is ground 1 / *p* times on average, and the top output is capacity × *p*.
 
-- The grinder makes the same curve on every pass, whatever its load and whichever screen is fitted. A real one doesn't quite, so the figures are best for screens near the one that was in use for the sample.
+- At each setting, the grinder makes the same curve on every pass, whatever its load and whichever screen is fitted. A real one doesn't quite, so the figures are best for screens near the one that was in use for the sample.
 - Capacity counts the returned powder. A screen that overloads the grinder is shown with the balance that it would need.
-- Dust stays in the bag. It's reported, and doesn't affect what's recommended.
+- Dust stays in the bag. A pair is too dusty if it's over the limit, and with no limit, dust doesn't affect what's recommended.
 - Each pass takes the same share of the aroma that's left, and that share is the miller's estimate.
 - A larger particle is never more likely to pass a screen than a smaller one.
 - Sizes run from 10 to 5000 µm. Anything finer or coarser has the screen's chance at that end. Beyond the test's finest and coarsest sieves, the curve is a guess.
 - The fineness of a screen that passes under 1% can be understated by a few points, and by much more under 0.1%. Such a screen takes over 100 passes.
-- Fineness and output are rounded down, and load is rounded up, so that a near miss never looks like a pass.
+- Fineness and output are rounded down, and dust and load are rounded up, so that a near miss never looks like a pass.
 
 ## The rules
 
