@@ -1,37 +1,79 @@
-// Fields for the page's three units. A number that's out of range is turned down with its limits.
+// Fields for the page's three units. An entry that's out of range is turned down with its limits,
+// and one that isn't a number with what the field takes.
+//
+// Each is tied to a draft, which reads a number as the person's language writes it. After each
+// entry it goes back to the number that it was given, unless that's what it already reads as.
+import editing { Draft }
 import widgets/toasts
 import ./units { Microns, Percent, Rate, Tenths }
 
-pub view RateField(label: Str, rate: Tenths, on.enter: Rate) {
-  fn enter(typed: Tenths) {
-    on.enter(Rate.of(typed) else return refuse(label, "0.1 to 50,000 kg/h"))
-  }
+const rates = "0.1 to 50,000 kg/h"
+const percents = "0 to 100%"
+const sizes = "10 to 5000 µm"
 
-  <span class="input" data-unit="kg/h">
-    <input inputmode="decimal" aria-label={label} value={rate} on.change={enter(value)}/>
-  </span>
+pub view RateField(label: Str, rate: Tenths, on.enter: Rate) {
+  <TenthsField
+    label={label}
+    unit="kg/h"
+    number={rate}
+    on.enter={on.enter(Rate.of(value) else return refuse(label, rates))}
+    on.unread={explain(label, "a number from {rates}, in tenths")}
+  />
 }
 
 pub view PercentField(label: Str, percent: Tenths, on.enter: Percent) {
-  fn enter(typed: Tenths) {
-    on.enter(Percent.of(typed) else return refuse(label, "0 to 100%"))
+  <TenthsField
+    label={label}
+    unit="%"
+    number={percent}
+    on.enter={on.enter(Percent.of(value) else return refuse(label, percents))}
+    on.unread={explain(label, "a number from {percents}, in tenths")}
+  />
+}
+
+view TenthsField(label: Str, unit: Literal, number: Tenths, on.enter: Tenths, on.unread) {
+  var draft = Draft.of(number)
+  var entries = 0
+
+  task follow {
+    restart on number, @entries
+
+    if @draft.value() != number { @draft.set(number) }
   }
 
-  <span class="input" data-unit="%">
-    <input inputmode="decimal" aria-label={label} value={percent} on.change={enter(value)}/>
+  fn enter() {
+    @entries += 1
+    on.enter(@draft.value() else return on.unread())
+  }
+
+  <span class="input" data-unit={unit}>
+    <input inputmode="decimal" aria-label={label} value={edit @draft} on.change={enter()}/>
   </span>
 }
 
 pub view SizeField(label: Str, size: Int, on.enter: Microns, ...input) {
-  fn enter(typed: Int) {
-    on.enter(Microns.of(typed) else return refuse(label, "10 to 5000 µm"))
+  var draft = Draft.of(size)
+  var entries = 0
+
+  task follow {
+    restart on size, @entries
+
+    if @draft.value() != size { @draft.set(size) }
+  }
+
+  fn enter() {
+    @entries += 1
+    typed = @draft.value() else return explain(label, "a whole number from {sizes}")
+    on.enter(Microns.of(typed) else return refuse(label, sizes))
   }
 
   <span class="input" data-unit="µm">
-    <input inputmode="numeric" aria-label={label} value={size} on.change={enter(value)} .../>
+    <input inputmode="numeric" aria-label={label} value={edit @draft} on.change={enter()} .../>
   </span>
 }
 
 fn refuse(label: Str, range: Str) {
   toasts.show("“{label}” has to be from {range}.", kind: :warning)
 }
+
+fn explain(label: Str, wanted: Str) { toasts.show("“{label}” takes {wanted}.", kind: :warning) }
