@@ -46,8 +46,8 @@ view Page() {
     <AdviceBanner/>
     <div class="overview">
       <div class="half">
-        if bench.shown is some(trial) { <LoopPanel trial={trial} job={bench.mill.job}/> }
-        <JobPanel job={bench.mill.job}/>
+        if bench.shown is some(trial) { <LoopPanel trial={trial}/> }
+        <JobPanel job={bench.mill.job} setting={bench.setting}/>
       </div>
       <div class="half">
         <GrinderPanel/>

@@ -221,7 +221,7 @@ test "the page fits a phone with the widest name that a screen can have" {
   _ = mill.rack.rename(2, "W".repeat(24))
 
   // The advice names that screen both when it's the best and when it needs a slower feed.
-  mill.job.capacity = each(150.0, 70.0)
+  mill.settings.set_capacity(0, each(150.0, 70.0))
   tab = open_mill(mill)
   tab.resize(360, 740)
   expect not tab.overflows_horizontally(css("html"))

@@ -19,7 +19,8 @@ var chosen: ScreenId? = none
 var has_changed_stand_in = false
 
 pub live mill = with_draft(@saved.value, @draft)
-live compared = comparison.compare(@mill)
+pub live setting = @mill.settings.all[0]
+live compared = comparison.compare(@setting, @mill.rack.screens, @mill.job)
 pub live grind = @compared.grind
 pub live trials = @compared.trials
 pub live best = comparison.best(@trials)

@@ -60,7 +60,7 @@ test "the shading under the grinder's line and the heaps follow the smooth lines
   expect tab.attribute(css(".grinder .area"), "d") == "{line} 100,100 0,100"
 
   mill = example_mill()
-  heaps = plot.heaps(smooth_powder(mill.grind), smooth(mill.rack.screens[1].held))
+  heaps = plot.heaps(smooth_powder(mill.settings.all[0].grind), smooth(mill.rack.screens[1].held))
   expect tab.attribute(css(".heap.going-around"), "d") == heaps.ground
   expect tab.attribute(css(".heap.to-the-bag"), "d") == heaps.passed
 }

@@ -1,9 +1,9 @@
-// Tries each screen in the loop, and decides which to recommend.
+// Tries each screen in the loop at one setting of the grinder, and decides which to recommend.
 import ./balance { Flows, balance, top_output }
 import ./curve { Curve }
 import ./job { Job }
-import ./mill { Mill }
 import ./screen { Screen }
+import ./setting { Setting }
 import ./sifting { Chance, certain, sift }
 import ./smoothing { smooth, smooth_powder }
 import ./units { Rate, Share, as_rate, as_share, in_grams }
@@ -23,7 +23,9 @@ pub type Verdict = recommended | too_coarse | overloads | too_coarse_and_overloa
 pub fn Verdict.is_too_coarse(self) -> Bool { self is :too_coarse | :too_coarse_and_overloads }
 pub fn Verdict.is_overloaded(self) -> Bool { self is :overloads | :too_coarse_and_overloads }
 
+// A pair of a setting and a screen, and how it does.
 pub data Trial {
+  setting: Setting,
   screen: Screen,
   // The smooth line that the screen was sifted by, which is the one to draw.
   line: Curve,
@@ -38,35 +40,36 @@ pub fn Trial.is_recommended(self) -> Bool { @verdict == :recommended }
 fn Trial.passing(self) -> Chance { @outcome?.passing else 0 }
 
 // `grind` is the grinder's smooth line that the screens were tried on, which is the one to draw.
-pub data Comparison { grind: Curve, trials: List<Trial> }
+pub data Comparison { setting: Setting, grind: Curve, trials: List<Trial> }
 
 // The recommended screens come first, and in each group, those with the fewest passes.
-pub fn compare(mill: Mill) -> Comparison {
+pub fn compare(setting: Setting, screens: [Screen], job: Job) -> Comparison {
   claim never panics
   claim terminates
 
-  // Every screen is listed once.
-  claim is_permutation(result.trials.map(trial => trial.screen), mill.rack.screens)
+  // Every screen is listed once, at this setting.
+  claim result.setting == setting and every trial in result.trials { trial.setting == setting }
+  claim is_permutation(result.trials.map(trial => trial.screen), screens)
 
   // The figures come from the lines that are handed out, and those come from the miller's points.
-  claim result.grind == smooth_powder(mill.grind)
+  claim result.grind == smooth_powder(setting.grind)
   claim every trial in result.trials { trial.line == smooth(trial.screen.held) }
   claim every trial in result.trials { is_sifted_from(trial, result.grind) }
 
-  claim every trial in result.trials { trial.is_recommended() == does_the_job(trial, mill.job) }
-  claim every trial in result.trials { not trial.is_recommended() or keeps_up(trial, mill.job) }
-  claim every trial in result.trials { bags_the_feed(trial, mill.job) }
-  claim every trial in result.trials { has_the_bags_figures(trial, mill.job) }
-  claim every trial in result.trials { gives_the_reason(trial, mill.job) }
+  claim every trial in result.trials { trial.is_recommended() == does_the_job(trial, job) }
+  claim every trial in result.trials { not trial.is_recommended() or keeps_up(trial, job) }
+  claim every trial in result.trials { bags_the_feed(trial, job) }
+  claim every trial in result.trials { has_the_bags_figures(trial, job) }
+  claim every trial in result.trials { gives_the_reason(trial, job) }
 
   claim every later in 0..result.trials.size {
     every earlier in 0..later { may_precede(result.trials[earlier], result.trials[later]) }
   }
 
-  grind = smooth_powder(mill.grind)
-  var trials = mill.rack.screens.map(screen => try_screen(grind, screen, mill.job))
+  grind = smooth_powder(setting.grind)
+  var trials = screens.map(screen => try_screen(setting, grind, screen, job))
   trials.sort_by(trial => (not trial.is_recommended(), -trial.passing()))
-  Comparison { grind, trials }
+  Comparison { setting, grind, trials }
 }
 
 // A screen goes without an outcome only if nothing at all passes it.
@@ -79,13 +82,13 @@ spec fn is_sifted_from(trial: Trial, grind: Curve) -> Bool {
 spec fn does_the_job(trial: Trial, job: Job) -> Bool {
   outcome = trial.outcome else return false
   outcome.bag.at(job.target_size) >= job.target_share.units * 100
-    and outcome.flows.ground <= job.capacity.units * 100
+    and outcome.flows.ground <= trial.setting.capacity.units * 100
 }
 
 // The harm to rule out is a mill that chokes: with the grinder full, less leaves than is fed.
 spec fn keeps_up(trial: Trial, job: Job) -> Bool {
   outcome = trial.outcome else return false
-  job.capacity.units * outcome.passing >= job.feed.units * certain
+  trial.setting.capacity.units * outcome.passing >= job.feed.units * certain
     and outcome.top_output >= outcome.flows.fed
 }
 
@@ -99,7 +102,7 @@ spec fn bags_the_feed(trial: Trial, job: Job) -> Bool {
 // The top output is the capacity times the share that passes, rounded down to a gram.
 spec fn has_the_bags_figures(trial: Trial, job: Job) -> Bool {
   outcome = trial.outcome else return true
-  full_load = job.capacity.units * 100
+  full_load = trial.setting.capacity.units * 100
   outcome.fineness == outcome.bag.at(job.target_size)
     and outcome.dust == outcome.bag.at(job.dust_size)
     and 0 <= full_load * outcome.passing - outcome.top_output * certain < certain
@@ -109,7 +112,7 @@ spec fn has_the_bags_figures(trial: Trial, job: Job) -> Bool {
 spec fn gives_the_reason(trial: Trial, job: Job) -> Bool {
   outcome = trial.outcome else return trial.verdict == :blocked
   is_coarse = outcome.fineness < job.target_share.units * 100
-  is_heavy = outcome.flows.ground > job.capacity.units * 100
+  is_heavy = outcome.flows.ground > trial.setting.capacity.units * 100
   is_named = match trial.verdict {
     :recommended => not is_coarse and not is_heavy
     :too_coarse => is_coarse and not is_heavy
@@ -132,22 +135,22 @@ spec fn may_precede(earlier: Trial, later: Trial) -> Bool {
   (earlier.outcome?.passing else 0) >= (later.outcome?.passing else 0)
 }
 
-fn try_screen(finer: Curve, screen: Screen, job: Job) -> Trial {
+fn try_screen(setting: Setting, finer: Curve, screen: Screen, job: Job) -> Trial {
   line = smooth(screen.held)
   sifting = sift(finer, line)
-  bag = sifting.bag else return Trial { screen, line, outcome: none, verdict: :blocked }
+  bag = sifting.bag else return Trial { setting, screen, line, outcome: none, verdict: :blocked }
   outcome = Outcome {
     passing: sifting.passing,
     flows: balance(in_grams(job.feed), sifting.passing),
     fineness: bag.at(job.target_size),
     dust: bag.at(job.dust_size),
-    top_output: top_output(in_grams(job.capacity), sifting.passing),
+    top_output: top_output(in_grams(setting.capacity), sifting.passing),
     bag,
   }
 
   is_fine = outcome.fineness >= as_share(job.target_share)
-  fits_grinder = outcome.flows.ground <= in_grams(job.capacity)
-  Trial { screen, line, outcome, verdict: judge(is_fine, fits_grinder) }
+  fits_grinder = outcome.flows.ground <= in_grams(setting.capacity)
+  Trial { setting, screen, line, outcome, verdict: judge(is_fine, fits_grinder) }
 }
 
 table judge(is_fine: Bool, fits_grinder: Bool) -> Verdict {
@@ -170,8 +173,8 @@ pub fn best(trials: [Trial]) -> Trial? {
 }
 
 // The page opens with the first screen in the loop, so that has to be the one that it advises.
-pub proof fn the_best_is_listed_first(mill: Mill) {
-  claim if compare(mill) returns compared {
+pub proof fn the_best_is_listed_first(setting: Setting, screens: [Screen], job: Job) {
+  claim if compare(setting, screens, job) returns compared {
     if best(compared.trials) is some(chosen) { chosen == compared.trials[0] }
   }
 }
@@ -195,22 +198,21 @@ fn least_overloading(trials: [Trial]) -> Trial? {
   trials.filter(trial => trial.verdict == :overloads).min_by(trial => -trial.passing())
 }
 
-fn fed_at(mill: Mill, feed: Rate) -> Mill { Mill { ..mill, job: Job { ..mill.job, feed } } }
-
 // The feed that's offered is slower, and with it, the screen that was named is recommended.
-pub proof fn the_slower_feed_works(mill: Mill) {
-  claim if compare(mill) returns now and slower_feed(now.trials) is some((named, feed)) {
-    feed < mill.job.feed
-      and if compare(fed_at(mill, feed)) returns slowed {
+pub proof fn the_slower_feed_works(setting: Setting, screens: [Screen], job: Job) {
+  claim if compare(setting, screens, job) returns now
+      and slower_feed(now.trials) is some((named, feed)) {
+    feed < job.feed
+      and if compare(setting, screens, Job { ..job, feed }) returns slowed {
         any trial in slowed.trials { trial.screen == named.screen and trial.is_recommended() }
       }
   }
 
-  if compare(mill) returns now and slower_feed(now.trials) is some((named, feed)) {
+  if compare(setting, screens, job) returns now and slower_feed(now.trials) is some((named, feed)) {
     prove now.trials.has(named) and named.verdict == :overloads
-    prove feed < mill.job.feed
-    if compare(fed_at(mill, feed)) returns slowed {
-      again = same_screen(now.trials, slowed.trials, mill.rack.screens, named)
+    prove feed < job.feed
+    if compare(setting, screens, Job { ..job, feed }) returns slowed {
+      again = same_screen(now.trials, slowed.trials, screens, named)
       prove again.line == named.line
       prove again.passing() == named.passing()
       prove again.outcome?.fineness == named.outcome?.fineness
@@ -220,16 +222,18 @@ pub proof fn the_slower_feed_works(mill: Mill) {
 }
 
 // If no screen does the job, but one would at some other feed, at least that feed is offered.
-pub proof fn no_feed_is_overlooked(mill: Mill, feed: Rate) {
-  claim if compare(mill) returns now and compare(fed_at(mill, feed)) returns other {
+pub proof fn no_feed_is_overlooked(setting: Setting, screens: [Screen], job: Job, feed: Rate) {
+  claim if compare(setting, screens, job) returns now
+      and compare(setting, screens, Job { ..job, feed }) returns other {
     if best(now.trials) is none and best(other.trials) is not none {
       slower_feed(now.trials) is some((_, offered)) and offered >= feed
     }
   }
 
-  if compare(mill) returns now and compare(fed_at(mill, feed)) returns other {
+  if compare(setting, screens, job) returns now
+      and compare(setting, screens, Job { ..job, feed }) returns other {
     if best(now.trials) is none and best(other.trials) is some(chosen) {
-      refused = same_screen(other.trials, now.trials, mill.rack.screens, chosen)
+      refused = same_screen(other.trials, now.trials, screens, chosen)
       prove refused.line == chosen.line
       prove refused.passing() == chosen.passing()
       prove refused.verdict == :overloads

@@ -1,30 +1,29 @@
 import ./helpers { curve_of, plain_mill }
-import ./mill { Rack }
+import ./mill { Mill, Rack }
+
+fn trials_of(mill: Mill) -> List<Trial> {
+  compare(mill.settings.all[0], mill.rack.screens, mill.job).trials
+}
 
 // The plain mill's grinder makes four narrow sizes in equal parts, so each screen's share is plain.
-fn cutting_at(sizes: [Int], job: Job) -> List<Trial> {
+fn cutting_at(sizes: [Int], job: Job, capacity: Rate = 120.0) -> List<Trial> {
   var rack = Rack()
   for size in sizes {
     _ = rack.add("{size}", curve_of([(size - 1, 0), (size, 100)]))
   }
 
-  compare(Mill { ..plain_mill(), rack, job }).trials
+  compare(Setting { ..plain_mill().settings.all[0], capacity }, rack.screens, job).trials
 }
 
-fn trials_for(job: Job) -> List<Trial> { cutting_at([15, 100, 500, 200, 300], job) }
-
-fn verdicts(job: Job) -> List<Text> {
-  trials_for(job).map(trial => "{trial.screen.name} {trial.verdict.name}")
+fn trials_for(job: Job, capacity: Rate = 120.0) -> List<Trial> {
+  cutting_at([15, 100, 500, 200, 300], job, capacity: capacity)
 }
 
-const usual = Job {
-  feed: 60.0,
-  capacity: 120.0,
-  target_share: 90.0,
-  target_size: 250,
-  dust_size: 45,
-  aroma_loss: 5.0,
+fn verdicts(job: Job, capacity: Rate = 120.0) -> List<Text> {
+  trials_for(job, capacity: capacity).map(trial => "{trial.screen.name} {trial.verdict.name}")
 }
+
+const usual = Job { feed: 60.0, target_share: 90.0, target_size: 250, dust_size: 45 }
 
 test "the screens that do the job come first, by fewest passes" {
   expect verdicts(usual)
@@ -39,16 +38,15 @@ test "a screen's figures are those worked out by hand" {
 }
 
 test "a limit that's met exactly is met, and one that's missed by a hair is missed" {
-  expect verdicts(Job { ..usual, capacity: 120.0 }).has("200 recommended")
-  expect verdicts(Job { ..usual, capacity: 119.9 }).has("200 overloads")
+  expect verdicts(usual, capacity: 120.0).has("200 recommended")
+  expect verdicts(usual, capacity: 119.9).has("200 overloads")
   expect verdicts(Job { ..usual, target_share: 75.0 }).has("500 recommended")
   expect verdicts(Job { ..usual, target_share: 75.1 }).has("500 too_coarse")
 }
 
 test "nothing is best when the grinder can't even take the feed" {
-  job = Job { ..usual, capacity: 59.9 }
-  expect best(trials_for(job)) is none
-  expect verdicts(job).has("500 too_coarse_and_overloads")
+  expect best(trials_for(usual, capacity: 59.9)) is none
+  expect verdicts(usual, capacity: 59.9).has("500 too_coarse_and_overloads")
 }
 
 test "a screen that passes nothing isn't recommended, even with no target" {
@@ -56,15 +54,15 @@ test "a screen that passes nothing isn't recommended, even with no target" {
 }
 
 test "the slower feed is the most that any fine screen can take, rounded down to a tenth" {
-  (trial, feed) = slower_feed(trials_for(Job { ..usual, capacity: 70.1 })) else panic("one is fine")
+  (trial, feed) = slower_feed(trials_for(usual, capacity: 70.1)) else panic("one is fine")
   expect (trial.screen.name, feed) == ("300", 52.5)
-  expect verdicts(Job { ..usual, capacity: 70.1, feed: 52.5 }).has("300 recommended")
-  expect verdicts(Job { ..usual, capacity: 70.1, feed: 52.6 }).has("300 overloads")
+  expect verdicts(Job { ..usual, feed: 52.5 }, capacity: 70.1).has("300 recommended")
+  expect verdicts(Job { ..usual, feed: 52.6 }, capacity: 70.1).has("300 overloads")
 }
 
 test "the least feed that can be set is still offered" {
-  expect slower_feed(cutting_at([200], Job { ..usual, capacity: 0.2 }))?.1 == 0.1
-  expect slower_feed(cutting_at([200], Job { ..usual, capacity: 0.1 })) is none
+  expect slower_feed(cutting_at([200], usual, capacity: 0.2))?.1 == 0.1
+  expect slower_feed(cutting_at([200], usual, capacity: 0.1)) is none
 }
 
 test "screens that tie are both listed, and the first is best" {
@@ -76,16 +74,16 @@ test "screens that tie are both listed, and the first is best" {
 test "a screen that passes very little still has a balance" {
   var mill = plain_mill()
   mill.rack.reshape(0, curve_of([(100, 99), (110, 100)]))
-  trial = compare(mill).trials[3]
+  trial = trials_of(mill)[3]
   expect (trial.screen.name, trial.verdict) == ("Silk", :overloads)
   expect trial.outcome?.flows.ground == 400 * 60_000
 }
 
 test "a screen that passes everything isn't recommended for powder that's coarser than the chart" {
   var mill = plain_mill()
-  mill.grind = curve_of([(20, 0), (200, 80), (each(4999, 5000), 80)])
+  mill.settings.reshape(0, curve_of([(20, 0), (200, 80), (each(4999, 5000), 80)]))
   mill.rack.reshape(3, curve_of([(100, 0), (500, 0)]))
-  trial = compare(mill).trials.first_where(it => it.screen.id == 3) else panic("it's listed")
+  trial = trials_of(mill).first_where(it => it.screen.id == 3) else panic("it's listed")
   expect trial.verdict == :too_coarse
   expect (trial.outcome?.fineness, trial.outcome?.flows.returned) == (80_000, 0)
 }

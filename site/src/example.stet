@@ -2,6 +2,7 @@
 import ./job { Job }
 import ./mill { Mill, Rack }
 import ./screen { woven_wire }
+import ./setting { Settings }
 import ./sieve_test { Sieve, stacked }
 
 pub fn example_mill() -> Mill {
@@ -16,14 +17,9 @@ pub fn example_mill() -> Mill {
     _ = rack.add("{mesh} mesh", woven_wire(opening))
   }
 
-  job = Job {
-    feed: 100.0,
-    capacity: 180.0,
-    target_share: 90.0,
-    target_size: 300,
-    dust_size: 45,
-    aroma_loss: 6.0,
+  Mill {
+    settings: Settings(sieve_test, sieve_test.grind(), 180.0, 6.0),
+    rack,
+    job: Job { feed: 100.0, target_share: 90.0, target_size: 300, dust_size: 45 },
   }
-
-  Mill { grind: sieve_test.grind(), sieve_test, rack, job }
 }

@@ -10,10 +10,11 @@ import ./units { as_share }
 
 pub view GrinderPanel() {
   var is_pasting = false
-  live tested = bench.mill.sieve_test.grind()
+  live tested = bench.setting.sieve_test.grind()
 
   fn use_test(stack: SieveTest) {
-    bench.change(it => it.use_test(stack))
+    id = bench.setting.id
+    bench.change(it => it.settings.use_test(id, stack))
     @is_pasting = false
   }
 
@@ -26,8 +27,8 @@ pub view GrinderPanel() {
       <div class="row">
         <button
           class="ghost small"
-          disabled={bench.mill.grind == @tested}
-          on.click={bench.reshape(:grinder, @tested)}
+          disabled={bench.setting.grind == @tested}
+          on.click={bench.reshape(:grinder(bench.setting.id), @tested)}
         >
           "Match the test"
         </button>
@@ -36,13 +37,18 @@ pub view GrinderPanel() {
         </button>
       </div>
     </header>
-    <CurveEditor part={:grinder} curve={bench.mill.grind} line={bench.grind} scale={:finer}>
+    <CurveEditor
+      part={:grinder(bench.setting.id)}
+      curve={bench.setting.grind}
+      line={bench.grind}
+      scale={:finer}
+    >
       <Backdrop/>
     </CurveEditor>
   </section>
   if @is_pasting {
     <SieveDialog
-      last_test={bench.mill.sieve_test}
+      last_test={bench.setting.sieve_test}
       on.accept={use_test(value)}
       on.close={@is_pasting = false}
     />
@@ -57,7 +63,7 @@ view Backdrop() {
       <path class="bag screen-{trial.screen.id}" d={plot.line(outcome.bag, :finer)}/>
     }
   </Layer>
-  <Measurements stack={bench.mill.sieve_test}/>
+  <Measurements stack={bench.setting.sieve_test}/>
   <ul class="legend">
     <li><span class="key"></span>"Grinder"</li>
     if bench.shown is some(trial) and trial.outcome is not none {

@@ -4,6 +4,7 @@ import ./curve { Curve, Point }
 import ./example { example_mill }
 import ./job { Job }
 import ./mill { Mill, Rack }
+import ./setting { Settings }
 import ./units { one_percent }
 
 // Makes a curve from sizes and whole percents.
@@ -32,23 +33,19 @@ pub fn plain_mill() -> Mill {
 
   grind =
     curve_of([(20, 0), (30, 25), (120, 25), (130, 50), (220, 50), (230, 75), (420, 75), (430, 100)])
-  job = Job {
-    feed: 60.0,
-    capacity: 150.0,
-    target_share: 90.0,
-    target_size: 250,
-    dust_size: 45,
-    aroma_loss: 10.0,
+  Mill {
+    settings: Settings(example_mill().settings.all[0].sieve_test, grind, 150.0, 10.0),
+    rack,
+    job: Job { feed: 60.0, target_share: 90.0, target_size: 250, dust_size: 45 },
   }
-
-  Mill { ..example_mill(), grind, rack, job }
 }
 
 // Here Steel misses both limits by a hair. It bags 66.67% under the target's size, and loads the
 // grinder with 80.13 kg/h, which leaves it a top output of 60.08 kg/h.
 pub fn near_miss_mill() -> Mill {
   var mill = plain_mill()
-  mill.job = Job { ..mill.job, feed: 60.1, capacity: 80.1, target_share: 66.7, target_size: 150 }
+  mill.settings.set_capacity(0, 80.1)
+  mill.job = Job { ..mill.job, feed: 60.1, target_share: 66.7, target_size: 150 }
   mill
 }
 

@@ -1,8 +1,9 @@
 import ./bench { change }
 import ./job { Job }
 import ./number_fields { PercentField, RateField, SizeField }
+import ./setting { Setting }
 
-pub view JobPanel(job: Job) {
+pub view JobPanel(job: Job, setting: Setting) {
   <section class="panel" aria-label="The job">
     <h2>"The job"</h2>
     <div class="fields">
@@ -14,8 +15,8 @@ pub view JobPanel(job: Job) {
         "Grinder capacity"
         <RateField
           label="Grinder capacity"
-          rate={job.capacity}
-          on.enter={change(it => it.job.capacity = value)}
+          rate={setting.capacity}
+          on.enter={change(it => it.settings.set_capacity(setting.id, value))}
         />
       </label>
       <label>
@@ -38,8 +39,8 @@ pub view JobPanel(job: Job) {
         "Aroma lost per pass"
         <PercentField
           label="Aroma lost per pass"
-          percent={job.aroma_loss}
-          on.enter={change(it => it.job.aroma_loss = value)}
+          percent={setting.aroma_loss}
+          on.enter={change(it => it.settings.set_aroma_loss(setting.id, value))}
         />
       </label>
       <label>

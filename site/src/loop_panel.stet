@@ -1,13 +1,12 @@
 import ./comparison { Outcome, Trial }
 import ./figures
-import ./job { Job }
 import ./loop_drawing { LoopDrawing }
 import ./passes
-import ./units { in_grams }
+import ./units { Percent, in_grams }
 
 const pass_names: List<Text> = ["Once", "Twice", "3 times", "4 times", "5 or more"]
 
-pub view LoopPanel(trial: Trial, job: Job) {
+pub view LoopPanel(trial: Trial) {
   <section class="panel loop screen-{trial.screen.id}" aria-label="The loop">
     <hgroup>
       <h2>"The loop with " <span class="name">{trial.screen.name}</span></h2>
@@ -25,9 +24,9 @@ pub view LoopPanel(trial: Trial, job: Job) {
           <strong>{figures.load(outcome.flows.returned)}</strong> " goes around again"
         </p>
         <LoopDrawing flows={outcome.flows} is_overloaded={trial.verdict.is_overloaded()}/>
-        <Stations trial={trial} outcome={outcome} job={job}/>
+        <Stations trial={trial} outcome={outcome}/>
       </figure>
-      <Passes outcome={outcome} job={job}/>
+      <Passes outcome={outcome} loss={trial.setting.aroma_loss}/>
     } else {
       <p class="empty">
         "Nothing that the grinder makes can pass this screen, so the loop fills up and never "
@@ -37,7 +36,7 @@ pub view LoopPanel(trial: Trial, job: Job) {
   </section>
 }
 
-view Stations(trial: Trial, outcome: Outcome, job: Job) {
+view Stations(trial: Trial, outcome: Outcome) {
   <dl class="stations">
     <div>
       <dt>"Fed"</dt>
@@ -46,7 +45,7 @@ view Stations(trial: Trial, outcome: Outcome, job: Job) {
     <div class.missed={trial.verdict.is_overloaded()}>
       <dt>"Ground"</dt>
       <dd>{figures.load(outcome.flows.ground)}</dd>
-      <dd>"limit {figures.output(in_grams(job.capacity))}"</dd>
+      <dd>"limit {figures.output(in_grams(trial.setting.capacity))}"</dd>
     </div>
     <div>
       <dt>"Gets through"</dt>
@@ -63,7 +62,7 @@ view Stations(trial: Trial, outcome: Outcome, job: Job) {
   </dl>
 }
 
-view Passes(outcome: Outcome, job: Job) {
+view Passes(outcome: Outcome, loss: Percent) {
   live spread = passes.spread(outcome.passing, pass_names.size)
 
   <div class="passes">
@@ -71,7 +70,7 @@ view Passes(outcome: Outcome, job: Job) {
       "The bag has been ground "
       <strong>"{figures.average_passes(outcome.passing)} times"</strong>
       " on average, and keeps "
-      <strong>{figures.fraction(passes.aroma_kept(outcome.passing, job.aroma_loss))}</strong>
+      <strong>{figures.fraction(passes.aroma_kept(outcome.passing, loss))}</strong>
       " of its aroma."
     </p>
     <div class="bar" aria-hidden="true">

@@ -94,7 +94,7 @@ test "the bag is said to get the feed just when the grinder can carry the balanc
     ("Silk", "Nothing passes", false),
   )
   var mill = plain_mill()
-  mill.job.capacity = 100.0
+  mill.settings.set_capacity(0, 100.0)
   mill.rack.reshape(0, curve_of([(10, 100), (20, 100)]))
   tab = open_mill(mill)
   tab.click("Put {name} in the loop")

@@ -22,7 +22,8 @@ data Row {
 
 Row is fields.Fields
 
-fn row_for(trial: Trial, job: Job) -> Row {
+fn row_for(trial: Trial) -> Row {
+  loss = trial.setting.aroma_loss
   Row {
     id: trial.screen.id,
     name: trial.screen.name,
@@ -32,7 +33,7 @@ fn row_for(trial: Trial, job: Job) -> Row {
     output: trial.outcome?.top_output,
     load: trial.outcome?.flows.ground,
     passes: trial.outcome.map(outcome => passes.average(outcome.passing)),
-    aroma: trial.outcome.map(outcome => passes.aroma_kept(outcome.passing, job.aroma_loss)),
+    aroma: trial.outcome.map(outcome => passes.aroma_kept(outcome.passing, loss)),
   }
 }
 
@@ -75,7 +76,7 @@ pub view ScreenTable(trials: List<Trial>, job: Job) {
     column("passes", "Average passes"),
     column("aroma", "Aroma kept"),
   ]
-  live rows = trials.map(trial => row_for(trial, job))
+  live rows = trials.map(row_for)
   live table = data_table.table(@rows, row => "{row.id}", @columns)
 
   <section class="panel comparison" aria-label="Screens compared">

@@ -2,6 +2,7 @@ import test_tabs { css }
 import ./example { example_mill }
 import ./helpers { column_of, curve_of, enter, near_miss_mill, open_mill, plain_mill }
 import ./mill { Mill }
+import ./units { Percent, Rate }
 
 with test_tabs
 
@@ -35,9 +36,14 @@ fn tenths_in(cell: Str) -> Int {
 
 test "whatever the job, each verdict and the advice follow from the figures that are shown" (
   job: Job,
+  capacity: Rate,
+  loss: Percent,
 ) {
   set_time_limit(120s)
-  tab = open_mill(Mill { ..example_mill(), job })
+  var mill = Mill { ..example_mill(), job }
+  mill.settings.set_capacity(0, capacity)
+  mill.settings.set_aroma_loss(0, loss)
+  tab = open_mill(mill)
   names = column_of(tab, 1)
   expect names.sorted() == ["30 mesh", "40 mesh", "50 mesh", "60 mesh", "80 mesh"]
 
@@ -45,7 +51,7 @@ test "whatever the job, each verdict and the advice follow from the figures that
   var will_do = List<Text>()
   for row, verdict in column_of(tab, 2) {
     is_fine = tenths_in(finenesses[row]) >= job.target_share.units
-    fits = tenths_in(loads[row]) <= job.capacity.units
+    fits = tenths_in(loads[row]) <= capacity.units
     expect (tenths_in(outputs[row]) >= job.feed.units) == fits
     expect (verdict == "Recommended") == (is_fine and fits)
     expect verdict.contains("Too coarse") == not is_fine
