@@ -46,7 +46,9 @@ fn expect_figures_of_the_lines(tab: BrowserTab, name: Str) {
   totals = passed(heights(tab, ".grinder .line"), heights(tab, ".screens .line"))
   passing = totals[totals.size - 1]
   expect is_shown_as(100.0 * totals[300 - 10] / passing, figure(tab, name, 3))
-  expect is_shown_as(100.0 * totals[45 - 10] / passing, figure(tab, name, 4))
+
+  // Dust is rounded up instead.
+  expect is_shown_as(-100.0 * totals[45 - 10] / passing, -figure(tab, name, 4))
   expect is_shown_as(180.0 * passing, figure(tab, name, 5))
 
   bag = heights(tab, ".grinder .bag")

@@ -18,10 +18,17 @@ pub data Outcome {
   top_output: Int,
 }
 
-pub type Verdict = recommended | too_coarse | overloads | too_coarse_and_overloads | blocked
-
-pub fn Verdict.is_too_coarse(self) -> Bool { self is :too_coarse | :too_coarse_and_overloads }
-pub fn Verdict.is_overloaded(self) -> Bool { self is :overloads | :too_coarse_and_overloads }
+pub table Verdict          | is_too_coarse: Bool | is_too_dusty: Bool | is_overloaded: Bool {
+  recommended              | false               | false              | false
+  too_coarse               | true                | false              | false
+  too_dusty                | false               | true               | false
+  overloads                | false               | false              | true
+  too_coarse_and_dusty     | true                | true               | false
+  too_coarse_and_overloads | true                | false              | true
+  too_dusty_and_overloads  | false               | true               | true
+  misses_every_limit       | true                | true               | true
+  blocked                  | false               | false              | false
+}
 
 // A pair of a setting and a screen, and how it does.
 pub data Trial {
@@ -82,6 +89,7 @@ spec fn is_sifted_from(trial: Trial, grind: Curve) -> Bool {
 spec fn does_the_job(trial: Trial, job: Job) -> Bool {
   outcome = trial.outcome else return false
   outcome.bag.at(job.target_size) >= job.target_share.units * 100
+    and outcome.bag.at(job.dust_size) <= (job.dust_limit?.units else 1000) * 100
     and outcome.flows.ground <= trial.setting.capacity.units * 100
 }
 
@@ -113,18 +121,24 @@ spec fn gives_the_reason(trial: Trial, job: Job) -> Bool {
   outcome = trial.outcome else return trial.verdict == :blocked
   is_coarse = outcome.fineness < job.target_share.units * 100
   is_heavy = outcome.flows.ground > trial.setting.capacity.units * 100
+  is_dusty = job.dust_limit is some(limit) and outcome.dust > limit.units * 100
   is_named = match trial.verdict {
-    :recommended => not is_coarse and not is_heavy
-    :too_coarse => is_coarse and not is_heavy
-    :overloads => is_heavy and not is_coarse
-    :too_coarse_and_overloads => is_coarse and is_heavy
+    :recommended => not is_coarse and not is_dusty and not is_heavy
+    :too_coarse => is_coarse and not is_dusty and not is_heavy
+    :too_dusty => is_dusty and not is_coarse and not is_heavy
+    :overloads => is_heavy and not is_coarse and not is_dusty
+    :too_coarse_and_dusty => is_coarse and is_dusty and not is_heavy
+    :too_coarse_and_overloads => is_coarse and is_heavy and not is_dusty
+    :too_dusty_and_overloads => is_dusty and is_heavy and not is_coarse
+    :misses_every_limit => is_coarse and is_dusty and is_heavy
     :blocked => false
   }
 
-  // The page marks the figures that miss by these two.
+  // The page marks the figures that miss by these three.
   is_named
-    and trial.verdict.is_too_coarse() == is_coarse
-    and trial.verdict.is_overloaded() == is_heavy
+    and trial.verdict.is_too_coarse == is_coarse
+    and trial.verdict.is_too_dusty == is_dusty
+    and trial.verdict.is_overloaded == is_heavy
 }
 
 spec fn may_precede(earlier: Trial, later: Trial) -> Bool {
@@ -149,15 +163,20 @@ fn try_screen(setting: Setting, finer: Curve, screen: Screen, job: Job) -> Trial
   }
 
   is_fine = outcome.fineness >= as_share(job.target_share)
+  is_dusty = job.dust_limit is some(limit) and outcome.dust > as_share(limit)
   fits_grinder = outcome.flows.ground <= in_grams(setting.capacity)
-  Trial { setting, screen, line, outcome, verdict: judge(is_fine, fits_grinder) }
+  Trial { setting, screen, line, outcome, verdict: judge(is_fine, is_dusty, fits_grinder) }
 }
 
-table judge(is_fine: Bool, fits_grinder: Bool) -> Verdict {
-  true  | true  => :recommended
-  false | true  => :too_coarse
-  true  | false => :overloads
-  false | false => :too_coarse_and_overloads
+table judge(is_fine: Bool, is_dusty: Bool, fits_grinder: Bool) -> Verdict {
+  true  | false | true  => :recommended
+  false | false | true  => :too_coarse
+  true  | true  | true  => :too_dusty
+  true  | false | false => :overloads
+  false | true  | true  => :too_coarse_and_dusty
+  false | false | false => :too_coarse_and_overloads
+  true  | true  | false => :too_dusty_and_overloads
+  false | true  | false => :misses_every_limit
 }
 
 // Of the recommended screens, the one that costs the least aroma.

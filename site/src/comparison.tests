@@ -42,6 +42,8 @@ test "a limit that's met exactly is met, and one that's missed by a hair is miss
   expect verdicts(usual, capacity: 119.9).has("200 overloads")
   expect verdicts(Job { ..usual, target_share: 75.0 }).has("500 recommended")
   expect verdicts(Job { ..usual, target_share: 75.1 }).has("500 too_coarse")
+  expect verdicts(Job { ..usual, dust_limit: 50.0 }).has("200 recommended")
+  expect verdicts(Job { ..usual, dust_limit: 49.9 }).has("200 too_dusty")
 }
 
 test "nothing is best when the grinder can't even take the feed" {

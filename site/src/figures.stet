@@ -8,6 +8,8 @@ fn tenths(count: Int) -> Text { "{(count / 10).with_commas()}.{count % 10}" }
 
 pub fn percent(share: Share) -> Text { "{tenths(share / 100)}%" }
 
+pub fn dust(share: Share) -> Text { "{tenths(share.ceil_div(100))}%" }
+
 pub fn fraction(part: F64) -> Text { "{(part * 100.0).to_fixed(1)}%" }
 
 pub fn load(grams: Int) -> Text { "{tenths(grams.ceil_div(100))} kg/h" }
@@ -17,5 +19,6 @@ pub fn output(grams: Int) -> Text { "{tenths(grams / 100)} kg/h" }
 pub fn average_passes(passing: Chance) -> Text { passes.average(passing).to_fixed(2) }
 
 expect percent(89_999) == "89.9%"
+expect dust(9001) == "9.1%" and dust(9000) == "9.0%"
 expect load(1_180_001) == "1,180.1 kg/h"
 expect output(99_999) == "99.9 kg/h"

@@ -8,6 +8,8 @@ pub data Job {
   target_share: Percent,
   target_size: Microns,
   dust_size: Microns,
+  // The most of the bag that may be finer than `dust_size`, if there's a limit.
+  dust_limit: Percent? = none,
 }
 
 pub Job is Json

@@ -1,6 +1,6 @@
 import ./bench { change }
 import ./job { Job }
-import ./number_fields { PercentField, RateField, SizeField }
+import ./number_fields { LimitField, PercentField, RateField, SizeField }
 import ./setting { Setting }
 
 pub view JobPanel(job: Job, setting: Setting) {
@@ -41,6 +41,14 @@ pub view JobPanel(job: Job, setting: Setting) {
           label="Aroma lost per pass"
           percent={setting.aroma_loss}
           on.enter={change(it => it.settings.set_aroma_loss(setting.id, value))}
+        />
+      </label>
+      <label>
+        "Dust at most"
+        <LimitField
+          label="Dust at most"
+          limit={job.dust_limit}
+          on.enter={change(it => it.job.dust_limit = value)}
         />
       </label>
       <label>

@@ -10,7 +10,7 @@ pub view LoopPanel(trial: Trial) {
   <section class="panel loop screen-{trial.screen.id}" aria-label="The loop">
     <hgroup>
       <h2>"The loop with " <span class="name">{trial.screen.name}</span></h2>
-      if trial.verdict.is_overloaded() and trial.outcome is some(outcome) {
+      if trial.verdict.is_overloaded and trial.outcome is some(outcome) {
         <p class="caution">
           "The grinder can't carry this balance. It can bag {figures.output(outcome.top_output)} at most."
         </p>
@@ -23,7 +23,7 @@ pub view LoopPanel(trial: Trial) {
         <p class="returning">
           <strong>{figures.load(outcome.flows.returned)}</strong> " goes around again"
         </p>
-        <LoopDrawing flows={outcome.flows} is_overloaded={trial.verdict.is_overloaded()}/>
+        <LoopDrawing flows={outcome.flows} is_overloaded={trial.verdict.is_overloaded}/>
         <Stations trial={trial} outcome={outcome}/>
       </figure>
       <Passes outcome={outcome} loss={trial.setting.aroma_loss}/>
@@ -42,7 +42,7 @@ view Stations(trial: Trial, outcome: Outcome) {
       <dt>"Fed"</dt>
       <dd>{figures.output(outcome.flows.fed)}</dd>
     </div>
-    <div class.missed={trial.verdict.is_overloaded()}>
+    <div class.missed={trial.verdict.is_overloaded}>
       <dt>"Ground"</dt>
       <dd>{figures.load(outcome.flows.ground)}</dd>
       <dd>"limit {figures.output(in_grams(trial.setting.capacity))}"</dd>
@@ -55,9 +55,8 @@ view Stations(trial: Trial, outcome: Outcome) {
     <div>
       <dt>"Bagged"</dt>
       <dd>{figures.output(outcome.flows.bagged)}</dd>
-      <dd class.missed={trial.verdict.is_too_coarse()}>
-        "{figures.percent(outcome.fineness)} fine"
-      </dd>
+      <dd class.missed={trial.verdict.is_too_coarse}>"{figures.percent(outcome.fineness)} fine"</dd>
+      <dd class.missed={trial.verdict.is_too_dusty}>"{figures.dust(outcome.dust)} dust"</dd>
     </div>
   </dl>
 }

@@ -102,16 +102,19 @@ test "such a mill opens with no notice and the figures that it had, and can be c
   tab.store(:local, "mill", first_version.join(""))
   tab.reload()
   expect tab.count(css(".alert")) == 0
+
+  // These are the rows that the page showed then, but for the dust, which is now rounded up.
   expect tab.texts(css(".comparison tbody tr")) == [
-    "40 mesh Recommended 93.2% 9.8% 114.0 kg/h 131.6 kg/h 1.32 91.1%",
-    "30 mesh Too coarse 83.1% 8.5% 131.3 kg/h 114.3 kg/h 1.14 92.2%",
-    "50 mesh Overloads grinder 100.0% 12.2% 91.6 kg/h 163.7 kg/h 1.64 89.2%",
-    "60 mesh Overloads grinder 100.0% 14.2% 79.1 kg/h 189.6 kg/h 1.90 87.7%",
-    "80 mesh Overloads grinder 100.0% 19.9% 56.4 kg/h 265.8 kg/h 2.66 83.5%",
+    "40 mesh Recommended 93.2% 9.9% 114.0 kg/h 131.6 kg/h 1.32 91.1%",
+    "30 mesh Too coarse 83.1% 8.6% 131.3 kg/h 114.3 kg/h 1.14 92.2%",
+    "50 mesh Overloads grinder 100.0% 12.3% 91.6 kg/h 163.7 kg/h 1.64 89.2%",
+    "60 mesh Overloads grinder 100.0% 14.3% 79.1 kg/h 189.6 kg/h 1.90 87.7%",
+    "80 mesh Overloads grinder 100.0% 20.0% 56.4 kg/h 265.8 kg/h 2.66 83.5%",
   ]
 
   enter(tab, "Feed", "90")
   tab.reload()
-  expect ["Feed", "Grinder capacity", "Aroma lost per pass"].map(field => tab.value(field))
-    == ["90.0", "150.0", "6.9"]
+  expect ["Feed", "Grinder capacity", "Aroma lost per pass", "Dust at most"].map(
+    field => tab.value(field)
+  ) == ["90.0", "150.0", "6.9", ""]
 }

@@ -31,25 +31,51 @@ pub view PercentField(label: Str, percent: Tenths, on.enter: Percent) {
   />
 }
 
-view TenthsField(label: Str, unit: Literal, number: Tenths, on.enter: Tenths, on.unread) {
-  var draft = Draft.of(number)
+// A percent that may be left blank.
+pub view LimitField(label: Str, limit: Tenths?, on.enter: Percent?) {
+  fn enter_text(text: Str) {
+    if text.is_blank() { return on.enter(none) }
+    explain(label, "a number from {percents}, in tenths, or a blank for no limit")
+  }
+
+  <TenthsField
+    label={label}
+    unit="%"
+    number={limit}
+    placeholder="No limit"
+    on.enter={on.enter(Percent.of(value) else return refuse(label, percents))}
+    on.unread={enter_text(value)}
+  />
+}
+
+view TenthsField(
+  label: Str,
+  unit: Literal,
+  number: Tenths?,
+  on.enter: Tenths,
+  on.unread: Text,
+  ...input,
+) {
+  var draft = draft_of(number)
   var entries = 0
 
   task follow {
     restart on number, @entries
 
-    if @draft.value() != number { @draft.set(number) }
+    if number is none or @draft.value() != number { @draft = draft_of(number) }
   }
 
   fn enter() {
     @entries += 1
-    on.enter(@draft.value() else return on.unread())
+    on.enter(@draft.value() else return on.unread(@draft.text()))
   }
 
   <span class="input" data-unit={unit}>
-    <input inputmode="decimal" aria-label={label} value={edit @draft} on.change={enter()}/>
+    <input inputmode="decimal" aria-label={label} value={edit @draft} on.change={enter()} .../>
   </span>
 }
+
+fn draft_of(number: Tenths?) -> Draft<Tenths> { Draft.of(number else return Draft<Tenths>.blank()) }
 
 pub view SizeField(label: Str, size: Int, on.enter: Microns, ...input) {
   var draft = Draft.of(size)

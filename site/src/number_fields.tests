@@ -5,6 +5,7 @@ test "a number that's out of range is put back, and its limits are given" with t
   (field, typed, kept, range) = each(
     ("Feed", "0", "60.0", "0.1 to 50,000 kg/h"),
     ("Fineness target", "100.1", "90.0", "0 to 100%"),
+    ("Dust at most", "100.1", "", "0 to 100%"),
     ("Finer than", "9", "250", "10 to 5000 µm"),
   )
   tab = open_mill(plain_mill())
@@ -35,4 +36,20 @@ test "a number is read as the miller's language writes it" with test_tabs {
   tab.visit("/")
   enter(tab, "Feed", typed)
   expect tab.texts(css(".stations dt + dd")).first() == fed
+}
+
+test "only a blank takes the dust limit away, and other text leaves it as it was" with test_tabs {
+  tab = open_mill(plain_mill())
+  limit = each("", "40.0")
+  enter(tab, "Dust at most", limit)
+  enter(tab, "Dust at most", "none")
+  wanted = "a number from 0 to 100%, in tenths, or a blank for no limit"
+  expect tab.is_visible("“Dust at most” takes {wanted}.") and tab.value("Dust at most") == limit
+  tab.reload()
+  expect tab.value("Dust at most") == limit
+
+  enter(tab, "Dust at most", each("", " "))
+  expect tab.count(css(".toast")) == 0
+  tab.reload()
+  expect tab.value("Dust at most") == ""
 }

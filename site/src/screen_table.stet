@@ -40,7 +40,7 @@ fn row_for(trial: Trial) -> Row {
 fn Row.figure(self, field: Str) -> Text? {
   match field {
     "fineness" => figures.percent(try @fineness)
-    "dust" => figures.percent(try @dust)
+    "dust" => figures.dust(try @dust)
     "output" => figures.output(try @output)
     "load" => figures.load(try @load)
     "passes" => (try @passes).to_fixed(2)
@@ -51,8 +51,9 @@ fn Row.figure(self, field: Str) -> Text? {
 
 fn Row.misses_limit(self, field: Str) -> Bool {
   match field {
-    "fineness" => @verdict.is_too_coarse()
-    "load" => @verdict.is_overloaded()
+    "fineness" => @verdict.is_too_coarse
+    "dust" => @verdict.is_too_dusty
+    "load" => @verdict.is_overloaded
     else => false
   }
 }
@@ -60,8 +61,12 @@ fn Row.misses_limit(self, field: Str) -> Bool {
 table in_words(verdict: Verdict) -> Str {
   :recommended              => "Recommended"
   :too_coarse               => "Too coarse"
+  :too_dusty                => "Too dusty"
   :overloads                => "Overloads grinder"
+  :too_coarse_and_dusty     => "Too coarse, and too dusty"
   :too_coarse_and_overloads => "Too coarse, and overloads"
+  :too_dusty_and_overloads  => "Too dusty, and overloads"
+  :misses_every_limit       => "Too coarse, too dusty, and overloads"
   :blocked                  => "Nothing passes"
 }
 

@@ -11,7 +11,7 @@ test "each screen is listed once, with the figures worked out by hand" {
   expect column_of(tab, 1) == ["Steel", "Brass", "Punched", "Silk"]
   expect column_of(tab, 2) == ["Recommended", "Recommended", "Too coarse", "Overloads grinder"]
   expect column_of(tab, 3) == ["100.0%", "100.0%", "75.0%", "100.0%"]
-  expect column_of(tab, 4) == ["33.3%", "50.0%", "25.0%", "100.0%"]
+  expect column_of(tab, 4) == ["33.4%", "50.0%", "25.0%", "100.0%"]
   expect column_of(tab, 5) == ["112.5 kg/h", "75.0 kg/h", "150.0 kg/h", "37.5 kg/h"]
   expect column_of(tab, 6) == ["80.0 kg/h", "120.0 kg/h", "60.0 kg/h", "240.0 kg/h"]
   expect column_of(tab, 7) == ["1.33", "2.00", "1.00", "4.00"]
@@ -23,9 +23,37 @@ test "each screen is listed once, with the figures worked out by hand" {
 test "a screen that misses both limits by a hair is seen to miss them" {
   tab = open_mill(near_miss_mill())
   expect List.filled_by(6, column => column_of(tab, column + 1)[1])
-    == ["Steel", "Too coarse, and overloads", "66.6%", "33.3%", "60.0 kg/h", "80.2 kg/h"]
+    == ["Steel", "Too coarse, and overloads", "66.6%", "33.4%", "60.0 kg/h", "80.2 kg/h"]
   expect tab.texts(css(".comparison tbody tr:nth-child(2) .missed")) == ["66.6%", "80.2 kg/h"]
   expect tab.count(css(".comparison .success")) == 0
+}
+
+test "a verdict names every limit that's missed, and each such figure is marked" {
+  (target, limit, capacity, verdict, marked) = each(
+    (66.6, 33.4, 80.2, "Recommended", ""),
+    (66.7, 33.4, 80.2, "Too coarse", "66.6%"),
+    (66.6, 33.3, 80.2, "Too dusty", "33.4%"),
+    (66.6, 33.4, 80.1, "Overloads grinder", "80.2 kg/h"),
+    (66.7, 33.3, 80.2, "Too coarse, and too dusty", "66.6% 33.4%"),
+    (66.7, 33.4, 80.1, "Too coarse, and overloads", "66.6% 80.2 kg/h"),
+    (66.6, 33.3, 80.1, "Too dusty, and overloads", "33.4% 80.2 kg/h"),
+    (66.7, 33.3, 80.1, "Too coarse, too dusty, and overloads", "66.6% 33.4% 80.2 kg/h"),
+  )
+  tab = open_mill(near_miss_mill())
+  enter(tab, "Fineness target", "{target}")
+  enter(tab, "Dust at most", "{limit}")
+  enter(tab, "Grinder capacity", "{capacity}")
+  tab.click("Put Steel in the loop")
+  row = ".comparison tr:has([aria-current=true])"
+  expect tab.texts(css("{row} .badge")) == [verdict]
+  expect tab.texts(css("{row} .missed")).join(" ") == marked
+  expect tab.texts(css(".loop .missed")).has("33.4% dust") == (limit == 33.3)
+}
+
+test "the example's dust is rounded up" {
+  tab = open_mill(example_mill())
+  expect column_of(tab, 1)[..3] == ["40 mesh", "50 mesh", "30 mesh"]
+  expect column_of(tab, 4)[..3] == ["9.3%", "11.7%", "8.0%"]
 }
 
 // Reads "1,180.1 kg/h" or "93.3%" as a count of tenths.
@@ -48,15 +76,18 @@ test "whatever the job, each verdict and the advice follow from the figures that
   expect names.sorted() == ["30 mesh", "40 mesh", "50 mesh", "60 mesh", "80 mesh"]
 
   (finenesses, outputs, loads) = (column_of(tab, 3), column_of(tab, 5), column_of(tab, 6))
+  dusts = column_of(tab, 4)
   var will_do = List<Text>()
   for row, verdict in column_of(tab, 2) {
     is_fine = tenths_in(finenesses[row]) >= job.target_share.units
     fits = tenths_in(loads[row]) <= capacity.units
     expect (tenths_in(outputs[row]) >= job.feed.units) == fits
-    expect (verdict == "Recommended") == (is_fine and fits)
+    is_dusty = job.dust_limit is some(limit) and tenths_in(dusts[row]) > limit.units
+    expect (verdict == "Recommended") == (is_fine and fits and not is_dusty)
+    expect verdict.contains("oo dusty") == is_dusty
     expect verdict.contains("Too coarse") == not is_fine
     expect verdict.contains("verloads") == not fits
-    if is_fine and fits { will_do.push(names[row]) }
+    if verdict == "Recommended" { will_do.push(names[row]) }
   }
 
   // The lower a mesh's number, the more it passes.

@@ -28,7 +28,7 @@ test "pasted weights become the grinder's curve, and the screens are compared on
   expect tab.is_visible("45 µm, 15.0% finer") and tab.is_visible("350 µm, 80.0% finer")
   expect tab.count(css(".measured")) == 6
   expect column_of(tab, 1) == ["Brass", "Steel", "Silk", "Punched"]
-  expect column_of(tab, 4) == ["18.7%", "18.7%", "30.0%", "15.0%"]
+  expect column_of(tab, 4) == ["18.8%", "18.8%", "30.0%", "15.0%"]
   expect column_of(tab, 7) == ["1.25", "1.25", "2.00", "1.00"]
 }
 
