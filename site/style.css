@@ -71,7 +71,10 @@ body { background: var(--paper) }
 }
 
 .panel > header .row { --gap: 0.3rem }
-.panel h2 { font-size: 1.2rem }
+.panel [role="tablist"] { flex-wrap: wrap; gap: 0 1rem; margin: 0 }
+.panel [role="tab"] { gap: 0.35rem; min-height: 2rem; font-size: 0.85rem }
+.panel .editing { display: flex; flex: 1; flex-direction: column; gap: inherit; margin: 0; padding: 0 }
+.panel h2 { font-size: 1.2rem; overflow-wrap: anywhere }
 .panel hgroup { gap: 0 }
 .panel hgroup p, .hint { color: var(--muted-foreground); font-size: 0.82rem }
 

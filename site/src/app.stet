@@ -47,10 +47,10 @@ view Page() {
     <div class="overview">
       <div class="half">
         if bench.shown is some(trial) { <LoopPanel trial={trial}/> }
-        <JobPanel job={bench.mill.job} setting={bench.setting}/>
+        <JobPanel job={bench.mill.job}/>
       </div>
       <div class="half">
-        <GrinderPanel/>
+        <GrinderPanel setting={bench.setting}/>
         <ScreensPanel/>
       </div>
     </div>
@@ -65,7 +65,7 @@ view Toolbar() {
   action reset() {
     skip if running
 
-    detail = "This replaces your sieve test, your screens and the job."
+    detail = "This replaces your settings and their sieve tests, your screens and the job."
     if await dialog.confirm("Go back to the example?", detail: detail, accept: "Replace") {
       bench.reset()
     }

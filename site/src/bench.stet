@@ -6,6 +6,7 @@ import ./curve { Curve }
 import ./example { example_mill }
 import ./mill { Mill, Part }
 import ./screen { ScreenId }
+import ./setting { SettingId }
 
 // A curve that's being dragged. The whole page follows it, but it isn't saved until it's let go.
 data Draft { part: Part, curve: Curve }
@@ -13,14 +14,16 @@ data Draft { part: Part, curve: Curve }
 live saved = storage.slot("mill", example_mill(), on.outside_change: follow_other_tab())
 var history = History<Mill>.new()
 var draft: Draft? = none
-var chosen: ScreenId? = none
+var chosen_setting: SettingId? = none
+var chosen_screen: ScreenId? = none
 
 // Whether the example was changed while it stood in for a save, and that change couldn't be saved.
 var has_changed_stand_in = false
 
 pub live mill = with_draft(@saved.value, @draft)
-pub live setting = @mill.settings.all[0]
-live compared = comparison.compare(@setting, @mill.rack.screens, @mill.job)
+pub live comparisons = comparison.compare_all(@mill)
+live compared = @comparisons[@comparisons.find_where(it => it.setting.id == @chosen_setting) else 0]
+pub live setting = @compared.setting
 pub live grind = @compared.grind
 pub live trials = @compared.trials
 pub live best = comparison.best(@trials)
@@ -33,7 +36,7 @@ pub live is_example_standing_in =
   @saved.is_unreadable and (@has_changed_stand_in or @saved.value == example_mill())
 
 // The screen that's in the loop. Until someone chooses one, it's the first in the comparison.
-pub live shown = @trials.get(@trials.find_where(trial => trial.screen.id == @chosen) else 0)
+pub live shown = @trials.get(@trials.find_where(trial => trial.screen.id == @chosen_screen) else 0)
 
 fn with_draft(take base: Mill, unsaved: Draft?) -> Mill {
   if unsaved is some(shape) { base.reshape(shape.part, shape.curve) }
@@ -42,7 +45,12 @@ fn with_draft(take base: Mill, unsaved: Draft?) -> Mill {
 
 pub fn choose(id: ScreenId) {
   drop_draft()
-  @chosen = id
+  @chosen_screen = id
+}
+
+pub fn choose_setting(id: SettingId) {
+  drop_draft()
+  @chosen_setting = id
 }
 
 // Every change comes through here, and cancels any drag that's under way.
@@ -96,21 +104,29 @@ fn follow_other_tab() {
 
 pub fn reset() {
   change(it => it = example_mill())
-  @chosen = none
+  @chosen_setting = none
+  @chosen_screen = none
 }
 
-pub fn add_screen(name: Str, held: Curve) { change(it => @chosen = it.rack.add(name, held)) }
+pub fn add_screen(name: Str, held: Curve) { change(it => @chosen_screen = it.rack.add(name, held)) }
 
 pub fn remove_screen(id: ScreenId) { change(it => it.rack.remove(id)) }
+
+pub fn add_setting(original: SettingId) {
+  change(it => @chosen_setting = it.settings.add_copy(original))
+}
 
 pub fn reshape(part: Part, curve: Curve) {
   set_draft(part, curve)
   keep_draft()
 }
 
-// A screen stays in the loop while it's worked on, even if it stops being the best.
+// A setting or a screen stays in the loop while it's worked on, even if it stops being the best.
 pub fn keep_in_loop(part: Part) {
-  if part is :screen(id) { @chosen = id }
+  match part {
+    :grinder(id) => @chosen_setting = id
+    :screen(id) => @chosen_screen = id
+  }
 }
 
 pub fn set_draft(part: Part, curve: Curve) {

@@ -2,6 +2,7 @@
 import ./balance { Flows, balance, top_output }
 import ./curve { Curve }
 import ./job { Job }
+import ./mill { Mill }
 import ./screen { Screen }
 import ./setting { Setting }
 import ./sifting { Chance, certain, sift }
@@ -48,6 +49,18 @@ fn Trial.passing(self) -> Chance { @outcome?.passing else 0 }
 
 // `grind` is the grinder's smooth line that the screens were tried on, which is the one to draw.
 pub data Comparison { setting: Setting, grind: Curve, trials: List<Trial> }
+
+// Each setting is compared by itself, so its figures are the same whatever others there are.
+pub fn compare_all(mill: Mill) -> List<Comparison> {
+  claim never panics
+  claim terminates
+  claim result.size == mill.settings.all.size
+  claim every at, setting in mill.settings.all {
+    result[at] == compare(setting, mill.rack.screens, mill.job)
+  }
+
+  mill.settings.all.map(setting => compare(setting, mill.rack.screens, mill.job))
+}
 
 // The recommended screens come first, and in each group, those with the fewest passes.
 pub fn compare(setting: Setting, screens: [Screen], job: Job) -> Comparison {

@@ -1,6 +1,7 @@
 .grinder { --color: var(--turmeric-deep); flex: 1 }
 
 .area { fill: var(--turmeric); opacity: 0.14 }
+.other { fill: none; stroke: var(--color); stroke-width: 1.3; opacity: 0.45 }
 .bag { fill: none; stroke: var(--color); stroke-width: 2; stroke-dasharray: 5 4 }
 
 .dust, .gate { position: absolute; top: 0; font-size: 0.7rem; pointer-events: none }
@@ -11,6 +12,7 @@
 .gate span { position: absolute; bottom: 100%; left: 50%; translate: -50%; font-weight: 600; white-space: nowrap }
 
 .key { width: 1rem; border-top: 3px solid var(--color) }
+.key.faint { border-top-width: 1.3px; opacity: 0.45 }
 .key.dashed { border-top: 2px dashed var(--color) }
 
 .cross {

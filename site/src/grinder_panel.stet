@@ -1,64 +1,54 @@
-import icons { Icon }
+import widgets/tabs
 import ./bench
 import ./chart { Layer }
 import ./curve_editor { CurveEditor }
 import ./job { Job }
 import ./plot { Scale, x_of }
-import ./sieve_dialog { SieveDialog }
+import ./setting { Setting }
+import ./setting_tools { SettingButtons, SettingTools }
 import ./sieve_test { SieveTest }
 import ./units { as_share }
 
-pub view GrinderPanel() {
-  var is_pasting = false
-  live tested = bench.setting.sieve_test.grind()
-
-  fn use_test(stack: SieveTest) {
-    id = bench.setting.id
-    bench.change(it => it.settings.use_test(id, stack))
-    @is_pasting = false
-  }
-
-  <section class="panel grinder" aria-label="The grinder">
+pub view GrinderPanel(setting: Setting) {
+  <section class="panel grinder" aria-label="The grinder" tabindex="-1">
     <header>
       <hgroup>
         <h2>"What the grinder makes"</h2>
         <p>"The share that's finer than each size."</p>
       </hgroup>
-      <div class="row">
-        <button
-          class="ghost small"
-          disabled={bench.setting.grind == @tested}
-          on.click={bench.reshape(:grinder(bench.setting.id), @tested)}
-        >
-          "Match the test"
-        </button>
-        <button class="primary small" on.click={@is_pasting = true}>
-          <Icon name={icons.clipboard_paste}/>"Paste sieve weights"
-        </button>
-      </div>
+      <SettingButtons setting={setting}/>
     </header>
-    <CurveEditor
-      part={:grinder(bench.setting.id)}
-      curve={bench.setting.grind}
-      line={bench.grind}
-      scale={:finer}
+    <tabs.Tabs
+      id="settings"
+      aria-label="The setting that's shown"
+      items={bench.mill.settings.all.map(it => it.id)}
+      selected={setting.id}
+      on.select={bench.choose_setting(value)}
     >
-      <Backdrop/>
-    </CurveEditor>
+      view label(id) { {bench.mill.settings.find(id)?.name else ""} }
+    </tabs.Tabs>
+    <tabs.Panel id="settings" class="editing">
+      <SettingTools setting={setting}/>
+      <CurveEditor
+        key={setting.id}
+        part={:grinder(setting.id)}
+        curve={setting.grind}
+        line={bench.grind}
+        scale={:finer}
+      >
+        <Backdrop/>
+      </CurveEditor>
+    </tabs.Panel>
   </section>
-  if @is_pasting {
-    <SieveDialog
-      last_test={bench.setting.sieve_test}
-      on.accept={use_test(value)}
-      on.close={@is_pasting = false}
-    />
-  }
 }
 
 view Backdrop() {
   <Limits job={bench.mill.job}/>
   <Layer>
     <path class="area" d="{plot.line(bench.grind, :finer)} 100,100 0,100"/>
+    for other in bench.comparisons if other.setting.id != bench.setting.id key other.setting.id {
+      <path class="other" d={plot.line(other.grind, :finer)}/>
+    }
     if bench.shown is some(trial) and trial.outcome is some(outcome) {
       <path class="bag screen-{trial.screen.id}" d={plot.line(outcome.bag, :finer)}/>
     }
@@ -66,6 +56,7 @@ view Backdrop() {
   <Measurements stack={bench.setting.sieve_test}/>
   <ul class="legend">
     <li><span class="key"></span>"Grinder"</li>
+    if bench.comparisons.size > 1 { <li><span class="key faint"></span>"Other settings"</li> }
     if bench.shown is some(trial) and trial.outcome is not none {
       <li class="screen-{trial.screen.id}"><span class="key dashed"></span>"Bag"</li>
     }

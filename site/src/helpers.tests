@@ -4,8 +4,9 @@ import ./curve { Curve, Point }
 import ./example { example_mill }
 import ./job { Job }
 import ./mill { Mill, Rack }
+import ./pasting
 import ./setting { Settings }
-import ./units { one_percent }
+import ./units { Percent, Rate, one_percent }
 
 // Makes a curve from sizes and whole percents.
 pub fn curve_of(pairs: [(Int, Int)]) -> Curve {
@@ -49,6 +50,27 @@ pub fn near_miss_mill() -> Mill {
   mill
 }
 
+pub const fine_weights = "600 2\n425 8\n300 16\n212 28\n150 36\n90 48\n45 38\npan 24"
+
+pub const coarse_weights =
+  "1180 2\n850 8\n600 18\n425 26\n300 32\n212 32\n150 28\n90 28\n45 18\npan 8"
+
+// The example, with the settings Fine and Coarse after its own. Their ids are 1 and 2.
+pub fn three_settings() -> Mill {
+  var mill = example_mill()
+  add_setting(edit mill, "Fine", fine_weights, 140.0, 9.0)
+  add_setting(edit mill, "Coarse", coarse_weights, 240.0, 3.0)
+  mill
+}
+
+fn add_setting(edit mill: Mill, name: Str, weights: Str, capacity: Rate, loss: Percent) {
+  id = mill.settings.add_copy(0) else panic("there's room")
+  _ = mill.settings.rename(id, name)
+  mill.settings.use_test(id, pasting.read(weights) catch _ { panic("the weights can be read") })
+  mill.settings.set_capacity(id, capacity)
+  mill.settings.set_aroma_loss(id, loss)
+}
+
 pub fn open_mill(mill: Mill) -> BrowserTab {
   tab = open_tab("/")
   tab.store(:local, "mill", json.encode(mill))
@@ -64,4 +86,18 @@ pub fn enter(tab: BrowserTab, field: Str, text: Str) {
 // The text down one column of the comparison, counting from 1.
 pub fn column_of(tab: BrowserTab, number: Int) -> List<Text> {
   tab.texts(css(".comparison tbody tr > :nth-child({number})"))
+}
+
+pub fn use_weights(tab: BrowserTab, weights: Str) {
+  tab.click("Paste sieve weights")
+  tab.paste("Openings and weights", weights)
+  tab.click("Use these weights")
+}
+
+pub fn shown_setting(tab: BrowserTab) -> Text {
+  tab.texts(css(".grinder [role=tab][aria-selected=true]")).join("")
+}
+
+pub fn saved_mill(tab: BrowserTab) -> Mill {
+  json.try_decode<Mill>(tab.stored(:local, "mill") else "") else panic("a mill is saved")
 }

@@ -1,23 +1,14 @@
 import ./bench { change }
 import ./job { Job }
 import ./number_fields { LimitField, PercentField, RateField, SizeField }
-import ./setting { Setting }
 
-pub view JobPanel(job: Job, setting: Setting) {
+pub view JobPanel(job: Job) {
   <section class="panel" aria-label="The job">
     <h2>"The job"</h2>
     <div class="fields">
-      <label>
+      <label class="feed">
         "Feed"
         <RateField label="Feed" rate={job.feed} on.enter={change(it => it.job.feed = value)}/>
-      </label>
-      <label>
-        "Grinder capacity"
-        <RateField
-          label="Grinder capacity"
-          rate={setting.capacity}
-          on.enter={change(it => it.settings.set_capacity(setting.id, value))}
-        />
       </label>
       <label>
         "Fineness target"
@@ -33,14 +24,6 @@ pub view JobPanel(job: Job, setting: Setting) {
           label="Finer than"
           size={job.target_size}
           on.enter={change(it => it.job.target_size = value)}
-        />
-      </label>
-      <label>
-        "Aroma lost per pass"
-        <PercentField
-          label="Aroma lost per pass"
-          percent={setting.aroma_loss}
-          on.enter={change(it => it.settings.set_aroma_loss(setting.id, value))}
         />
       </label>
       <label>
@@ -60,9 +43,6 @@ pub view JobPanel(job: Job, setting: Setting) {
         />
       </label>
     </div>
-    <p class="hint">
-      "Capacity is all that the grinder can take, counting the powder that comes back. "
-      "The aroma loss is your own estimate."
-    </p>
+    <p class="hint">"The job is the same at every setting."</p>
   </section>
 }

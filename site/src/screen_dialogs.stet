@@ -1,7 +1,8 @@
 import widgets/dialog
 import ./bench
 import ./mesh
-import ./screen { Screen, as_read, woven_wire }
+import ./rename_dialog { RenameDialog }
+import ./screen { Screen, woven_wire }
 
 // Finer meshes than this are for the laboratory.
 const finest_opening = 45
@@ -43,32 +44,16 @@ pub view AddScreen(on.close) {
 
 pub view RenameScreen(screen: Screen, on.close) {
   var typed = screen.name
-  live name: Text = @typed.trim()
-  live is_taken = bench.mill.rack.is_taken(@name, screen.id)
 
   // A new screen may have been given this one's id.
   live is_gone = bench.mill.rack.find(screen.id)?.name != screen.name
 
-  fn rename() {
-    bench.change(it => { _ = it.rack.rename(screen.id, @name) })
-    on.close()
-  }
-
-  <dialog.Dialog aria-label="Rename the screen" on.close={on.close()}>
-    <form on.submit={rename()}>
-      <h2>"Rename the screen"</h2>
-      <label>"Name" <input maxlength="24" value={edit @typed}/></label>
-      if @is_gone {
-        <p class="danger" role="alert">"Another tab has removed or renamed this screen."</p>
-      } else if @is_taken {
-        <p class="danger" role="alert">"Another screen has that name."</p>
-      }
-      <footer>
-        <button type="button" class="ghost" on.click={on.close()}>"Cancel"</button>
-        <button class="primary" disabled={as_read(@name).is_empty() or @is_taken or @is_gone}>
-          "Save"
-        </button>
-      </footer>
-    </form>
-  </dialog.Dialog>
+  <RenameDialog
+    noun="screen"
+    typed={edit @typed}
+    is_taken={bench.mill.rack.is_taken(@typed, screen.id)}
+    is_gone={@is_gone}
+    on.save={bench.change(it => { _ = it.rack.rename(screen.id, value) })}
+    on.close={on.close()}
+  />
 }

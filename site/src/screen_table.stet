@@ -86,7 +86,7 @@ pub view ScreenTable(trials: List<Trial>, job: Job) {
 
   <section class="panel comparison" aria-label="Screens compared">
     <hgroup>
-      <h2>"Screens compared"</h2>
+      <h2>"Screens compared at {bench.setting.name}"</h2>
       <p>
         "Fineness is the share of the bag under {job.target_size} µm, and dust the share under "
         "{job.dust_size} µm. Top output is what you could bag with the grinder full."

@@ -1,8 +1,4 @@
 .screens { flex: 1 }
-.editing { display: flex; flex: 1; flex-direction: column; gap: inherit; margin: 0; padding: 0 }
-
-.screens :global([role="tablist"]) { flex-wrap: wrap; gap: 0 1rem; margin: 0 }
-.screens :global([role="tab"]) { gap: 0.35rem; min-height: 2rem; font-size: 0.85rem }
 
 .other { fill: none; stroke: var(--color); stroke-width: 1.3; opacity: 0.55 }
 .heap { fill: var(--color) }

@@ -1,6 +1,7 @@
 // The grinder's settings. A finer one sends less around again, but grinds slower and hotter.
 import json { Json }
 import ./curve { Curve }
+import ./screen { as_read }
 import ./sieve_test { SieveTest }
 import ./units { Percent, Rate }
 
@@ -44,6 +45,61 @@ pub fn Settings.new(
 }
 
 pub fn Settings.find(self, id: SettingId) -> Setting? { @all.first_where(it => it.id == id) }
+
+pub fn Settings.is_full(self) -> Bool { @all.size == max_settings }
+
+// Whether any setting but this one has a name that reads the same.
+pub fn Settings.is_taken(self, name: Str, id: SettingId) -> Bool {
+  @all.any(other => other.id != id and as_read(other.name) == as_read(name))
+}
+
+// The copy goes last. This returns none if there's no room, or no such setting.
+pub fn Settings.add_copy(edit self, original: SettingId) -> SettingId? {
+  claim (result is none) == (old @all.size == max_settings or (old self).find(original) is none)
+  claim if result is none { identical(self, old self) }
+  claim if result is some(id) and (old self).find(original) is some(copied) {
+    @all == old @all + [Setting { ..copied, id, name: @all[@all.size - 1].name }]
+  }
+
+  if @is_full() { return none }
+  copied = try @find(original)
+  id = try @free_id()
+  var number = 1
+  while @is_taken("Setting {number}", id) { number += 1 }
+
+  @all.push(Setting { ..copied, id, name: "Setting {number}" })
+  id
+}
+
+fn Settings.free_id(self) -> SettingId? {
+  for id in 0..max_settings {
+    if @find(id) is none { return id }
+  }
+
+  none
+}
+
+// The only setting stays.
+pub fn Settings.remove(edit self, id: SettingId) {
+  claim @all == if old @all.size == 1 { old @all } else { (old @all).filter(it => it.id != id) }
+
+  if @all.size > 1 { @all.retain(it => it.id != id) }
+}
+
+// This returns false, and changes nothing, if the name is blank or is another setting's.
+pub fn Settings.rename(edit self, id: SettingId, name: Str) -> Bool {
+  spec is_free = every other in old @all { other.id == id or as_read(other.name) != as_read(name) }
+  claim result == (is_free and as_read(name) != "" and (old self).find(id) is not none)
+  claim result or identical(self, old self)
+  claim if result {
+    @all == (old @all).map(it => if it.id == id { Setting { ..it, name } } else { it })
+  }
+
+  if as_read(name).is_empty() or @is_taken(name, id) { return false }
+  index = @all.find_where(it => it.id == id) else return false
+  @all[index].name = name
+  true
+}
 
 pub fn Settings.use_test(edit self, id: SettingId, stack: SieveTest) {
   spec grind = stack.grind()

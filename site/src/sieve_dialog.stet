@@ -2,6 +2,7 @@
 import widgets/dialog
 import ./figures
 import ./pasting { Problem }
+import ./setting { Setting }
 import ./sieve_test { SieveTest }
 import ./units { Share }
 
@@ -12,19 +13,19 @@ fn reading_of(text: Str) -> Reading {
   :stack(stack)
 }
 
-pub view SieveDialog(last_test: SieveTest, on.accept: SieveTest, on.close) {
+pub view SieveDialog(setting: Setting, is_gone: Bool, on.accept: SieveTest, on.close) {
   var text = ""
   live reading = reading_of(@text)
 
   fn show_last_test() {
-    @text = pasting.write(last_test)
+    @text = pasting.write(setting.sieve_test)
     Window.focus("weights")
   }
 
   <dialog.AlertDialog class="sieve-test" aria-label="Sieve test" on.close={on.close()}>
     <form on.submit={if @reading is :stack(stack) { on.accept(stack) }}>
       <hgroup>
-        <h2>"Sieve test"</h2>
+        <h2>"Sieve test at {setting.name}"</h2>
         <p>
           "Sample the powder between the grinder and the screen, and weigh what each sieve catches."
         </p>
@@ -56,6 +57,9 @@ pub view SieveDialog(last_test: SieveTest, on.accept: SieveTest, on.close) {
         "grams, unless the line or the heading says “mm”, “mesh” or “kg”. A mesh is a US one. "
         "Give just what each sieve caught, without its own weight."
       </p>
+      if is_gone {
+        <p class="danger" role="alert">"Another tab has removed or renamed this setting."</p>
+      }
       <footer>
         if @text.is_blank() {
           <button type="button" class="ghost" on.click={show_last_test()}>
@@ -63,7 +67,9 @@ pub view SieveDialog(last_test: SieveTest, on.accept: SieveTest, on.close) {
           </button>
         }
         <button type="button" class="ghost" on.click={on.close()}>"Cancel"</button>
-        <button class="primary" disabled={@reading is :refused(_)}>"Use these weights"</button>
+        <button class="primary" disabled={is_gone or @reading is :refused(_)}>
+          "Use these weights"
+        </button>
       </footer>
     </form>
   </dialog.AlertDialog>
