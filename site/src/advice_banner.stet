@@ -1,15 +1,18 @@
-// The page's answer: which screen to use, or what to change if none will do.
+// The page's answer: which setting and screen to use, or what to change if none will do.
 import icons { Icon }
 import ./bench
-import ./comparison { Outcome, slower_feed }
+import ./comparison { Outcome, Trial }
 import ./figures
+import ./passes
 import ./units { in_grams }
 
 pub view AdviceBanner() {
-  <div class="advice" class.is-good={bench.best is not none} tabindex="-1">
-    <Icon name={if bench.best is none { icons.triangle_alert } else { icons.circle_check }}/>
-    if bench.best is some(trial) and trial.outcome is some(outcome) {
-      <Best name={trial.screen.name} outcome={outcome}/>
+  live is_good = bench.advice is :use(_)
+
+  <div class="advice" class.is-good={@is_good} tabindex="-1">
+    <Icon name={if @is_good { icons.circle_check } else { icons.triangle_alert }}/>
+    if bench.advice is :use(pair) and pair.outcome is some(outcome) {
+      <Best pair={pair} outcome={outcome}/>
     } else if bench.trials.is_empty() {
       <p><strong>"There are no screens yet."</strong> " Add one to balance the loop."</p>
     } else {
@@ -18,27 +21,30 @@ pub view AdviceBanner() {
   </div>
 }
 
-view Best(name: Str, outcome: Outcome) {
+view Best(pair: Trial, outcome: Outcome) {
+  aroma = passes.aroma_kept(outcome.passing, pair.setting.aroma_loss)
+
   <p>
-    <strong role="status">"Use {name}."</strong>
-    " No other screen meets the target and fits the grinder in fewer passes. "
+    <strong role="status">"Use {bench.name_of(pair)}."</strong>
+    " It keeps {figures.fraction(aroma)} of the aroma, and nothing that does the job keeps more. "
     "It bags {figures.percent(outcome.fineness)} under {bench.mill.job.target_size} µm, "
     "at up to {figures.output(outcome.top_output)}."
   </p>
 }
 
 view NoneWillDo() {
-  live fallback = slower_feed(bench.trials)
-
   <p>
     <strong role="status">"No screen does this job."</strong>
-    if @fallback is some((trial, _)) {
-      " {trial.screen.name} is fine enough, but the grinder can't keep up."
-    } else {
-      " Grind finer, or try a screen that cuts near {bench.mill.job.target_size} µm."
+    match bench.advice {
+      :slow_down(pair, _) => " {bench.name_of(pair)} is fine enough, but the grinder can't keep up."
+      :too_dusty(pair) => {
+        " Everything that's fine enough is too dusty. "
+        "The least dusty is {bench.name_of(pair)}, with {figures.dust(pair.dust())} dust."
+      }
+      else => " Grind finer, or try a screen that cuts near {bench.mill.job.target_size} µm."
     }
   </p>
-  if @fallback is some((_, feed)) {
+  if bench.advice is :slow_down(_, feed) {
     <button class="small" on.click={bench.change(it => it.job.feed = feed)}>
       "Slow the feed to {figures.output(in_grams(feed))}"
     </button>

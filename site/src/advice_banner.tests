@@ -1,6 +1,9 @@
-import test_tabs { css }
-import ./helpers { enter, open_mill, plain_mill }
+import test_tabs { BrowserTab, css, open_tab, role }
+import ./helpers {
+  column_of, enter, open_mill, plain_mill, shown_setting, three_settings, use_weights,
+}
 import ./mill { Mill, Rack }
+import ./screen { woven_wire }
 
 with test_tabs
 
@@ -31,4 +34,101 @@ test "no feed is offered when no screen is fine enough, or none could be slow en
 test "with no screens, there's nothing to recommend" {
   tab = open_mill(Mill { ..plain_mill(), rack: Rack() })
   expect tab.texts(css(".advice strong")) == ["There are no screens yet."]
+}
+
+fn advice(tab: BrowserTab) -> Text { tab.texts(css(".advice p")).join("") }
+
+fn expect_shown(tab: BrowserTab, pair: Str) {
+  expect tab.texts(css(".loop h2")) == ["The loop with {pair}"]
+}
+
+test "the pair that keeps the most aroma is advised and shown, though it takes more passes" {
+  tab = open_mill(three_settings())
+  expect advice(tab)
+    == "Use 40 mesh at Coarse. It keeps 95.1% of the aroma, and nothing that does the job keeps "
+      + "more. It bags 90.1% under 300 µm, at up to 142.5 kg/h."
+  expect_shown(tab, "40 mesh at Coarse")
+  expect tab.texts(css(".comparison tbody tr")).first()
+    == "40 mesh Recommended 90.1% 6.6% 142.5 kg/h 168.4 kg/h 1.68 95.1%"
+}
+
+test "if all that's fine enough is too dusty, the least dusty is named, and no feed is offered" {
+  tab = open_mill(three_settings())
+  enter(tab, "Dust at most", "5")
+  expect advice(tab)
+    == "No screen does this job. Everything that's fine enough is too dusty. "
+      + "The least dusty is 40 mesh at Coarse, with 6.6% dust."
+  expect tab.count(css(".advice button")) == 0
+  expect_shown(tab, "40 mesh at Coarse")
+}
+
+test "the feed that's offered is that of the fastest pair that isn't too dusty" {
+  var mill = three_settings()
+  mill.settings.set_capacity(2, 200.0)
+  tab = open_mill(mill)
+  enter(tab, "Feed", "150")
+  expect advice(tab).starts_with("No screen does this job. 40 mesh at Setting 1 is fine enough")
+  expect tab.is_visible("Slow the feed to 133.2 kg/h")
+  expect_shown(tab, "40 mesh at Setting 1")
+
+  enter(tab, "Dust at most", "9")
+  expect advice(tab).starts_with("No screen does this job. 40 mesh at Coarse is fine enough")
+  expect_shown(tab, "40 mesh at Coarse")
+  tab.click("Slow the feed to 118.8 kg/h")
+  expect advice(tab).starts_with("Use 40 mesh at Coarse.")
+}
+
+test "the loop has the screen that the banner names, though it isn't first in the table" {
+  tab = open_tab("/")
+  use_weights(tab, "Mesh g\n30 4.1\n40 11.8\n60 30.2\n80 22.5\n100 9.9\npan 21.5")
+  expect advice(tab).starts_with("No screen does this job. 50 mesh is fine enough")
+  expect tab.is_visible("Slow the feed to 85.0 kg/h") and column_of(tab, 1).first() == "30 mesh"
+  expect_shown(tab, "50 mesh")
+}
+
+test "if the banner names no pair, the loop has the first setting and the first in its table" {
+  var mill = three_settings()
+  mill.rack.remove(0)
+  _ = mill.rack.add("20 mesh", woven_wire(850))
+  tab = open_mill(mill)
+  enter(tab, "Finer than", "15")
+  expect advice(tab).contains("Grind finer")
+  expect_shown(tab, "20 mesh at Setting 1")
+}
+
+test "a setting that's worked on stays shown, though another becomes the best" {
+  tab = open_mill(three_settings())
+  match each("Grinder capacity", "Aroma lost per pass", "paste", "grinder", "screen") {
+    "paste" => use_weights(tab, "1180 50\npan 1")
+    "grinder" => tab.press_in("300 µm, 57.0% finer", "shift+right")
+    "screen" => tab.press_in("425 µm, 0.0% passes", "shift+right")
+    field => enter(tab, field, "50")
+  }
+
+  // This rules out 50 mesh at Coarse, which would be the next best.
+  enter(tab, "Feed", "110")
+  expect advice(tab).starts_with("Use") and not advice(tab).contains("Coarse")
+  expect shown_setting(tab) == "Coarse"
+}
+
+test "a button acts on the setting that was showing, even if what was typed favors another" {
+  tab = open_mill(three_settings())
+  tab.type("Fineness target", "91")
+  if each(false, true) { tab.tap("Remove setting") } else { tab.click("Remove setting") }
+  expect tab.texts(css(".grinder [role=tab]")) == ["Setting 1", "Fine"]
+}
+
+test "a pair that was chosen stays shown, until the mill goes back to the example" {
+  tab = open_mill(three_settings())
+  tab.click(each(role(:tab, "60 mesh"), role(:button, "Put 60 mesh in the loop")))
+  enter(tab, "Fineness target", "91")
+  enter(tab, "Feed", "120")
+  expect not advice(tab).contains("Coarse")
+  expect_shown(tab, "60 mesh at Coarse")
+  tab.click(role(:tab, "Fine"))
+  expect_shown(tab, "60 mesh at Fine")
+  tab.click("Back to the example")
+  tab.click("Replace")
+  for _ in 0..3 { tab.click("Undo") }
+  expect_shown(tab, "40 mesh at Coarse")
 }

@@ -1,7 +1,8 @@
 // The page's state: the mill that's being worked on, and all that follows from it.
 import storage
 import extra/undo { History }
-import ./comparison
+import ./advice { advise }
+import ./comparison { Trial }
 import ./curve { Curve }
 import ./example { example_mill }
 import ./mill { Mill, Part }
@@ -22,11 +23,7 @@ var has_changed_stand_in = false
 
 pub live mill = with_draft(@saved.value, @draft)
 pub live comparisons = comparison.compare_all(@mill)
-live compared = @comparisons[@comparisons.find_where(it => it.setting.id == @chosen_setting) else 0]
-pub live setting = @compared.setting
-pub live grind = @compared.grind
-pub live trials = @compared.trials
-pub live best = comparison.best(@trials)
+pub live advice = advise(@comparisons)
 pub live can_undo = @history.can_undo()
 pub live can_redo = @history.can_redo()
 pub live drafted_part = @draft?.part
@@ -35,17 +32,41 @@ pub live drafted_part = @draft?.part
 pub live is_example_standing_in =
   @saved.is_unreadable and (@has_changed_stand_in or @saved.value == example_mill())
 
-// The screen that's in the loop. Until someone chooses one, it's the first in the comparison.
-pub live shown = @trials.get(@trials.find_where(trial => trial.screen.id == @chosen_screen) else 0)
+// The loop has what was chosen, or else what the advice names, or else what's first.
+live named = @advice.named()
+
+live compared =
+  @comparisons[place_of_setting(@chosen_setting) else place_of_setting(@named?.setting.id) else 0]
+
+pub live setting = @compared.setting
+pub live grind = @compared.grind
+pub live trials = @compared.trials
+
+pub live shown = @trials.get(
+  @trials.find_where(trial => trial.screen.id == @chosen_screen)
+    else @trials.find_where(trial => trial == @named)
+    else 0
+)
+
+fn place_of_setting(id: SettingId?) -> Size? { @comparisons.find_where(it => it.setting.id == id) }
+
+// A screen's name is enough while there's only one setting.
+pub fn name_of(pair: Trial) -> Text {
+  if @comparisons.size == 1 {
+    pair.screen.name
+  } else {
+    "{pair.screen.name} at {pair.setting.name}"
+  }
+}
 
 fn with_draft(take base: Mill, unsaved: Draft?) -> Mill {
   if unsaved is some(shape) { base.reshape(shape.part, shape.curve) }
   base
 }
 
-pub fn choose(id: ScreenId) {
-  drop_draft()
-  @chosen_screen = id
+pub fn choose(setting_id: SettingId, screen_id: ScreenId) {
+  choose_setting(setting_id)
+  @chosen_screen = screen_id
 }
 
 pub fn choose_setting(id: SettingId) {
@@ -130,6 +151,8 @@ pub fn keep_in_loop(part: Part) {
 }
 
 pub fn set_draft(part: Part, curve: Curve) {
+  // Shaping a screen may make another setting the best, too.
+  @chosen_setting = @setting.id
   keep_in_loop(part)
   @draft = Draft { part, curve }
 }

@@ -7,7 +7,7 @@ import ./screen { Screen }
 import ./setting { Setting }
 import ./sifting { Chance, certain, sift }
 import ./smoothing { smooth, smooth_powder }
-import ./units { Rate, Share, as_rate, as_share, in_grams }
+import ./units { Share, as_share, in_grams }
 
 // The loop, balanced with one screen in it.
 pub data Outcome {
@@ -45,7 +45,10 @@ pub data Trial {
 pub fn Trial.is_recommended(self) -> Bool { @verdict == :recommended }
 
 // The more that passes, the fewer times the powder is ground.
-fn Trial.passing(self) -> Chance { @outcome?.passing else 0 }
+pub fn Trial.passing(self) -> Chance { @outcome?.passing else 0 }
+
+pub fn Trial.top_output(self) -> Int { @outcome?.top_output else 0 }
+pub fn Trial.dust(self) -> Share { @outcome?.dust else 0 }
 
 // `grind` is the grinder's smooth line that the screens were tried on, which is the one to draw.
 pub data Comparison { setting: Setting, grind: Curve, trials: List<Trial> }
@@ -190,99 +193,4 @@ table judge(is_fine: Bool, is_dusty: Bool, fits_grinder: Bool) -> Verdict {
   false | false | false => :too_coarse_and_overloads
   true  | true  | false => :too_dusty_and_overloads
   false | true  | false => :misses_every_limit
-}
-
-// Of the recommended screens, the one that costs the least aroma.
-pub fn best(trials: [Trial]) -> Trial? {
-  claim (result is none) == every trial in trials { not trial.is_recommended() }
-  claim if result is some(chosen) {
-    trials.has(chosen) and chosen.is_recommended() and every other in trials {
-      not other.is_recommended() or other.passing() <= chosen.passing()
-    }
-  }
-
-  trials.filter(trial => trial.is_recommended()).min_by(trial => -trial.passing())
-}
-
-// The page opens with the first screen in the loop, so that has to be the one that it advises.
-pub proof fn the_best_is_listed_first(setting: Setting, screens: [Screen], job: Job) {
-  claim if compare(setting, screens, job) returns compared {
-    if best(compared.trials) is some(chosen) { chosen == compared.trials[0] }
-  }
-}
-
-// Of the screens that only overload the grinder, the one that can be fed fastest, and that feed.
-pub fn slower_feed(trials: [Trial]) -> (Trial, Rate)? {
-  trial = try least_overloading(trials)
-  outcome = try trial.outcome
-  if outcome.top_output < 100 { return none }
-  (trial, as_rate(outcome.top_output))
-}
-
-fn least_overloading(trials: [Trial]) -> Trial? {
-  claim (result is none) == every trial in trials { trial.verdict != :overloads }
-  claim if result is some(chosen) {
-    trials.has(chosen) and chosen.verdict == :overloads and every other in trials {
-      other.verdict != :overloads or other.passing() <= chosen.passing()
-    }
-  }
-
-  trials.filter(trial => trial.verdict == :overloads).min_by(trial => -trial.passing())
-}
-
-// The feed that's offered is slower, and with it, the screen that was named is recommended.
-pub proof fn the_slower_feed_works(setting: Setting, screens: [Screen], job: Job) {
-  claim if compare(setting, screens, job) returns now
-      and slower_feed(now.trials) is some((named, feed)) {
-    feed < job.feed
-      and if compare(setting, screens, Job { ..job, feed }) returns slowed {
-        any trial in slowed.trials { trial.screen == named.screen and trial.is_recommended() }
-      }
-  }
-
-  if compare(setting, screens, job) returns now and slower_feed(now.trials) is some((named, feed)) {
-    prove now.trials.has(named) and named.verdict == :overloads
-    prove feed < job.feed
-    if compare(setting, screens, Job { ..job, feed }) returns slowed {
-      again = same_screen(now.trials, slowed.trials, screens, named)
-      prove again.line == named.line
-      prove again.passing() == named.passing()
-      prove again.outcome?.fineness == named.outcome?.fineness
-      prove again.is_recommended()
-    }
-  }
-}
-
-// If no screen does the job, but one would at some other feed, at least that feed is offered.
-pub proof fn no_feed_is_overlooked(setting: Setting, screens: [Screen], job: Job, feed: Rate) {
-  claim if compare(setting, screens, job) returns now
-      and compare(setting, screens, Job { ..job, feed }) returns other {
-    if best(now.trials) is none and best(other.trials) is not none {
-      slower_feed(now.trials) is some((_, offered)) and offered >= feed
-    }
-  }
-
-  if compare(setting, screens, job) returns now
-      and compare(setting, screens, Job { ..job, feed }) returns other {
-    if best(now.trials) is none and best(other.trials) is some(chosen) {
-      refused = same_screen(other.trials, now.trials, screens, chosen)
-      prove refused.line == chosen.line
-      prove refused.passing() == chosen.passing()
-      prove refused.verdict == :overloads
-      named = least_overloading(now.trials) else refused
-      prove named.passing() >= chosen.passing()
-      prove (named.outcome?.top_output else 0) >= feed.units * 100
-    }
-  }
-}
-
-// Finds a screen from one comparison in another of the same screens.
-spec fn same_screen(these: [Trial], those: [Trial], screens: [Screen], trial: Trial) -> Trial {
-  require is_permutation(these.map(it => it.screen), screens) and these.has(trial)
-  require is_permutation(those.map(it => it.screen), screens)
-  claim those.has(result) and result.screen == trial.screen
-
-  prove those.map(it => it.screen).has(trial.screen)
-
-  those.first_where(it => it.screen == trial.screen) else trial
 }

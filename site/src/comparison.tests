@@ -1,5 +1,7 @@
+import ./advice { Advice, advise }
 import ./helpers { curve_of, plain_mill }
-import ./mill { Mill, Rack }
+import ./mill { Rack }
+import ./units { Rate }
 
 fn trials_of(mill: Mill) -> List<Trial> {
   compare(mill.settings.all[0], mill.rack.screens, mill.job).trials
@@ -21,6 +23,19 @@ fn trials_for(job: Job, capacity: Rate = 120.0) -> List<Trial> {
 
 fn verdicts(job: Job, capacity: Rate = 120.0) -> List<Text> {
   trials_for(job, capacity: capacity).map(trial => "{trial.screen.name} {trial.verdict.name}")
+}
+
+fn advice_on(trials: List<Trial>) -> Advice {
+  setting = plain_mill().settings.all[0]
+  advise([Comparison { setting, grind: setting.grind, trials }])
+}
+
+fn best(trials: List<Trial>) -> Trial? {
+  if advice_on(trials) is :use(trial) { trial } else { none }
+}
+
+fn slower_feed(trials: List<Trial>) -> (Trial, Rate)? {
+  if advice_on(trials) is :slow_down(trial, feed) { (trial, feed) } else { none }
 }
 
 const usual = Job { feed: 60.0, target_share: 90.0, target_size: 250, dust_size: 45 }

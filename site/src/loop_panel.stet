@@ -1,3 +1,4 @@
+import ./bench
 import ./comparison { Outcome, Trial }
 import ./figures
 import ./loop_drawing { LoopDrawing }
@@ -9,7 +10,7 @@ const pass_names: List<Text> = ["Once", "Twice", "3 times", "4 times", "5 or mor
 pub view LoopPanel(trial: Trial) {
   <section class="panel loop screen-{trial.screen.id}" aria-label="The loop">
     <hgroup>
-      <h2>"The loop with " <span class="name">{trial.screen.name}</span></h2>
+      <h2>"The loop with " <span class="name">{bench.name_of(trial)}</span></h2>
       if trial.verdict.is_overloaded and trial.outcome is some(outcome) {
         <p class="caution">
           "The grinder can't carry this balance. It can bag {figures.output(outcome.top_output)} at most."

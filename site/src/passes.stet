@@ -33,3 +33,13 @@ pub fn aroma_kept(passing: Chance, loss: Percent) -> F64 {
   kept = 1.0 - F64(as_share(loss)) / F64(whole)
   leaves * kept / (1.0 - (1.0 - leaves) * kept)
 }
+
+// Two ratios whose divisors are at most 1000 are equal, or else at least a millionth apart.
+const rank_scale = 1_000_000
+
+// This goes up with the aroma that's kept, and is the same only where that's exactly the same,
+// which floating point couldn't tell. It's the aroma that's bagged for each part that's destroyed.
+pub fn aroma_rank(passing: Chance, loss: Percent) -> i128 {
+  if loss.units == 0 { return i128(1000 * certain) * rank_scale }
+  i128((1000 - loss.units) * passing) * rank_scale / i128(loss.units)
+}

@@ -56,3 +56,14 @@ test "the passes and the aroma agree with a batch, from the least that can pass 
     passing = passing * 999 / 1000
   }
 }
+
+test "the aroma's rank ties where the aroma does, and tells the least difference" {
+  // The first three are on either side of three quarters, and just at it.
+  expect aroma_rank(certain / 3 + 1, 10.0) > aroma_rank(certain, 25.0)
+  expect aroma_rank(certain / 3, 10.0) < aroma_rank(certain, 25.0)
+  expect aroma_rank(certain * 3 / 4, 20.0) == aroma_rank(certain, 25.0)
+  expect aroma_rank(1, 0.0) == aroma_rank(certain, 0.0)
+    and aroma_rank(1, 0.0) > aroma_rank(certain, 0.1)
+  expect aroma_rank(1, 100.0) == aroma_rank(certain, 100.0)
+    and aroma_rank(1, 99.9) > aroma_rank(certain, 100.0)
+}

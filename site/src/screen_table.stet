@@ -104,7 +104,7 @@ view Cell(row: Row, field: Str) {
       class="plain row-link name screen-{row.id}"
       aria-label="Put {row.name} in the loop"
       aria-current={bench.shown?.screen.id == row.id}
-      on.click={bench.choose(row.id)}
+      on.click={bench.choose(bench.setting.id, row.id)}
     >
       <span class="swatch"></span>
       {row.name}

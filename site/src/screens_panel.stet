@@ -69,7 +69,7 @@ view Editor(trial: Trial) {
     aria-label="The screen in the loop"
     items={bench.mill.rack.screens.map(it => it.id)}
     selected={screen.id}
-    on.select={bench.choose(value)}
+    on.select={bench.choose(trial.setting.id, value)}
   >
     view label(id) {
       <span class="swatch screen-{id}"></span>

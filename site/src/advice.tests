@@ -1,0 +1,85 @@
+import ./comparison { compare_all }
+import ./curve { Point }
+import ./helpers { curve_of, plain_mill, three_settings }
+import ./mill { Mill, Rack }
+import ./units { Percent }
+
+fn advised(mill: Mill) -> Text {
+  advice = advise(compare_all(mill))
+  pair = advice.named() else return "grind finer"
+  name = "{pair.screen.name} at {pair.setting.name}"
+  match advice {
+    :slow_down(_, feed) => "slow {name} to {feed}"
+    :too_dusty(_) => "dusty {name}"
+    else => "use {name}"
+  }
+}
+
+// The plain mill, with a copy of its setting that has these figures.
+fn with_second(take mill: Mill, capacity: Rate, loss: Percent) -> Mill {
+  _ = mill.settings.add_copy(0)
+  mill.settings.set_capacity(1, capacity)
+  mill.settings.set_aroma_loss(1, loss)
+  mill
+}
+
+test "when every pair keeps the same aroma, the fewest passes win" {
+  var mill = three_settings()
+  loss: Percent = each(0.0, 100.0)
+  for id in 0..3 { mill.settings.set_aroma_loss(id, loss) }
+  expect advised(mill) == "use 30 mesh at Fine"
+}
+
+test "aroma is compared before it's rounded, and a tie between different losses goes to fewer passes" {
+  // Steel passes three quarters of the first setting's powder, and all of the second's.
+  var mill = with_second(plain_mill(), 150.0, 25.0)
+  mill.settings.reshape(1, curve_of([(20, 0), (200, 100)]))
+  mill.settings.set_aroma_loss(0, 20.0)
+  expect advised(mill) == "use Steel at Setting 2"
+
+  // A trace that's too coarse for any screen leaves both at 75.0%.
+  var grind = curve_of([(20, 0), (200, 100)])
+  grind.move(1, Point { size: 200, share: 99_999 })
+  mill.settings.reshape(1, grind)
+  expect advised(mill) == "use Steel at Setting 1"
+}
+
+test "ties go to the setting and then the screen that was added first, whatever their ids" {
+  var mill = with_second(plain_mill(), 150.0, 10.0)
+  mill.settings.remove(0)
+  expect mill.settings.add_copy(1) == 0
+  mill.rack.remove(0)
+  expect mill.rack.add("Twin", curve_of([(290, 0), (300, 100)])) == 0
+  expect advised(mill) == "use Steel at Setting 2"
+  mill.job.feed = 200.0
+  expect advised(mill) == "slow Steel at Setting 2 to 112.5"
+  mill.job.dust_limit = 10.0
+  expect advised(mill) == "dusty Steel at Setting 2"
+}
+
+test "ties in top output and in dust go to more aroma" {
+  var mill = with_second(plain_mill(), 150.0, 9.9)
+  mill.job.feed = 200.0
+  expect advised(mill) == "slow Steel at Setting 2 to 112.5"
+  mill.job.dust_limit = 10.0
+  expect advised(mill) == "dusty Steel at Setting 2"
+}
+
+test "the highest top output is offered, though another pair keeps more aroma" {
+  var mill = with_second(plain_mill(), 160.0, 50.0)
+  mill.job.feed = 200.0
+  expect advised(mill) == "slow Steel at Setting 2 to 120.0"
+}
+
+test "dust isn't blamed if a fine pair is within its limit, or if none is fine" {
+  // Steel has 33.3% dust, and Brass 50%.
+  var mill = plain_mill()
+  mill.job.dust_limit = 40.0
+  match each("no feed is slow enough", "none is fine", "no screens") {
+    "no feed is slow enough" => mill.settings.set_capacity(0, 0.1)
+    "none is fine" => mill.job.target_size = 15
+    else => mill.rack = Rack()
+  }
+
+  expect advised(mill) == "grind finer"
+}
