@@ -3,6 +3,8 @@ import ./comparison { Comparison, Trial }
 import ./passes { aroma_rank }
 import ./units { Rate, as_rate }
 
+part proofs/advice
+
 pub type Advice = use(Trial) | slow_down(Trial, Rate) | too_dusty(Trial) | grind_finer
 
 pub fn Advice.named(self) -> Trial? {
@@ -12,8 +14,59 @@ pub fn Advice.named(self) -> Trial? {
   }
 }
 
-pub fn advise(comparisons: [Comparison]) -> Advice {
-  pairs = comparisons.flat_map(compared => compared.trials)
+pub fn pairs_of(comparisons: [Comparison]) -> List<Trial> {
+  claim every compared in comparisons {
+    every pair in compared.trials { result.has(pair) }
+  }
+
+  claim every pair in result {
+    any compared in comparisons { compared.trials.has(pair) }
+  }
+
+  comparisons.flat_map(compared => compared.trials)
+}
+
+pub fn advise(pairs: [Trial]) -> Advice {
+  claim never panics
+  claim terminates
+  claim if result.named() is some(pair) { pairs.has(pair) }
+
+  spec has_answer = any pair in pairs { pair.verdict == :recommended }
+  claim (result is :use(_)) == has_answer
+  claim if result is :use(pair) {
+    pair.verdict == :recommended
+      and every other in pairs { other.verdict != :recommended or not is_gentler(other, pair) }
+  }
+
+  // Of those that tie, it's the first.
+  claim if result is :use(pair) {
+    every at, other in pairs {
+      other.verdict != :recommended or is_gentler(pair, other) or pairs[..at + 1].has(pair)
+    }
+  }
+
+  claim (result is :slow_down(_, _))
+    == (not has_answer
+      and any pair in pairs { pair.verdict == :overloads and pair.top_output() >= 100 })
+  claim if result is :slow_down(pair, feed) {
+    pair.verdict == :overloads and feed.units == pair.top_output() / 100 and every other in pairs {
+      other.verdict != :overloads
+        or other.top_output() < pair.top_output()
+        or (other.top_output() == pair.top_output() and not is_gentler(other, pair))
+    }
+  }
+
+  spec has_fine_pair = any pair in pairs { is_fine(pair) }
+  claim (result is :too_dusty(_))
+    == (has_fine_pair and every pair in pairs { not is_fine(pair) or pair.verdict.is_too_dusty })
+  claim if result is :too_dusty(pair) {
+    is_fine(pair) and every other in pairs {
+      not is_fine(other)
+        or other.dust() > pair.dust()
+        or (other.dust() == pair.dust() and not is_gentler(other, pair))
+    }
+  }
+
   if best(pairs) is some(pair) { return :use(pair) }
 
   if least_overloading(pairs) is some(pair) {
@@ -23,6 +76,15 @@ pub fn advise(comparisons: [Comparison]) -> Advice {
   }
 
   :too_dusty(least_dusty(pairs) else return :grind_finer)
+}
+
+spec fn is_fine(pair: Trial) -> Bool { pair.verdict != :blocked and not pair.verdict.is_too_coarse }
+
+// It keeps more aroma, or as much in fewer passes.
+spec fn is_gentler(pair: Trial, other: Trial) -> Bool {
+  rank = aroma_rank(pair.passing(), pair.setting.aroma_loss)
+  other_rank = aroma_rank(other.passing(), other.setting.aroma_loss)
+  rank > other_rank or (rank == other_rank and pair.passing() > other.passing())
 }
 
 // In each of these three, the first of the pairs that tie is taken.

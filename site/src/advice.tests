@@ -5,7 +5,7 @@ import ./mill { Mill, Rack }
 import ./units { Percent }
 
 fn advised(mill: Mill) -> Text {
-  advice = advise(compare_all(mill))
+  advice = advise(pairs_of(compare_all(mill)))
   pair = advice.named() else return "grind finer"
   name = "{pair.screen.name} at {pair.setting.name}"
   match advice {

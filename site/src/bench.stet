@@ -1,7 +1,7 @@
 // The page's state: the mill that's being worked on, and all that follows from it.
 import storage
 import extra/undo { History }
-import ./advice { advise }
+import ./advice { advise, pairs_of }
 import ./comparison { Trial }
 import ./curve { Curve }
 import ./example { example_mill }
@@ -23,7 +23,7 @@ var has_changed_stand_in = false
 
 pub live mill = with_draft(@saved.value, @draft)
 pub live comparisons = comparison.compare_all(@mill)
-pub live advice = advise(@comparisons)
+pub live advice = advise(pairs_of(@comparisons))
 pub live can_undo = @history.can_undo()
 pub live can_redo = @history.can_redo()
 pub live drafted_part = @draft?.part

@@ -17,7 +17,7 @@ pub data Outcome {
   fineness: Share,
   dust: Share,
   top_output: Int,
-}
+} where passing > 0 and 0 <= top_output <= 50_000_000
 
 pub table Verdict          | is_too_coarse: Bool | is_too_dusty: Bool | is_overloaded: Bool {
   recommended              | false               | false              | false
@@ -65,6 +65,15 @@ pub fn compare_all(mill: Mill) -> List<Comparison> {
   mill.settings.all.map(setting => compare(setting, mill.rack.screens, mill.job))
 }
 
+// Each pair has the figures that it would have if its setting were the only one.
+pub proof fn no_setting_affects_another(mill: Mill, at: Size, alone: Mill) {
+  require at < mill.settings.all.size and alone.settings.all == [mill.settings.all[at]]
+  require alone.rack == mill.rack and alone.job == mill.job
+  claim if compare_all(mill) returns together and compare_all(alone) returns apart {
+    apart == [together[at]]
+  }
+}
+
 // The recommended screens come first, and in each group, those with the fewest passes.
 pub fn compare(setting: Setting, screens: [Screen], job: Job) -> Comparison {
   claim never panics
@@ -96,13 +105,13 @@ pub fn compare(setting: Setting, screens: [Screen], job: Job) -> Comparison {
 }
 
 // A screen goes without an outcome only if nothing at all passes it.
-spec fn is_sifted_from(trial: Trial, grind: Curve) -> Bool {
+pub spec fn is_sifted_from(trial: Trial, grind: Curve) -> Bool {
   sifting = sift(grind, trial.line)
   outcome = trial.outcome else return sifting.passing == 0
   outcome.passing == sifting.passing and some(outcome.bag) == sifting.bag
 }
 
-spec fn does_the_job(trial: Trial, job: Job) -> Bool {
+pub spec fn does_the_job(trial: Trial, job: Job) -> Bool {
   outcome = trial.outcome else return false
   outcome.bag.at(job.target_size) >= job.target_share.units * 100
     and outcome.bag.at(job.dust_size) <= (job.dust_limit?.units else 1000) * 100
@@ -110,30 +119,33 @@ spec fn does_the_job(trial: Trial, job: Job) -> Bool {
 }
 
 // The harm to rule out is a mill that chokes: with the grinder full, less leaves than is fed.
-spec fn keeps_up(trial: Trial, job: Job) -> Bool {
+pub spec fn keeps_up(trial: Trial, job: Job) -> Bool {
   outcome = trial.outcome else return false
   trial.setting.capacity.units * outcome.passing >= job.feed.units * certain
     and outcome.top_output >= outcome.flows.fed
 }
 
-spec fn bags_the_feed(trial: Trial, job: Job) -> Bool {
+pub spec fn bags_the_feed(trial: Trial, job: Job) -> Bool {
   outcome = trial.outcome else return trial.verdict == :blocked
   (feed, load) = (job.feed.units * 100, outcome.flows.ground)
   outcome.flows.bagged == feed
     and (load - 1) * outcome.passing < feed * certain <= load * outcome.passing
 }
 
-// The top output is the capacity times the share that passes, rounded down to a gram.
-spec fn has_the_bags_figures(trial: Trial, job: Job) -> Bool {
+// The top output is the capacity times the share that passes, rounded down to a gram. The advice
+// reads three of the figures through the trial.
+pub spec fn has_the_bags_figures(trial: Trial, job: Job) -> Bool {
   outcome = trial.outcome else return true
   full_load = trial.setting.capacity.units * 100
-  outcome.fineness == outcome.bag.at(job.target_size)
+  (trial.passing(), trial.top_output(), trial.dust())
+      == (outcome.passing, outcome.top_output, outcome.dust)
+    and outcome.fineness == outcome.bag.at(job.target_size)
     and outcome.dust == outcome.bag.at(job.dust_size)
     and 0 <= full_load * outcome.passing - outcome.top_output * certain < certain
 }
 
 // The verdict names each limit that the screen's own figures miss, and no other.
-spec fn gives_the_reason(trial: Trial, job: Job) -> Bool {
+pub spec fn gives_the_reason(trial: Trial, job: Job) -> Bool {
   outcome = trial.outcome else return trial.verdict == :blocked
   is_coarse = outcome.fineness < job.target_share.units * 100
   is_heavy = outcome.flows.ground > trial.setting.capacity.units * 100

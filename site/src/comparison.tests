@@ -1,4 +1,4 @@
-import ./advice { Advice, advise }
+import ./advice { advise }
 import ./helpers { curve_of, plain_mill }
 import ./mill { Rack }
 import ./units { Rate }
@@ -25,17 +25,12 @@ fn verdicts(job: Job, capacity: Rate = 120.0) -> List<Text> {
   trials_for(job, capacity: capacity).map(trial => "{trial.screen.name} {trial.verdict.name}")
 }
 
-fn advice_on(trials: List<Trial>) -> Advice {
-  setting = plain_mill().settings.all[0]
-  advise([Comparison { setting, grind: setting.grind, trials }])
-}
-
 fn best(trials: List<Trial>) -> Trial? {
-  if advice_on(trials) is :use(trial) { trial } else { none }
+  if advise(trials) is :use(trial) { trial } else { none }
 }
 
 fn slower_feed(trials: List<Trial>) -> (Trial, Rate)? {
-  if advice_on(trials) is :slow_down(trial, feed) { (trial, feed) } else { none }
+  if advise(trials) is :slow_down(trial, feed) { (trial, feed) } else { none }
 }
 
 const usual = Job { feed: 60.0, target_share: 90.0, target_size: 250, dust_size: 45 }

@@ -43,3 +43,41 @@ pub fn aroma_rank(passing: Chance, loss: Percent) -> i128 {
   if loss.units == 0 { return i128(1000 * certain) * rank_scale }
   i128((1000 - loss.units) * passing) * rank_scale / i128(loss.units)
 }
+
+// Whether the first bags more aroma for each part that it destroys, as `aroma_kept` counts those.
+pub spec fn keeps_more(
+  passing: Chance,
+  loss: Percent,
+  other_passing: Chance,
+  other_loss: Percent,
+) -> Bool {
+  (1000 - loss.units) * passing * other_loss.units
+    > (1000 - other_loss.units) * other_passing * loss.units
+}
+
+pub proof fn the_rank_is_exact(
+  passing: Chance,
+  loss: Percent,
+  other_passing: Chance,
+  other_loss: Percent,
+) {
+  require passing > 0 and other_passing > 0
+  claim (aroma_rank(passing, loss) > aroma_rank(other_passing, other_loss))
+    == keeps_more(passing, loss, other_passing, other_loss)
+
+  if loss.units > 0 and other_loss.units > 0 {
+    (bagged, other_bagged) =
+      ((1000 - loss.units) * passing, (1000 - other_loss.units) * other_passing)
+    scaling_keeps_order(bagged, loss.units, other_bagged, other_loss.units)
+  }
+}
+
+proof fn scaling_keeps_order(a: Int, b: Int, c: Int, d: Int) {
+  require a >= 0 and c >= 0 and 1 <= b <= 1000 and 1 <= d <= 1000
+  claim (a * rank_scale / b > c * rank_scale / d) == (a * d > c * b)
+
+  (left, right) = (a * rank_scale / b, c * rank_scale / d)
+  prove left * b * d <= a * d * rank_scale < (left + 1) * b * d
+  prove right * b * d <= c * b * rank_scale < (right + 1) * b * d
+  prove b * d <= rank_scale
+}

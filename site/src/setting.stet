@@ -102,14 +102,16 @@ pub fn Settings.rename(edit self, id: SettingId, name: Str) -> Bool {
 }
 
 pub fn Settings.use_test(edit self, id: SettingId, stack: SieveTest) {
-  spec grind = stack.grind()
-  claim @all == (old @all).map(it => {
-    if it.id == id { Setting { ..it, sieve_test: stack, grind } } else { it }
-  })
+  claim if stack.grind() returns tested {
+    @all == (old @all).map(it => {
+      if it.id == id { Setting { ..it, sieve_test: stack, grind: tested } } else { it }
+    })
+  }
 
+  grind = stack.grind()
   index = @all.find_where(it => it.id == id) else return
   @all[index].sieve_test = stack
-  @all[index].grind = stack.grind()
+  @all[index].grind = grind
 }
 
 pub fn Settings.reshape(edit self, id: SettingId, grind: Curve) {
