@@ -7,6 +7,7 @@ import ./bench
 import ./grinder_panel { GrinderPanel }
 import ./job_panel { JobPanel }
 import ./loop_panel { LoopPanel }
+import ./pair_grid { PairGrid }
 import ./screen_table { ScreenTable }
 import ./screens_panel { ScreensPanel }
 
@@ -54,6 +55,9 @@ view Page() {
         <ScreensPanel/>
       </div>
     </div>
+    if bench.comparisons.size > 1 {
+      <PairGrid comparisons={bench.comparisons} screens={bench.mill.rack.screens}/>
+    }
     <ScreenTable trials={bench.trials} job={bench.mill.job}/>
     <Assumptions/>
     <dialog.ConfirmDialog/>

@@ -5,6 +5,7 @@ import ./example { example_mill }
 import ./job { Job }
 import ./mill { Mill, Rack }
 import ./pasting
+import ./screen { woven_wire }
 import ./setting { Settings }
 import ./units { Percent, Rate, one_percent }
 
@@ -60,6 +61,19 @@ pub fn three_settings() -> Mill {
   var mill = example_mill()
   add_setting(edit mill, "Fine", fine_weights, 140.0, 9.0)
   add_setting(edit mill, "Coarse", coarse_weights, 240.0, 3.0)
+  mill
+}
+
+// Six settings and eight screens, whose verdicts include the longest.
+pub fn full_mill() -> Mill {
+  var mill = three_settings()
+  for id in 0..3 { _ = mill.settings.add_copy(id) }
+  for (mesh, opening) in [(20, 850), (35, 500), (100, 150)] {
+    _ = mill.rack.add("{mesh} mesh", woven_wire(opening))
+  }
+
+  mill.settings.set_capacity(4, 90.0)
+  mill.job.dust_limit = 9.0
   mill
 }
 

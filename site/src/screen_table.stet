@@ -70,6 +70,10 @@ table in_words(verdict: Verdict) -> Str {
   :blocked                  => "Nothing passes"
 }
 
+pub view VerdictBadge(verdict: Verdict) {
+  <span class="badge" class.success={verdict == :recommended}>{in_words(verdict)}</span>
+}
+
 pub view ScreenTable(trials: List<Trial>, job: Job) {
   live columns = [
     column("name", "Screen"),
@@ -109,9 +113,7 @@ view Cell(row: Row, field: Str) {
       <span class="swatch"></span>
       {row.name}
     </button>
-    "verdict" => <span class="badge" class.success={row.verdict == :recommended}>
-      {in_words(row.verdict)}
-    </span>
+    "verdict" => <VerdictBadge verdict={row.verdict}/>
     else => <span class.missed={row.misses_limit(field)}>{row.figure(field) else "–"}</span>
   }
 }

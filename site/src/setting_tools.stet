@@ -12,13 +12,16 @@ pub view SettingButtons(setting: Setting) {
   live settings = bench.mill.settings
 
   <Controls setting={setting} class="row">
-    <button class="ghost small" on.click={@renaming = setting}>"Rename setting"</button>
+    <button class="ghost small" aria-label="Rename setting" on.click={@renaming = setting}>
+      "Rename"
+    </button>
     <button
       class="ghost small"
+      aria-label="Remove setting"
       disabled={@settings.all.size == 1}
       on.click={bench.change(it => it.settings.remove(setting.id))}
     >
-      "Remove setting"
+      "Remove"
     </button>
     <button class="small" disabled={@settings.is_full()} on.click={bench.add_setting(setting.id)}>
       if @settings.is_full() {
