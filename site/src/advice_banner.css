@@ -6,7 +6,7 @@
   align-content: center;
   align-items: center;
   gap: 0.3rem 0.6rem;
-  min-height: 3.2rem;
+  min-height: 3.5rem;
   padding: 0.3rem 1.25rem;
   border: 1px solid color-mix(in srgb, var(--tone) 30%, var(--panel));
   border-radius: 14px;
@@ -24,6 +24,6 @@ strong { color: var(--tone); font-size: 1.05rem }
 }
 
 @media (width < 40rem) {
-  .advice { grid-template-columns: auto 1fr; min-height: 7rem; padding-inline: 0.85rem }
+  .advice { grid-template-columns: auto 1fr; min-height: 7.25rem; padding-inline: 0.85rem }
   button { grid-column: 2; justify-self: start }
 }

@@ -52,6 +52,17 @@ test "the pair that keeps the most aroma is advised and shown, though it takes m
     == "40 mesh Recommended 90.1% 6.6% 142.5 kg/h 168.4 kg/h 1.68 95.1%"
 }
 
+test "with the same aroma from every pair, the banner names the one with the fewest passes" {
+  tab = open_mill(three_settings())
+  loss = each("0", "100")
+  for name in ["Setting 1", "Fine", "Coarse"] {
+    tab.click(role(:tab, name))
+    enter(tab, "Aroma lost per pass", loss)
+  }
+
+  expect advice(tab).starts_with("Use 30 mesh at Fine.")
+}
+
 test "if all that's fine enough is too dusty, the least dusty is named, and no feed is offered" {
   tab = open_mill(three_settings())
   enter(tab, "Dust at most", "5")
@@ -131,4 +142,14 @@ test "a pair that was chosen stays shown, until the mill goes back to the exampl
   tab.click("Replace")
   for _ in 0..3 { tab.click("Undo") }
   expect_shown(tab, "40 mesh at Coarse")
+}
+
+test "the banner is as high for each kind of advice, so the charts stay still during a drag" {
+  tab = open_mill(three_settings())
+  tab.resize(each(320, 700, 960, 1360), 900)
+  height = tab.bounding_box(css(".advice")).height
+  for (field, typed) in [("Feed", "190"), ("Dust at most", "5"), ("Finer than", "15")] {
+    enter(tab, field, typed)
+    expect tab.bounding_box(css(".advice")).height.is_near(height, 1.0)
+  }
 }

@@ -1,6 +1,5 @@
 .sieve-test { width: min(44rem, 100vw - 1.5rem); max-width: none; background: var(--panel) }
 .sides { display: grid; gap: 1rem 1.5rem; align-items: center }
-h2 { overflow-wrap: anywhere }
 label { align-self: start }
 textarea { min-height: 10rem; max-height: 22rem; font-family: ui-monospace, monospace; tab-size: 12 }
 
