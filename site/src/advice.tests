@@ -1,4 +1,4 @@
-import ./comparison { compare_all }
+import ./comparison { compare, compare_all }
 import ./curve { Point }
 import ./helpers { curve_of, plain_mill, three_settings }
 import ./mill { Mill, Rack }
@@ -82,4 +82,69 @@ test "dust isn't blamed if a fine pair is within its limit, or if none is fine" 
   }
 
   expect advised(mill) == "grind finer"
+}
+
+// A plain model of the advice, from the ticket's words. It goes through the pairs in the order that
+// they were added, and only leaves one for another that's strictly better.
+fn modeled(mill: Mill) -> Text {
+  pairs = mill.settings.all.flat_map(setting => {
+    mill.rack.screens.flat_map(screen => compare(setting, [screen], mill.job).trials)
+  })
+
+  fine = pairs.filter(
+    it => it.outcome is some(got) and got.fineness >= mill.job.target_share.units * 100
+  )
+  clean = fine.filter(it => it.dust() <= (mill.job.dust_limit?.units else 1000) * 100)
+  fitting = clean.filter(it => it.top_output() >= mill.job.feed.units * 100)
+  if not fitting.is_empty() { return "use {winner(fitting, _ => 0)}" }
+  if fine.is_empty() { return "grind finer" }
+  if clean.is_empty() { return "dusty {winner(fine, it => -it.dust())}" }
+  most = clean.map(it => it.top_output()).max() else 0
+  "slow {winner(clean, it => it.top_output())} to {most / 1000}.{most / 100 % 10}"
+}
+
+fn winner(pairs: [Trial], score: fn(Trial) -> Int) -> Text {
+  var at = 0
+  for next, pair in pairs {
+    held = pairs[at]
+    (loss, held_loss) = (pair.setting.aroma_loss.units, held.setting.aroma_loss.units)
+    lead = (1000 - loss) * pair.passing() * held_loss - (1000 - held_loss) * held.passing() * loss
+    if (score(pair), lead, pair.passing()) > (score(held), 0, held.passing()) { at = next }
+  }
+
+  "{pairs[at].screen.name} at {pairs[at].setting.name}"
+}
+
+// There are only a few of each figure to choose from, so that ties are common.
+type Pick = Int where 0 <= it < 4
+data Picks { grind: Pick, capacity: Pick, loss: Pick }
+
+test "the advice is the model's, whatever ties" (
+  settings: List<Picks>,
+  cuts: List<Pick>,
+  feed: Pick,
+  limit: Pick,
+  size: Pick,
+) {
+  var mill = Mill { ..plain_mill(), rack: Rack() }
+  mill.job.feed = Rate.units([300, 600, 1000, 3000][feed])
+  mill.job.target_size = [15, 150, 250, 500][size]
+  if limit > 0 {
+    mill.job.dust_limit = Percent.units([100, 334, 500][limit - 1])
+  }
+
+  for pick in cuts {
+    cut = [100, 200, 300, 500][pick]
+    _ = mill.rack.add("{cut}", curve_of([(cut - 10, 0), (cut, 100)]))
+  }
+
+  for picks in settings {
+    id = mill.settings.add_copy(0) else break
+    if picks.grind == 1 { mill.settings.reshape(id, curve_of([(20, 0), (180, 100)])) }
+    if picks.grind == 2 { mill.settings.reshape(id, curve_of([(110, 0), (280, 100)])) }
+    mill.settings.set_capacity(id, Rate.units([750, 1000, 1500, 2000][picks.capacity]))
+    mill.settings.set_aroma_loss(id, Percent.units([0, 200, 250, 1000][picks.loss]))
+  }
+
+  expect advised(mill) == modeled(mill)
 }
