@@ -79,5 +79,7 @@ proof fn scaling_keeps_order(a: Int, b: Int, c: Int, d: Int) {
   (left, right) = (a * rank_scale / b, c * rank_scale / d)
   prove left * b * d <= a * d * rank_scale < (left + 1) * b * d
   prove right * b * d <= c * b * rank_scale < (right + 1) * b * d
+
+  // This is why the scale is large enough that rounding down can't hide a difference.
   prove b * d <= rank_scale
 }

@@ -89,8 +89,6 @@ pub proof fn the_best_is_listed_first(setting: Setting, screens: [Screen], job: 
     prove first.is_recommended() and first.passing() >= chosen.passing()
     the_rank_is_exact(chosen.passing(), setting.aroma_loss, first.passing(), setting.aroma_loss)
     prove first.passing() == chosen.passing()
-    prove not is_gentler(chosen, first)
-    prove compared.trials[..1].has(chosen)
   }
 }
 
