@@ -16,7 +16,7 @@ It's written in Stet, whose pages are experimental. It has only been tried in Ch
 4. **Set the job**: the feed, the target and, if there is one, the most dust. The job and the screens are shared by the settings. A field that's given anything but a number says what it takes, and goes back to what it had.
 5. **Compare the screens** at the shown setting by fineness, dust, top hourly output, grinder load, average passes and aroma. With two or more settings, a grid has every *pair* of a setting and a screen. Choose a row or a cell to see its loop. Tab and the arrow keys move among the cells.
 
-The mill is saved in the browser and shared by its tabs. A browser that's killed can lose its last minute of changes, and there's no file to export. Changes can be undone until the page is reloaded, or another tab changes the mill. If a tab's save fails and another tab then saves, the first has to be reloaded before it can save again. Names that differ only in case, spacing or invisible marks count as the same. A mill that was saved before there were settings opens with one, "Setting 1", and no dust limit.
+The mill is saved in the browser and shared by its tabs. A browser that's killed can lose its last minute of changes, and there's no file to export. Changes can be undone until the page is reloaded, or another tab changes the mill. If a tab's save fails and another tab then saves, the first has to be reloaded before it can save again. Names that differ only in case, spacing or invisible marks count as the same. A mill that was saved before there were settings opens with one, "Setting 1", and no dust limit. Once it's been saved again, a page from before then can't read it. If another tab removes or renames a setting while its dialog is open here, the dialog says so, and can't be saved.
 
 If the saved mill can't be read, the page opens with the example, and says so above the advice. That notice stays until any tab saves a readable mill, which takes a change to the example: "Back to the example" alone saves nothing. A tab that holds a change that it couldn't save keeps both that change and the notice. A tab that already has the miller's own mill keeps it, with no notice, and saves it at the next change.
 
@@ -37,7 +37,7 @@ A pair is recommended if it's fine enough, isn't too dusty and doesn't overload 
 Ties go to more aroma, then to fewer passes, then to the setting and then the screen that was added first. Aroma is compared exactly, top output to the gram, and dust to 0.001%.
 
 The loop shows the pair that the banner names, or else the first setting and the first screen in its table, until the miller chooses:
-- Choosing a cell, a row or a screen's tab, or shaping a screen, keeps that pair shown.
+- Choosing a cell, a row or a screen's tab, or shaping a screen, keeps that pair shown. Adding a screen keeps that screen shown.
 - Choosing a setting, or working on one, keeps that setting shown. Unless a screen was chosen, it has the one that the banner names at that setting, or else the first in its table.
 - A choice lasts until what was chosen is removed, the page is reloaded, or he goes back to the example. Each tab has its own.
 
@@ -60,33 +60,39 @@ If a share *p* of the grinder's output passes the screen, the loop settles with 
 |-|-|-|
 | The share finer than a size never falls as the size grows. | It holds between any two sizes of every curve, whether pasted, guessed for a new screen, dragged, smoothed or worked out for the bag. A saved curve's order is checked as it's loaded. | curve.stet |
 | At balance, the weight leaving equals the weight fed. | The weight bagged is the feed, to the gram, and the grinder's load is the feed plus the return. That load is feed / *p*, rounded up to a gram. At each size, the bag and the return add up to what was ground, to within 0.02% of all that's ground. | balance.stet, sifting.stet, comparison.stet |
-| Every screen is listed once. | The comparison has just the mill's screens, once each, and no two of those have the same name. Adding, removing, renaming or reshaping one keeps the others. | comparison.stet, mill.stet |
-| Only screens that meet the target and the capacity are recommended. | A screen is recommended exactly when its bag's curve meets the target and its load is within the capacity. The best is a recommended one, it's first in the comparison, and no other recommended screen takes fewer passes. | comparison.stet |
+| Every pair is listed once, with the figures that it would have if its setting were the only one. | Each setting has one comparison, which has just the mill's screens, once each, and is the same if the other settings are taken away. No two screens have the same name, and adding, removing, renaming or reshaping one keeps the others. | comparison.stet, mill.stet |
+| Only pairs that meet every limit are recommended. | A pair is recommended exactly when its bag's curve meets the target and any dust limit, and its load is within its setting's capacity. | comparison.stet |
+| The advised pair meets every limit, and no other that does keeps more aroma. | A pair is advised whenever one is recommended. It's one of the mill's, is judged by its own setting's curve and capacity, and no other recommended pair keeps more aroma, or as much in fewer passes. That comparison of aroma is exact. The best of a setting's screens is first in its table. | advice.stet, proofs/advice.stet, passes.stet |
+| Changing or removing one setting leaves the others as they were. | Using a test, reshaping, renaming, or setting a capacity or a loss changes only that part of that setting. Removing one keeps the rest in order, and a copy goes after them. There are always one to six, and no two have the same name. | setting.stet |
 
 What those rules rest on is proved too:
 - **The figures come from the smooth lines.** The comparison smooths the miller's points, sifts by those lines, and hands out the same lines to be drawn. Smoothing keeps every point that was set.
 - **The share that passes** is within 0.004% of all that's ground, compared with sifting a micrometer at a time. That's also how the return is counted above. A screen is called blocked, and has no balance, exactly when it's sure to hold back every size that the grinder makes.
 - **Fineness and dust** are read from the bag's curve at the job's sizes, and that fineness is the one that's judged. The top output is capacity × *p*, rounded down to a gram.
 - **Passes and aroma**, for every share above zero that passes and every loss that can be entered. The average number of passes is 1 / *p*, to twelve digits. The aroma kept follows from *p* and the loss, tenths included, to within 0.001 of a percentage point. Those two claims are in passes.stet, and take the browser's arithmetic to be standard floating point.
-- **A verdict** names each limit that the screen misses, and no other.
-- **The slower feed** that's offered makes its screen recommended. If no screen does the job, but one would at some feed, then at least that feed is offered.
-- **Each sieve's point** is the share of the sample that landed below it, rounded down to 0.001%, and the grinder's curve from that test has those points. Using a test leaves the screens and the job as they were, and reshaping one curve leaves all else.
+- **A verdict** names each limit that the pair misses, and no other.
+- **If no pair is recommended,** the advice is the one that's listed above, and names the pair with the highest top output or the least dust. Ties go to more aroma, and then to fewer passes.
+- **The slower feed** that's offered makes its pair recommended. If no pair does the job, but one would at some feed, then at least that feed is offered.
+- **Each sieve's point** is the share of the sample that landed below it, rounded down to 0.001%, and the grinder's curve from that test has those points. Reshaping one curve leaves all else.
 - **No mill** can make the comparison panic or run forever.
 
-**Where the proofs stop.** The two margins are shares of what's ground, so they loosen as less of it reaches the bag. If half passes, the bag's curve is proved right to within 0.05 of a percentage point, and if a twentieth passes, to within 0.5. A screen that's closer to a limit than the margins is judged by the figures that the page worked out.
+**Where the proofs stop.** The two margins are shares of what's ground, so they loosen as less of it reaches the bag. If half passes, the bag's curve is proved right to within 0.05 of a percentage point, and if a twentieth passes, to within 0.5. A pair that's closer to a limit, or to another pair, than the margins is judged by the figures that the page worked out.
 
 **The rest is only tested:**
 - All that the page draws and does, since no claim can say what a view shows. Tests read the lines back off the charts and sift them afresh to check the table. Others try generated jobs, to see that the verdicts and the advice follow from the figures that are shown, and that a near miss never looks like a pass.
+- That a full tie goes to the setting and then the screen that was added first. A plain model of the advice checks that on generated mills.
+- Which pair is shown, that the controls act on that setting, and the name that a new setting gets.
 - The shape of the smooth line between its points, and how far a drag moves a curve.
-- Reading or refusing pasted text, the table of mesh sizes, which names read the same, saving, the notice of an unreadable save, and undo.
-- The split of the bag by how often it was ground, and that the table and the loop show each screen's own passes and aroma.
+- Reading or refusing pasted text, the table of mesh sizes, which names read the same, saving, opening a mill from before there were settings, the notice of an unreadable save, and undo.
+- The split of the bag by how often it was ground, and that the table and the loop show each pair's own passes and aroma.
 
 ## The code
 
-It's all in site/src. The files named above have no vars or views, and nor do smoothing, sieve_test, pasting, dragging or plot. The lemmas for sifting are in site/src/proofs. bench.stet has the state, and app.stet lays out the views.
+It's all in site/src. The files named above have no vars or views, and nor do smoothing, sieve_test, pasting, dragging or plot. The lemmas for sifting and for the advice are in site/src/proofs. bench.stet has the state, and app.stet lays out the views.
 
-The page uses Stet's look, icons, dialogs, toasts, tabs, shortcuts, undo and data table. It leaves out these parts:
+The page uses Stet's look, icons, dialogs, toasts, tabs, shortcuts, list keys, undo and data table. It leaves out these parts:
 - The data table, for the preview of a pasted test. That's a picture of the stack, whose order is fixed.
+- The data table's spreadsheet grid, for "Settings and screens". Its cells aren't edited or copied, so they're buttons in a plain data table, whose rows become cards on a phone.
 - Tooltips, since each button has its words, and a selected point's figures are under its chart.
 - Toasts, for the notice of an unreadable save. It has to stay above the advice, and can't be dismissed.
 - Uploads, since the weights are pasted.
