@@ -9,7 +9,8 @@ It's written in Stet, whose pages are experimental. It has only been tried in Ch
 1. **Paste sieve weights**: a line for each test sieve, in µm, mm or US mesh, and one for the pan. They become the grinder's curve at the setting that's shown. A heading can give the units, and a row whose commas could be read in two ways is refused. Escape discards the typed weights, as Cancel does.
    - Running totals are refused: that's a paste whose heading has the whole word "cumulative", "cum", "passing", "finer" or "undersize", in any case.
    - If a heading has the whole word "Tyler", "BSS" or "BS", in any case and with or without dots, each opening has to be given in µm or mm, by its row or by a heading. Only US mesh is known.
-   - Those two lists are the whole rule. A paste without those words is taken as weights caught, and any mesh in it as a US one.
+   - If one heading line has the whole word "empty" or "tare", and also "full" or "gross", in any case, each row has an opening and two weights, as [below](#empty-and-full-weights). Those four words are the whole rule. Without them a row has one weight, and a third column is refused.
+   - Those lists are the whole rule. A paste without those words is taken as weights caught, and any mesh in it as a US one.
    - The words count in any line above the first row. If headings give different units, the last one counts, so "BSS No." under a title in µm is a mesh.
 2. **Shape the curves** of the grinder and of up to eight screens. Drag a point, or slide the whole line, and Escape cancels the drag. A point can also be moved by the arrow keys, and Shift makes those slide the line. Its figures can be typed, and Enter goes from the point to its fields. A double click adds a point, and Delete removes one.
 3. **Add settings** of the grinder, up to six. Each has its own name, sieve test, curve, capacity and aroma loss, and the grinder's panel acts on the one that's shown. "Add setting" copies that one, as "Setting N" with the lowest N that's free. The only setting can't be removed.
@@ -24,6 +25,16 @@ If the saved mill can't be read, the page opens with the example, and says so ab
     stet prove          # proves the claims
     stet test           # runs the tests
     stet release        # writes the site to site/dist
+
+## Empty and full weights
+
+What a sieve or the pan caught is its full weight less its empty weight, to the milligram. The preview shows that, and only that is kept, so "Start from the last test" gives two columns.
+
+- The weights are in the order in which the words first come in their heading line. If several lines have both words, the last one counts, as for units.
+- A row with more or fewer weights is refused. So is one whose full weight is less than its empty weight, by however little, or that has a weight over 1000 kg.
+- The subtraction comes before the rounding, so finer weights give just what pasting their difference in grams would.
+- A heading's unit of weight is for both columns, and either weight may give its own. If the heading has both grams and kilograms, each weight has to give its own.
+- Cells are parted by tabs or semicolons, or in a row that has neither, by spaces or commas. A row that could be read in two ways is refused. So the commas that come just before a digit are either all decimal marks or all between cells, and if there's only one, it's between cells only when both weights have a decimal point. "40 398,6" is a row that lacks a weight.
 
 ## The advice
 
