@@ -3,6 +3,7 @@ import unicode
 import ./mesh
 import ./screen { as_read }
 import ./sieve_test { Milligrams, Opening, Sieve, SieveTest, stacked }
+import ./weighing { in_milligrams, nearest }
 
 const max_sieves = 32
 
@@ -63,7 +64,7 @@ fn Reading.add_line(edit self, line: Str) {
   if is_above_rows and is_heading(line) { return @add_heading(line) }
 
   row = read_row(line, @unit_grams) else fail Mistake.unreadable
-  caught = Milligrams.of(nearest(row.grams * 1000.0)) else fail Mistake.odd_weight
+  caught = in_milligrams(row.grams) else fail Mistake.odd_weight
   match row.level {
     :pan if @pan is none => @pan = caught
     :pan => fail Mistake.repeated
@@ -177,8 +178,6 @@ fn opening_of(amount: F64, unit: Unit) -> Opening {
 
   Opening.of(microns) else fail Mistake.odd_opening
 }
-
-fn nearest(amount: F64) -> Int { amount.round().to_int_clamped() }
 
 // This tries every place where the line could be cut, and only accepts it if they all agree.
 fn read_row(line: Str, unit_grams: F64) -> Row? {
