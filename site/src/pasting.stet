@@ -3,7 +3,7 @@ import unicode
 import ./mesh
 import ./screen { as_read }
 import ./sieve_test { Milligrams, Opening, Sieve, SieveTest, stacked }
-import ./weighing { in_milligrams, nearest }
+import ./weighing { caught_by, in_milligrams, in_nanograms, nearest }
 
 const max_sieves = 32
 
@@ -12,6 +12,8 @@ const longest_row = 80
 
 pub table Mistake | advice: Str {
   unreadable      | "Give one opening and one weight, such as “250 31.5”, with no thousands separators."
+  not_two_weights | "A row needs an opening, an empty weight and a full weight, with no thousands separators."
+  lighter_full    | "The full weight is less than the empty weight. Check both, and their order in the heading."
   running_totals  | "Running totals can't be used. Give what each sieve caught by itself."
   other_mesh      | "Only US mesh is known. Give this sieve's opening in µm."
   unknown_mesh    | "That isn't a US standard mesh. Give its opening in µm."
@@ -30,11 +32,15 @@ type Unit = microns | millimeters | mesh
 type Level = pan | sieve(amount: F64, unit: Unit?)
 data Row { level: Level, grams: F64 }
 
+type Columns = caught | empty_then_full | full_then_empty
+data TwoWeightRow { level: Level, first: F64, second: F64 }
+
 // What has been read so far. The units are for openings and weights that don't give their own.
 data Reading {
   unit: Unit? = none,
   unit_grams: F64 = 1.0,
   has_other_mesh: Bool = false,
+  columns: Columns = :caught,
   pan: Milligrams? = none,
   sieves: List<Sieve> = [],
 }
@@ -58,19 +64,32 @@ fn Reading.add_line(edit self, line: Str) {
   if is_above_rows {
     if names_running_totals(line) { fail Mistake.running_totals }
     @note_other_mesh(line)
+    @columns = columns_named(line) else @columns
   }
 
   if line.is_blank() or line.trim().starts_with("total") { return }
   if is_above_rows and is_heading(line) { return @add_heading(line) }
 
-  row = read_row(line, @unit_grams) else fail Mistake.unreadable
-  caught = in_milligrams(row.grams) else fail Mistake.odd_weight
-  match row.level {
+  (level, caught) = if @columns == :caught { @one_weight(line) } else { @two_weights(line) }
+  match level {
     :pan if @pan is none => @pan = caught
     :pan => fail Mistake.repeated
     :sieve(amount, unit) =>
       @add_sieve(Sieve { opening: opening_of(amount, @unit_for(unit)), caught })
   }
+}
+
+fn Reading.one_weight(self, line: Str) -> (Level, Milligrams) {
+  row = read_row(line, @unit_grams) else fail Mistake.unreadable
+  (row.level, in_milligrams(row.grams) else fail Mistake.odd_weight)
+}
+
+fn Reading.two_weights(self, line: Str) -> (Level, Milligrams) {
+  row = read_two_weight_row(line, @unit_grams) else fail Mistake.not_two_weights
+  first = in_nanograms(row.first) else fail Mistake.odd_weight
+  second = in_nanograms(row.second) else fail Mistake.odd_weight
+  (empty, full) = if @columns == :empty_then_full { (first, second) } else { (second, first) }
+  (row.level, caught_by(empty, full) else fail Mistake.lighter_full)
 }
 
 fn Reading.unit_for(self, own: Unit?) -> Unit {
@@ -85,9 +104,20 @@ fn Reading.add_sieve(edit self, sieve: Sieve) {
   @sieves.push(sieve)
 }
 
+fn whole_words(heading: Str) -> List<Text> {
+  unicode.split_where(as_read(heading), c => not unicode.is_word_char(c)).map(word => Text(word))
+}
+
 fn names_running_totals(heading: Str) -> Bool {
-  words = unicode.split_where(as_read(heading), c => not unicode.is_word_char(c))
-  words.any(word => word is "cumulative" | "cum" | "passing" | "finer" | "undersize")
+  whole_words(heading).any(word => word is "cumulative" | "cum" | "passing" | "finer" | "undersize")
+}
+
+// This is none unless the line names both weights, so "Full sample" is only a title.
+fn columns_named(heading: Str) -> Columns? {
+  words = whole_words(heading)
+  empty = try words.find_where(word => word is "empty" | "tare")
+  full = try words.find_where(word => word is "full" | "gross")
+  if empty < full { :empty_then_full } else { :full_then_empty }
 }
 
 // Tyler and British sieves are numbered as US ones are, but have other openings.
@@ -179,10 +209,14 @@ fn opening_of(amount: F64, unit: Unit) -> Opening {
   Opening.of(microns) else fail Mistake.odd_opening
 }
 
+fn separators_of(line: Str) -> Str {
+  if line.has('\t') or line.has(';') { "\t;" } else { " ,:" }
+}
+
 // This tries every place where the line could be cut, and only accepts it if they all agree.
 fn read_row(line: Str, unit_grams: F64) -> Row? {
   if line.size > longest_row { return none }
-  separators = if line.has('\t') or line.has(';') { "\t;" } else { " ,:" }
+  separators = separators_of(line)
   var found: Row? = none
   for at, byte in line.bytes {
     if not separators.bytes.has(byte) or may_be_in_a_number(line, at) { continue }
@@ -197,8 +231,48 @@ fn read_row(line: Str, unit_grams: F64) -> Row? {
 
 // A comma just before a digit is only sure to part the columns if the line has no other like it.
 fn may_be_in_a_number(line: Str, at: Size) -> Bool {
-  digit_commas = line.split(',').list()[1..].count(part => part.bytes.first()?.is_digit() == true)
-  line[at] == ',' and line.bytes.get(at + 1)?.is_digit() == true and digit_commas > 1
+  is_digit_comma(line, at) and count_digit_commas(line) > 1
+}
+
+fn is_digit_comma(line: Str, at: Size) -> Bool {
+  line[at] == ',' and line.bytes.get(at + 1)?.is_digit() == true
+}
+
+fn count_digit_commas(line: Str) -> Int {
+  line.split(',').list()[1..].count(part => part.bytes.first()?.is_digit() == true)
+}
+
+// This tries every two places where the line could be cut, and only accepts it if they all agree.
+fn read_two_weight_row(line: Str, unit_grams: F64) -> TwoWeightRow? {
+  if line.size > longest_row { return none }
+  separators = separators_of(line)
+  var found: TwoWeightRow? = none
+  for left in 0..line.size {
+    if not separators.has(line[left]) { continue }
+    level = read_level(line[..left].trim()) else continue
+    for right in left + 1..line.size {
+      if not separators.has(line[right]) { continue }
+      first = read_grams(line[left + 1..right].trim(), unit_grams) else continue
+      second = read_grams(line[right + 1..].trim(), unit_grams) else continue
+      if may_cut_a_number(line, left, right) { continue }
+      row = TwoWeightRow { level, first, second }
+      if found is some(other) and other != row { return none }
+      found = row
+    }
+  }
+
+  found
+}
+
+// Commas just before digits are only sure to part the columns if all of them do. A lone one could
+// still be the decimal mark of a row that lacks a weight, as in "40 398,6", unless points are.
+fn may_cut_a_number(line: Str, left: Size, right: Size) -> Bool {
+  match [left, right].count(at => is_digit_comma(line, at)) {
+    0 => false
+    1 => count_digit_commas(line) > 1
+      or not [line[left..right], line[right..]].all(it => it.has('.'))
+    else => count_digit_commas(line) > 2
+  }
 }
 
 fn read_level(cell: Str) -> Level? {

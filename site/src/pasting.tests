@@ -236,3 +236,109 @@ test "any text is either read or refused" (before: Text, after: Text) {
   stack = read("500 1\n{before} {after}\npan 1") catch _ { return }
   expect stack.total() >= 2000
 }
+
+const sheet_rows =
+  "30 412.3 416.4\n40 398.6 410.4\n60 371.9 402.1\n80 355.2 377.7\n100 349.8 359.7\npan 286.7 308.2"
+
+test "a sheet of empty and full weights reads alike however it's written" {
+  text = each(
+    "Mesh Empty Full\n{sheet_rows}",
+    "Mesh Empty Full\n{sheet_rows}".replace(" ", "\t"),
+    "Mesh Empty Full\n{sheet_rows}".replace(" ", "    "),
+    "Mesh Empty Full\n{sheet_rows}\nTotal 2174.5 2274.5\n".replace("\n", "\r\n"),
+    "Mesh;GROSS (g);TARE (g)\n30;416,4;412,3\n40;410,4;398,6\n60;402,1;371,9\n80;377,7;355,2\n"
+      + "100;359,7;349,8\npan;308,2;286,7",
+    "Tare Gross\nNo. 30 412,3 416,4\n#40,398.6, 410.4\n60 mesh: 371.9g 402.1 g\n"
+      + "0,18 mm, 355,2, 377,7\n150 µm,349.8 g,0.3597 kg\n0 286.7,308.2",
+  )
+  expect levels(text)
+    == [(0, 21_500), (150, 9900), (180, 22_500), (250, 30_200), (425, 11_800), (600, 4100)]
+}
+
+expect levels("mm Empty Full kg\n0.5 0.4123 0.4248\n0.25 371.9 g 0.4199\npan 0.2867 0.2952")
+  == [(0, 8500), (250, 48_000), (500, 12_500)]
+
+expect levels("Opening,Tare,Gross\n500,412.3,424.8\n250,371.9,371.901\npan,286.7,296.7")
+  == [(0, 10_000), (250, 1), (500, 12_500)]
+
+expect levels("Opening,Tare,Gross\n500,412,424\npan,286,286") == [(0, 0), (500, 12_000)]
+
+test "the words for the weights count wherever they are in a heading, and give the order" {
+  (empty, full) = (each("Empty", "Tare"), each("Full", "Gross"))
+  for (words, rows) in [
+    ("{empty}\t{full}", "500 400 402.5\npan 300 307"),
+    ("{full} wt/{empty}", "500 402.5 400\npan 307 300"),
+    ("{empty} {full} ({full} less {empty})", "500 400 402.5\npan 300 307"),
+    ("{full} {empty} ({full} less {empty})", "500 402.5 400\npan 307 300"),
+  ] {
+    for spelling in in_each_case(words) {
+      for setting in settings {
+        expect levels("{setting.replace("*", spelling)}\n{rows}") == [(0, 7000), (500, 2500)]
+      }
+    }
+  }
+}
+
+test "the order is that of the last line that names both weights" {
+  top = each(
+    "Full sample\nEmpty Full",
+    "Gross and tare weights\nTare Gross",
+    "Empty Full\nFull sample\n\nµm g g",
+  )
+  expect levels("{top}\n500 400 402.5\npan 300 307") == [(0, 7000), (500, 2500)]
+}
+
+test "without both words in one heading line, a row has one weight" {
+  top = each(
+    "",
+    "Full sample",
+    "Empty Tare",
+    "Full Gross",
+    "Empty\nFull",
+    "Before After",
+    "Size g %",
+    "Emptyish Full",
+    "Tared Gross",
+    "Hectare Full",
+    "Taré Gross",
+    "Empty Fully",
+    "Tare Engross",
+    "EmptyFull",
+  )
+  expect levels("{top}\n500 12.5\npan 8.5") == [(0, 8500), (500, 12_500)]
+  for gap in ["\t", ";", " ", ",", ", "] {
+    expect problem_in("{top}\npan 8.5\n500{gap}4.1{gap}8.2")
+      == Problem { mistake: :unreadable, line: "{top}\n".lines().size + 2 }
+  }
+}
+
+// Below the rows, the words change nothing.
+expect levels("500 2.5\nTotal (full less empty)\npan 7") == [(0, 7000), (500, 2500)]
+
+test "under empty and full, a row with more or fewer weights, or two readings, is refused" {
+  // With either order, one of a wrong reading's weights would be large enough to be the full one.
+  heading = each("Empty Full", "Full Empty")
+  for line in [
+    "40", "40 398.6", "40 398.6 g", "40\t\t410.4", "40;398,6;", "40,,410.4", "pan 21.5", "pan,21",
+    "40 398.6 410.4 11.8", "40\t398.6\t410.4\t2%", "40,398.6,410.4,11.8", "40,398,410,12",
+    "40,5,398.6,410.4", "40 398,6", "40, 398,6", "pan 21,5", "0,5 412.3", "0,5 mm 412,3",
+    "0,5 412,3", "40 1,412.3", "40 1.412,3", "40 1,412 1,416", "40;1,412;1,416", "40\t1 412.3",
+    "40,398,6,410,4", "40,398,410,4", "40 398,6,410.4", "40 -4 8", "40 4.1 8.2%", "40 4 lb 5 lb",
+  ] {
+    expect problem_in("{heading}\n500 1 1\n{line}")
+      == Problem { mistake: :not_two_weights, line: 3 }
+  }
+}
+
+test problem_in {
+  "Empty Full\n500 4 5\npan 300 299.9"  => Problem { mistake: :lighter_full, line: 3 }
+  "Gross Tare\n500 4 5\npan 3 3"        => Problem { mistake: :lighter_full, line: 2 }
+  "Empty Full kg\n500 999 1001"         => Problem { mistake: :odd_weight, line: 2 }
+  "Empty Full\n500 99999999999999999999998 99999999999999999999999" => Problem { mistake: :odd_weight, line: 2 }
+  "Empty Full\n0.5 4 5"                 => Problem { mistake: :odd_opening, line: 2 }
+  "Empty Full\n250 4 5\n#60 4 5"        => Problem { mistake: :repeated, line: 3 }
+  "Empty Full Cum.\n250 4 5"            => Problem { mistake: :running_totals, line: 1 }
+  "Tyler mesh Empty Full\n{sheet_rows}" => Problem { mistake: :other_mesh, line: 2 }
+  "Mesh Before After\n{sheet_rows}"     => Problem { mistake: :unreadable, line: 2 }
+  "Mesh g %\n30 4.1 8.2\npan 45.9 91.8" => Problem { mistake: :unreadable, line: 2 }
+}
