@@ -342,3 +342,70 @@ test problem_in {
   "Mesh Before After\n{sheet_rows}"     => Problem { mistake: :unreadable, line: 2 }
   "Mesh g %\n30 4.1 8.2\npan 45.9 91.8" => Problem { mistake: :unreadable, line: 2 }
 }
+
+test "empty and full weights give the test that pasting their differences does" (
+  pan: (Milligrams, Milligrams),
+  sieves: List<(Opening, Milligrams, Milligrams)>,
+  is_padded: Bool,
+) {
+  rows = [("pan", pan.0, pan.1)] + sieves.map(((opening, a, b)) => ("{opening}", a, b))
+  for gap in ["\t", ";", " ", ",", ", "] {
+    var caught = "Caught", empty_first = "Empty Full", full_first = "Gross Tare"
+    for (level, a, b) in rows {
+      (empty, full) = (min(a, b), max(a, b))
+      (tare, gross) = (written(empty, ".", false, is_padded), written(full, ".", false, is_padded))
+      caught.add("\n{level}\t{in_grams(full - empty)}")
+      empty_first.add("\n{level}{gap}{tare}{gap}{gross}")
+      full_first.add("\n{level}{gap}{gross}{gap}{tare}")
+    }
+
+    for sheet in [empty_first, full_first] {
+      expect problem_in(sheet)?.line == problem_in(caught)?.line
+      expect (problem_in(sheet) is none) == (problem_in(caught) is none)
+      if problem_in(caught) is none { expect read(sheet) == read(caught) }
+    }
+  }
+}
+
+fn to_four_places(units: Int) -> Text { "{units / 10_000}.{(units % 10_000).zero_pad(4)}" }
+
+test "weights finer than a milligram are rounded as their pasted difference is" {
+  empty = each(3_719_000, 4_123_004, 4_123_006, 9_999_000_007)
+
+  // Floating point rounds some of these halves up, and others down.
+  for caught in 4950..5050 {
+    (tare, gross) = (to_four_places(empty), to_four_places(empty + caught))
+    expect levels("Empty Full\n500 {tare} {gross}\npan 1 2")
+      == levels("500 {to_four_places(caught)}\npan 1")
+  }
+}
+
+test "however two weights are written, they're read as they were meant or else refused" (
+  opening: Opening,
+  a: Milligrams,
+  b: Milligrams,
+  is_padded: Bool,
+) {
+  gaps = ["\t", ";", " ", ",", ", ", ": "]
+  for (mark, groups) in [(".", false), (".", true), (",", false)] {
+    empty = written(min(a, b), mark, groups, is_padded)
+    full = written(max(a, b), mark, groups, is_padded)
+    in_microns = written(opening * 1000, mark, groups, false)
+    for (unit, size) in [("µm", in_microns), ("mm", written(opening, mark, groups, is_padded))] {
+      for (left, right) in gaps.flat_map(left => gaps.map(right => (left, right))) {
+        row = "{size}{left}{empty}{right}{full}"
+        read_back = levels("{unit} Empty Full\n{row}\npan\t1\t2") catch _ {
+          expect left != right or "{size}{empty}{full}".has(',')
+          continue
+        }
+
+        expect read_back == [(0, 1000), (Int(opening), (a - b).abs())]
+      }
+    }
+  }
+}
+
+test "any text under empty and full is either read or refused" (cells: (Text, Text, Text)) {
+  stack = read("Empty Full\n500 1 2\n{cells.0} {cells.1},{cells.2}\npan 1 2") catch _ { return }
+  expect stack.total() >= 2000
+}
