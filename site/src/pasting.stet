@@ -24,6 +24,8 @@ pub table Mistake | advice: Str {
   no_sieves       | "Give a line for each sieve, with its opening and the weight that it caught."
   no_pan          | "Add a line for the pan, such as “pan 12”, or “pan 0” if it was empty."
   no_weight       | "All of the weights are zero."
+  no_pan_weights  | "Add a line for the pan, with its empty weight and its full weight."
+  no_gain         | "Nothing was caught. Each full weight is the same as its empty weight."
 }
 
 pub data Problem { mistake: Mistake, line: Int? = none }
@@ -53,9 +55,16 @@ pub fn read(text: Str) -> SieveTest {
     }
   }
 
-  if reading.sieves.is_empty() { fail Problem { mistake: :no_sieves } }
-  pan = reading.pan else fail Problem { mistake: :no_pan }
-  stacked(pan, reading.sieves) else fail Problem { mistake: :no_weight }
+  // The advice has to suit the columns, or following it would get the next line refused.
+  (no_sieves, no_pan, no_weight) = if reading.columns == :caught {
+    (Mistake.no_sieves, Mistake.no_pan, Mistake.no_weight)
+  } else {
+    (Mistake.not_two_weights, Mistake.no_pan_weights, Mistake.no_gain)
+  }
+
+  if reading.sieves.is_empty() { fail Problem { mistake: no_sieves } }
+  pan = reading.pan else fail Problem { mistake: no_pan }
+  stacked(pan, reading.sieves) else fail Problem { mistake: no_weight }
 }
 
 fn Reading.add_line(edit self, line: Str) {

@@ -335,6 +335,9 @@ test problem_in {
   "Gross Tare\n500 4 5\npan 3 3"        => Problem { mistake: :lighter_full, line: 2 }
   "Empty Full kg\n500 999 1001"         => Problem { mistake: :odd_weight, line: 2 }
   "Empty Full\n500 99999999999999999999998 99999999999999999999999" => Problem { mistake: :odd_weight, line: 2 }
+  "Empty Full\npan 4 5"                 => Problem { mistake: :not_two_weights, line: none }
+  "Empty Full\n500 4 5"                 => Problem { mistake: :no_pan_weights, line: none }
+  "Empty Full\n500 4 4\npan 3 3"        => Problem { mistake: :no_gain, line: none }
   "Empty Full\n0.5 4 5"                 => Problem { mistake: :odd_opening, line: 2 }
   "Empty Full\n250 4 5\n#60 4 5"        => Problem { mistake: :repeated, line: 3 }
   "Empty Full Cum.\n250 4 5"            => Problem { mistake: :running_totals, line: 1 }
