@@ -3,7 +3,7 @@ import unicode
 import ./mesh
 import ./screen { as_read }
 import ./sieve_test { Milligrams, Opening, Sieve, SieveTest, stacked }
-import ./weighing { caught_by, in_milligrams, in_nanograms, nearest }
+import ./weighing { Nanograms, caught_by, in_milligrams, in_nanograms, nearest }
 
 const max_sieves = 32
 
@@ -14,6 +14,7 @@ pub table Mistake | advice: Str {
   unreadable      | "Give one opening and one weight, such as “250 31.5”, with no thousands separators."
   not_two_weights | "A row needs an opening, an empty weight and a full weight, with no thousands separators."
   lighter_full    | "The full weight is less than the empty weight. Check both, and their order in the heading."
+  two_units       | "The heading has both grams and kilograms. Keep one, or give each weight its own unit."
   running_totals  | "Running totals can't be used. Give what each sieve caught by itself."
   other_mesh      | "Only US mesh is known. Give this sieve's opening in µm."
   unknown_mesh    | "That isn't a US standard mesh. Give its opening in µm."
@@ -35,12 +36,14 @@ type Level = pan | sieve(amount: F64, unit: Unit?)
 data Row { level: Level, grams: F64 }
 
 type Columns = caught | empty_then_full | full_then_empty
-data TwoWeightRow { level: Level, first: F64, second: F64 }
+data Weight { amount: F64, unit_grams: F64? }
+data TwoWeightRow { level: Level, first: Weight, second: Weight }
 
 // What has been read so far. The units are for openings and weights that don't give their own.
 data Reading {
   unit: Unit? = none,
   unit_grams: F64 = 1.0,
+  has_two_weight_units: Bool = false,
   has_other_mesh: Bool = false,
   columns: Columns = :caught,
   pan: Milligrams? = none,
@@ -94,11 +97,16 @@ fn Reading.one_weight(self, line: Str) -> (Level, Milligrams) {
 }
 
 fn Reading.two_weights(self, line: Str) -> (Level, Milligrams) {
-  row = read_two_weight_row(line, @unit_grams) else fail Mistake.not_two_weights
-  first = in_nanograms(row.first) else fail Mistake.odd_weight
-  second = in_nanograms(row.second) else fail Mistake.odd_weight
+  row = read_two_weight_row(line) else fail Mistake.not_two_weights
+  (first, second) = (@nanograms_of(row.first), @nanograms_of(row.second))
   (empty, full) = if @columns == :empty_then_full { (first, second) } else { (second, first) }
   (row.level, caught_by(empty, full) else fail Mistake.lighter_full)
+}
+
+fn Reading.nanograms_of(self, weight: Weight) -> Nanograms {
+  // Under "Empty (kg) Full (g)", one unit for both columns would misread one of them.
+  if @has_two_weight_units and weight.unit_grams is none { fail Mistake.two_units }
+  in_nanograms(weight.grams(@unit_grams)) else fail Mistake.odd_weight
 }
 
 fn Reading.unit_for(self, own: Unit?) -> Unit {
@@ -170,7 +178,9 @@ fn Reading.add_heading(edit self, heading: Str) {
   words = words_in(heading)
   @unit = words.filter_map(word => unit_named(word)).min_by(unit => Int(unit))
     else if numbers_its_sieves(heading.trim()) { :mesh } else { @unit }
-  @unit_grams = words.filter_map(word => grams_in(word)).first() else @unit_grams
+  weight_units = words.filter_map(word => grams_in(word))
+  @unit_grams = weight_units.first() else return
+  @has_two_weight_units = weight_units.any(unit => unit != @unit_grams)
 }
 
 fn words_in(heading: Str) -> List<Text> {
@@ -230,7 +240,7 @@ fn read_row(line: Str, unit_grams: F64) -> Row? {
   for at, byte in line.bytes {
     if not separators.bytes.has(byte) or may_be_in_a_number(line, at) { continue }
     level = read_level(line[..at].trim()) else continue
-    grams = read_grams(line[at + 1..].trim(), unit_grams) else continue
+    grams = read_weight(line[at + 1..].trim())?.grams(unit_grams) else continue
     if found is some(other) and other != (Row { level, grams }) { return none }
     found = Row { level, grams }
   }
@@ -252,7 +262,7 @@ fn count_digit_commas(line: Str) -> Int {
 }
 
 // This tries every two places where the line could be cut, and only accepts it if they all agree.
-fn read_two_weight_row(line: Str, unit_grams: F64) -> TwoWeightRow? {
+fn read_two_weight_row(line: Str) -> TwoWeightRow? {
   if line.size > longest_row { return none }
   separators = separators_of(line)
   var found: TwoWeightRow? = none
@@ -261,8 +271,8 @@ fn read_two_weight_row(line: Str, unit_grams: F64) -> TwoWeightRow? {
     level = read_level(line[..left].trim()) else continue
     for right in left + 1..line.size {
       if not separators.has(line[right]) { continue }
-      first = read_grams(line[left + 1..right].trim(), unit_grams) else continue
-      second = read_grams(line[right + 1..].trim(), unit_grams) else continue
+      first = read_weight(line[left + 1..right].trim()) else continue
+      second = read_weight(line[right + 1..].trim()) else continue
       if may_cut_a_number(line, left, right) { continue }
       row = TwoWeightRow { level, first, second }
       if found is some(other) and other != row { return none }
@@ -300,10 +310,12 @@ fn read_level(cell: Str) -> Level? {
   }
 }
 
-fn read_grams(cell: Str, unit_grams: F64) -> F64? {
+fn read_weight(cell: Str) -> Weight? {
   (amount, word) = try read_amount(cell)
-  amount * if word.is_empty() { unit_grams } else { try grams_in(word) }
+  Weight { amount, unit_grams: if word.is_empty() { none } else { try grams_in(word) } }
 }
+
+fn Weight.grams(self, heading_grams: F64) -> F64 { @amount * (@unit_grams else heading_grams) }
 
 // Reads a number, and returns it with the word that follows it.
 fn read_amount(cell: Str) -> (F64, Str)? {

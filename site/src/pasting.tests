@@ -412,3 +412,16 @@ test "any text under empty and full is either read or refused" (cells: (Text, Te
   stack = read("Empty Full\n500 1 2\n{cells.0} {cells.1},{cells.2}\npan 1 2") catch _ { return }
   expect stack.total() >= 2000
 }
+
+test "under a heading in both grams and kilograms, each of two weights needs its own unit" {
+  heading = each("Empty (kg) Full (g)", "Empty (g) Full (kg)", "Empty Full\nµm kg grams\nTurmeric")
+  top = "{heading}\n500 0.4 kg 402.5 g"
+  expect levels("{top}\npan 300 g 0.307 kg") == [(0, 7000), (500, 2500)]
+  for pan in ["pan 0.3 307", "pan 0.3 kg 307", "pan 0.3 307 g"] {
+    expect problem_in("{top}\n{pan}") == Problem { mistake: :two_units, line: top.lines().size + 1 }
+  }
+}
+
+// A later heading's unit takes the place of both, and a single weight still has the first of them.
+expect levels("Sample in kg or g\nEmpty (g) Full (g)\n500 4 6\npan 3 4") == [(0, 1000), (500, 2000)]
+expect levels("Caught (g) of a kg\n500 2\npan 1") == [(0, 1000), (500, 2000)]
