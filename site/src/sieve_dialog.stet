@@ -53,9 +53,10 @@ pub view SieveDialog(setting: Setting, is_gone: Bool, on.accept: SieveTest, on.c
         }
       </div>
       <p class="hint">
-        "Paste two columns, with a line for each sieve and one for the pan. They're in µm and "
-        "grams, unless the line or the heading says “mm”, “mesh” or “kg”. A mesh is a US one. "
-        "Give just what each sieve caught, without its own weight."
+        "Paste a line for each sieve and one for the pan. Give its opening and what it caught, or "
+        "its opening and two weights under a heading with “Empty” and “Full”, or “Tare” and "
+        "“Gross”. They're in µm and grams, unless the line or the heading says “mm”, “mesh” or "
+        "“kg”. A mesh is a US one."
       </p>
       if is_gone {
         <p class="danger" role="alert">"Another tab has removed or renamed this setting."</p>

@@ -1,5 +1,6 @@
-import test_tabs { BrowserTab, css }
-import ./helpers { column_of, open_mill, plain_mill }
+import test_tabs { BrowserTab, css, open_tab }
+import ./example { example_mill }
+import ./helpers { column_of, open_mill, plain_mill, saved_mill, use_weights }
 
 with test_tabs
 
@@ -87,4 +88,73 @@ test "a curve that's been moved can be matched to the test again" {
   expect tab.is_visible("45 µm, 16.0% finer")
   tab.click("Match the test")
   expect tab.is_visible("45 µm, 15.0% finer")
+}
+
+const sheet = """
+  Mesh Empty Full
+  30 412.3 416.4
+  40 398.6 410.4
+  60 371.9 402.1
+  80 355.2 377.7
+  100 349.8 359.7
+  pan 286.7 308.2
+  """
+
+test "empty and full weights are shown as what each sieve caught, and give the same advice" {
+  tab = open_tab("/")
+  tab.click("Paste sieve weights")
+  tab.paste("Openings and weights", sheet.replace(" ", each(" ", "\t")))
+  expect tab.texts(css(".caught")) == ["4.1 g", "11.8 g", "30.2 g", "22.5 g", "9.9 g", "21.5 g"]
+  expect tab.is_visible("100.0 g in all")
+  tab.click("Use these weights")
+  expect tab.texts(css(".advice p")).join("").contains("50 mesh is fine enough")
+  expect tab.is_visible("Slow the feed to 85.0 kg/h")
+
+  by_hand = open_tab("/", browser: "another")
+  use_weights(by_hand, "Mesh g\n30 4.1\n40 11.8\n60 30.2\n80 22.5\n100 9.9\npan 21.5")
+  expect saved_mill(tab) == saved_mill(by_hand) and tab.screen() == by_hand.screen()
+}
+
+test "a catch of one milligram is shown" {
+  tab = paste_weights("Opening,Tare,Gross\n500,412.3,424.8\n250,371.9,371.901\npan,286.7,296.7")
+  expect tab.texts(css(".opening")) == ["500 µm", "250 µm", "Pan"]
+  expect tab.texts(css(".caught")) == ["12.5 g", "0.001 g", "10.0 g"]
+  expect tab.is_visible("22.501 g in all")
+}
+
+test "a row with more or fewer than two weights is told what a row needs" {
+  (row, slip, line) = each(
+    ("40 398.6 410.4", "40 398.6", 3),
+    ("40 398.6 410.4", "40 398.6 410.4 11.8", 3),
+    ("pan 286.7 308.2", "pan 21.5", 7),
+  )
+  needs = "A row needs an opening, an empty weight and a full weight"
+  expect_refused(sheet.replace(row, slip), "Line {line}: {needs}, with no thousands separators.")
+}
+
+test "a full weight that's less than the empty one is refused at its row" {
+  advice =
+    "The full weight is less than the empty weight. Check both, and their order in the heading."
+  expect_refused(sheet.replace("402.1", "302.1"), "Line 4: {advice}")
+}
+
+test "a sheet changes only the shown setting, which keeps just what each sieve caught" {
+  tab = open_tab("/")
+  tab.click("Add setting")
+  use_weights(tab, sheet)
+  expect saved_mill(tab).settings.all[0] == example_mill().settings.all[0]
+  expect tab.texts(css(".advice strong")) == ["Use 40 mesh at Setting 1."]
+
+  tab.reload()
+  tab.click(css(".grinder [role=tab]", text: "Setting 2"))
+  tab.click("Paste sieve weights")
+  tab.click("Start from the last test")
+  expect tab.value("Openings and weights")
+    == "600 µm\t4.1 g\n425 µm\t11.8 g\n250 µm\t30.2 g\n180 µm\t22.5 g\n150 µm\t9.9 g\npan\t21.5 g"
+}
+
+test "the hint tells of both forms" {
+  hint = paste_weights("").texts(css(".sieve-test .hint")).join("")
+  expect hint.contains("its opening and what it caught") and hint.contains("“Empty” and “Full”")
+  expect not hint.contains("its own weight")
 }
