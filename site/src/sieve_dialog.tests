@@ -158,3 +158,15 @@ test "the hint tells of both forms" {
   expect hint.contains("its opening and what it caught") and hint.contains("“Empty” and “Full”")
   expect not hint.contains("its own weight")
 }
+
+test "three columns with tabs fit across the field, on a phone too" {
+  tab = paste_weights("pan\n".repeat(14))
+  tab.resize(each(1280, 360), 900)
+
+  // The field grows with its lines, so a row that wrapped would make it taller.
+  unwrapped = tab.bounding_box(css("textarea")).height
+  tab.click("Cancel")
+  tab.click("Paste sieve weights")
+  tab.paste("Openings and weights", "100 mesh\t349.812\t359.712 g\n".repeat(14))
+  expect tab.bounding_box(css("textarea")).height == unwrapped
+}
