@@ -34,7 +34,7 @@ What a sieve or the pan caught is its full weight less its empty weight, to the 
 - A row with more or fewer weights is refused. So is one whose full weight is less than its empty weight, by however little, or that has a weight over 1000 kg.
 - The subtraction comes before the rounding, so finer weights give just what pasting their difference in grams would.
 - A heading's unit of weight is for both columns, and either weight may give its own. If the heading has both grams and kilograms, each weight has to give its own.
-- Cells are parted by tabs or semicolons, or in a row that has neither, by spaces or commas. A row that could be read in two ways is refused. So the commas that come just before a digit are either all decimal marks or all between cells, and if there's only one, it's between cells only when both weights have a decimal point. "40 398,6" is a row that lacks a weight.
+- Cells are parted by tabs or semicolons, or in a row that has neither, by spaces or commas. A row that could be read in two ways is refused. So the commas that come just before a digit are either all decimal marks or all between cells. A lone one is between cells only if both weights have a decimal point, so "40 398,6" is a row that lacks a weight.
 
 ## The advice
 
@@ -84,6 +84,7 @@ What those rules rest on is proved too:
 - **A verdict** names each limit that the pair misses, and no other.
 - **If no pair is recommended,** the advice is the one that's listed above, and names the pair with the highest top output or the least dust. Ties go to more aroma, and then to fewer passes.
 - **The slower feed** that's offered makes its pair recommended. If no pair does the job, but one would at some feed, then at least that feed is offered.
+- **What a sieve caught** is its full weight less its empty weight, to within half a milligram, and there's an answer exactly when the full weight isn't the smaller. That's in weighing.stet, and takes the arithmetic to be standard floating point. Getting those two weights from the text is only tested.
 - **Each sieve's point** is the share of the sample that landed below it, rounded down to 0.001%, and the grinder's curve from that test has those points. Reshaping one curve leaves all else.
 - **No mill** can make the comparison panic or run forever.
 
@@ -95,6 +96,7 @@ What those rules rest on is proved too:
 - Which pair is shown, that the controls act on that setting, and the name that a new setting gets.
 - The shape of the smooth line between its points, and how far a drag moves a curve.
 - Reading or refusing pasted text, the table of mesh sizes, which names read the same, saving, opening a mill from before there were settings, the notice of an unreadable save, and undo.
+- That empty and full weights give the same test as pasting what each sieve caught, which is tried on generated sheets, and that a paste without their heading has just one weight in a row.
 - The split of the bag by how often it was ground, and that the table and the loop show each pair's own passes and aroma.
 
 ## The code
