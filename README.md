@@ -67,41 +67,46 @@ If a share *p* of the grinder's output passes the screen, the loop settles with 
 
 ## The rules
 
+No proof shows that a paste was read as it was meant, or that the guess beyond a test's finest and coarsest sieves is right. So check the preview, and include a sieve as fine as the dust.
+
 | Rule | What's proved | Where |
 |-|-|-|
-| The share finer than a size never falls as the size grows. | It holds between any two sizes of every curve, whether pasted, guessed for a new screen, dragged, smoothed or worked out for the bag. A saved curve's order is checked as it's loaded. | curve.stet |
+| The share finer than a size never falls as the size grows. | It holds for every curve, whether pasted, dragged, smoothed or worked out for the bag. A saved curve is checked as it's loaded. | curve.stet |
 | At balance, the weight leaving equals the weight fed. | The weight bagged is the feed, to the gram, and the grinder's load is the feed plus the return. That load is feed / *p*, rounded up to a gram. At each size, the bag and the return add up to what was ground, to within 0.02% of all that's ground. | balance.stet, sifting.stet, comparison.stet |
-| Every pair is listed once, with the figures that it would have if its setting were the only one. | Each setting has one comparison, which has just the mill's screens, once each, and is the same if the other settings are taken away. No two screens have the same name, and adding, removing, renaming or reshaping one keeps the others. | comparison.stet, mill.stet |
-| Only pairs that meet every limit are recommended. | A pair is recommended exactly when its bag's curve meets the target and any dust limit, and its load is within its setting's capacity. | comparison.stet |
-| The advised pair meets every limit, and no other that does keeps more aroma. | A pair is advised whenever one is recommended. It's one of the mill's, is judged by its own setting's curve and capacity, and no other recommended pair keeps more aroma, or as much in fewer passes. That comparison of aroma is exact. The best of a setting's screens is first in its table. | advice.stet, proofs/advice.stet, passes.stet |
-| Changing or removing one setting leaves the others as they were. | Using a test, reshaping, renaming, or setting a capacity or a loss changes only that part of that setting. Removing one keeps the rest in order, and a copy goes after them. There are always one to six, and no two have the same name. | setting.stet |
+| Every pair is listed once, with the figures that it would have if its setting were the only one. | Each setting is compared with each screen once, and its figures don't depend on the other settings. No two screens have exactly the same name. Adding, removing, renaming or reshaping one keeps the others. | comparison.stet, mill.stet |
+| Only pairs that meet every limit are recommended. | A pair is recommended exactly when its fineness, dust and load, as the page works them out, meet the target, any dust limit and its setting's capacity. | comparison.stet |
+| The advised pair meets every limit, and no other that does keeps more aroma. | If any pair is recommended, one of those is advised. No other recommended pair keeps more aroma, or as much in fewer passes. The best of a setting's screens is first in its table, until the table is sorted. | advice.stet, proofs/advice.stet, passes.stet |
+| Changing or removing one setting leaves the others as they were. | Using a test, reshaping, renaming, or setting a capacity or a loss changes only that part of that setting. Removing one keeps the rest in order, and a copy goes after them. There are always one to six, and no two have exactly the same name. | setting.stet, mill.stet |
 
 What those rules rest on is proved too:
-- **The figures come from the smooth lines.** The comparison smooths the miller's points, sifts by those lines, and hands out the same lines to be drawn. Smoothing keeps every point that was set.
-- **The share that passes** is within 0.004% of all that's ground, compared with sifting a micrometer at a time. That's also how the return is counted above. A screen is called blocked, and has no balance, exactly when it's sure to hold back every size that the grinder makes.
-- **Fineness and dust** are read from the bag's curve at the job's sizes, and that fineness is the one that's judged. The top output is capacity × *p*, rounded down to a gram.
-- **Passes and aroma**, for every share above zero that passes and every loss that can be entered. The average number of passes is 1 / *p*, to twelve digits. The aroma kept follows from *p* and the loss, tenths included, to within 0.001 of a percentage point. Those two claims are in passes.stet, and take the browser's arithmetic to be standard floating point.
+- **The figures come from the smooth lines,** which go through every point that the miller set.
+- **The share that passes** is within 0.004% of all that's ground, compared with sifting a micrometer at a time. A screen's verdict is "Nothing passes" exactly when it's sure to hold back every size that the grinder makes.
+- **Fineness and dust** are read from the bag's curve at the job's sizes. The top output is capacity × *p*, rounded down to a gram.
+- **Passes and aroma.** The average number of passes is 1 / *p*, to twelve digits. The aroma kept follows from *p* and the loss per pass, to within 0.001 of a percentage point.
 - **A verdict** names each limit that the pair misses, and no other.
 - **If no pair is recommended,** the advice is the one that's listed above, and names the pair with the highest top output or the least dust. Ties go to more aroma, and then to fewer passes.
 - **The slower feed** that's offered makes its pair recommended. If no pair does the job, but one would at some feed, then at least that feed is offered.
-- **What a sieve caught** is its full weight less its empty weight, to within half a milligram, and there's an answer exactly when the full weight isn't the smaller. That's in weighing.stet, and takes the arithmetic to be standard floating point. Getting those two weights from the text is only tested.
-- **Each sieve's point** is the share of the sample that landed below it, rounded down to 0.001%, and the grinder's curve from that test has those points. Reshaping one curve leaves all else.
-- **No mill** can make the comparison panic or run forever.
+- **What a sieve caught** is its full weight less its empty weight, to within half a milligram. The subtraction is refused exactly when the full weight is the smaller.
+- **Each sieve's point** is the share of the sample that landed below it, rounded down to 0.001%, and the grinder's curve from that test has those points.
+- **Reshaping a curve** changes nothing else in the mill.
+- **No mill** can make the comparison crash or run forever.
 
-**Where the proofs stop.** The two margins are shares of what's ground, so they loosen as less of it reaches the bag. If half passes, the bag's curve is proved right to within 0.05 of a percentage point, and if a twentieth passes, to within 0.5. A pair that's closer to a limit, or to another pair, than the margins is judged by the figures that the page worked out.
+**Where the proofs stop.** The margins of 0.02% and 0.004% are shares of what's ground, so they loosen as less of it reaches the bag. If half passes, fineness and dust are proved right to within 0.05 of a percentage point, and if a twentieth passes, to within 0.5. A pair that misses a limit by less than its margin may still be recommended, and two pairs that are that close may be ranked either way. The proofs of passes, aroma and what a sieve caught take the browser's arithmetic to be standard floating point.
 
 **The rest is only tested:**
 - All that the page draws and does, since no claim can say what a view shows. Tests read the lines back off the charts and sift them afresh to check the table. Others try generated jobs, to see that the verdicts and the advice follow from the figures that are shown, and that a near miss never looks like a pass.
 - That a full tie goes to the setting and then the screen that was added first. A plain model of the advice checks that on generated mills.
 - Which pair is shown, that the controls act on that setting, and the name that a new setting gets.
 - The shape of the smooth line between its points, and how far a drag moves a curve.
-- Reading or refusing pasted text, the table of mesh sizes, which names read the same, saving, opening a mill from before there were settings, the notice of an unreadable save, and undo.
+- Reading or refusing pasted text, including its units, the table of mesh sizes, and which weight is the empty one. [REVIEWS.md](REVIEWS.md) has headings whose unit is missed.
+- That names which differ only in case, spacing or invisible marks count as the same.
+- Saving, opening a mill from before there were settings, the notice of an unreadable save, and undo.
 - That empty and full weights give the same test as pasting what each sieve caught, which is tried on generated sheets, and that a paste without their heading has just one weight in a row.
 - The split of the bag by how often it was ground, and that the table and the loop show each pair's own passes and aroma.
 
 ## The code
 
-It's all in site/src. The files named above have no vars or views, and nor do smoothing, sieve_test, pasting, dragging or plot. The lemmas for sifting and for the advice are in site/src/proofs. bench.stet has the state, and app.stet lays out the views.
+It's all in site/src. The files named above have no vars or views, and nor do smoothing, sieve_test, weighing, pasting, dragging or plot. The lemmas for sifting and for the advice are in site/src/proofs. bench.stet has the state, and app.stet lays out the views.
 
 The page uses Stet's look, icons, dialogs, toasts, tabs, shortcuts, list keys, undo and data table. It leaves out these parts:
 - The data table, for the preview of a pasted test. That's a picture of the stack, whose order is fixed.
