@@ -1,6 +1,7 @@
-import test_tabs { BrowserTab, css, open_tab }
+import test_tabs { BoundingBox, BrowserTab, css, open_tab, wait }
 import ./example { example_mill }
-import ./helpers { column_of, enter, saved_mill, use_weights }
+import ./helpers { column_of, enter, fine_weights, saved_mill, use_weights }
+import ./weighing { nearest }
 
 with test_tabs
 
@@ -59,4 +60,83 @@ test "a double click outside a dialog closes it, but only the next one adds a po
   tab.point_at(css(".grinder .plot"), 400.0, 150.0)
   tab.double_click(css(".grinder .plot"))
   expect tab.count(css(".grinder .handle")) == 10
+}
+
+type Device = mouse | finger
+
+// Opens a dialog in a narrow window, whose height then puts `button` over the middle of something
+// that `behind` matches. This returns the place to press, in pixels from the window's corner.
+fn line_up(tab: BrowserTab, opener: Str, button: Str, behind: Str) -> (F64, F64) {
+  wait(1s)
+  tab.resize(390, 6000)
+  tab.press_in(opener, "enter")
+  if button == "Use these weights" { tab.paste("Openings and weights", fine_weights) }
+
+  front = tab.bounding_box(button)
+  middle = front.x + front.width / 2.0
+  box = tab.bounding_boxes(css(behind)).min_by(it => distance_across(it, middle))
+    else panic("the page has one")
+  (x, y) = (middle.clamp(box.x + 4.0, box.x + box.width - 4.0), box.y + box.height / 2.0)
+
+  // A dialog is in the middle of the window.
+  tab.resize(390, 6000 + nearest(2.0 * (y - front.y - front.height / 2.0)))
+  (x, y)
+}
+
+fn distance_across(box: BoundingBox, x: F64) -> Int {
+  nearest((x - x.clamp(box.x, box.x + box.width)).abs())
+}
+
+fn press(tab: BrowserTab, device: Device, x: F64, y: F64, is_double: Bool) {
+  surface = if tab.count(css("dialog")) > 0 { css("dialog") } else { css("main") }
+  corner = tab.bounding_box(surface)
+  match device {
+    :mouse => {
+      tab.point_at(surface, x - corner.x, y - corner.y)
+      if is_double { return tab.double_click(surface) }
+      tab.pointer_down()
+      tab.pointer_up()
+    }
+    :finger => {
+      tab.finger_down(surface, x - corner.x, y - corner.y)
+      tab.finger_up()
+      if is_double { press(tab, device, x, y, false) }
+    }
+  }
+}
+
+// All that a press could leave behind it: what's saved, what's shown, and where the keys will go.
+fn state_of(tab: BrowserTab) -> (Text?, Text, Text) {
+  (tab.stored(:local, "mill"), tab.screen(), tab.name_of(css(":focus")))
+}
+
+test "whatever is behind a dialog's button, a double click or tap does just what one does" {
+  set_time_limit(120s)
+  (opener, button) = each(
+    ("Rename setting", "Cancel"),
+    ("Rename", "Save"),
+    ("Add screen", "Add"),
+    ("Back to the example", "Cancel"),
+    ("Back to the example", "Replace"),
+    ("Paste sieve weights", "Use these weights"),
+    ("Paste sieve weights", "Start from the last test"),
+  )
+  device = each(Device.mouse, :finger)
+
+  states = [false, true].map(is_double => {
+    tab = open_tab("/", browser: "{is_double}")
+    seen = [".screens .plot", ".grinder .handle", ".setting-tools input"].map(behind => {
+      (x, y) = line_up(tab, opener, button, behind)
+      press(tab, device, x, y, is_double)
+      state = state_of(tab)
+      expect not tab.is_visible(button)
+      tab.press("escape")
+      state
+    })
+
+    tab.close()
+    seen
+  })
+
+  expect states[1] == states[0]
 }
