@@ -17,6 +17,8 @@ It's written in Stet, whose pages are experimental. It has only been tried in Ch
 4. **Set the job**: the feed, the target and, if there is one, the most dust. The job and the screens are shared by the settings. A field that's given anything but a number says what it takes, and goes back to what it had.
 5. **Compare the screens** at the shown setting by fineness, dust, top hourly output, grinder load, average passes and aroma. With two or more settings, a grid has every *pair* of a setting and a screen. Choose a row or a cell to see its loop. Tab and the arrow keys move among the cells.
 
+A double click or double tap on a dialog's button, or outside the dialog, does what one does, and nothing to the page behind it. A press is taken as the second half if it comes within half a second and 24 pixels. If the browser counts a slower one as a double click, it adds no point and presses no button, but can still pick up a point or a line that's under it.
+
 The mill is saved in the browser and shared by its tabs. A browser that's killed can lose its last minute of changes, and there's no file to export. Changes can be undone until the page is reloaded, or another tab changes the mill. If a tab's save fails and another tab then saves, the first has to be reloaded before it can save again. Names that differ only in case, spacing or invisible marks count as the same. A mill that was saved before there were settings opens with one, "Setting 1", and no dust limit. Once it's been saved again, a page from before then can't read it. If another tab removes or renames a setting while its dialog is open here, the dialog says so, and can't be saved.
 
 If the saved mill can't be read, the page opens with the example, and says so above the advice. That notice stays until any tab saves a readable mill, which takes a change to the example: "Back to the example" alone saves nothing. A tab that holds a change that it couldn't save keeps both that change and the notice. A tab that already has the miller's own mill keeps it, with no notice, and saves it at the next change.
@@ -96,6 +98,7 @@ What those rules rest on is proved too:
 **The rest is only tested:**
 - All that the page draws and does, since no claim can say what a view shows. Tests read the lines back off the charts and sift them afresh to check the table. Others try generated jobs, to see that the verdicts and the advice follow from the figures that are shown, and that a near miss never looks like a pass.
 - That a full tie goes to the setting and then the screen that was added first. A plain model of the advice checks that on generated mills.
+- That a double click or tap in a dialog does what one does, with a chart, a point and a field behind its button. The tests' browser never counts two taps as a double click, so that case was tried by hand.
 - Which pair is shown, that the controls act on that setting, and the name that a new setting gets.
 - The shape of the smooth line between its points, and how far a drag moves a curve.
 - Reading or refusing pasted text, including its units, the table of mesh sizes, and which weight is the empty one. [REVIEWS.md](REVIEWS.md) has headings whose unit is missed.

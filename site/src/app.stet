@@ -4,6 +4,7 @@ import widgets/shortcuts { Command }
 import widgets/toasts
 import ./advice_banner { AdviceBanner }
 import ./bench
+import ./double_press { guard_behind_dialogs }
 import ./grinder_panel { GrinderPanel }
 import ./job_panel { JobPanel }
 import ./loop_panel { LoopPanel }
@@ -31,7 +32,7 @@ view Page() {
     }
   }
 
-  <main on.keydown={press(event)}>
+  <main on.mount={guard_behind_dialogs()} on.keydown={press(event)}>
     <header>
       <hgroup>
         <h1>"Grind and Sieve Loop"</h1>

@@ -1,4 +1,4 @@
-import test_tabs { BoundingBox, BrowserTab, css, open_tab, wait }
+import test_tabs { BoundingBox, BrowserTab, css, open_tab, role, wait }
 import ./example { example_mill }
 import ./helpers { column_of, enter, fine_weights, saved_mill, use_weights }
 import ./weighing { nearest }
@@ -106,8 +106,9 @@ fn press(tab: BrowserTab, device: Device, x: F64, y: F64, is_double: Bool) {
 }
 
 // All that a press could leave behind it: what's saved, what's shown, and where the keys will go.
-fn state_of(tab: BrowserTab) -> (Text?, Text, Text) {
-  (tab.stored(:local, "mill"), tab.screen(), tab.name_of(css(":focus")))
+fn state_of(tab: BrowserTab) -> (Text?, Text, Text?) {
+  focused = if tab.count(css(":focus")) == 0 { none } else { some(tab.name_of(css(":focus"))) }
+  (tab.stored(:local, "mill"), tab.screen(), focused)
 }
 
 test "whatever is behind a dialog's button, a double click or tap does just what one does" {
@@ -129,7 +130,7 @@ test "whatever is behind a dialog's button, a double click or tap does just what
       (x, y) = line_up(tab, opener, button, behind)
       press(tab, device, x, y, is_double)
       state = state_of(tab)
-      expect not tab.is_visible(button)
+      expect tab.count(role(:button, button)) == 0
       tab.press("escape")
       state
     })
@@ -139,4 +140,25 @@ test "whatever is behind a dialog's button, a double click or tap does just what
   })
 
   expect states[1] == states[0]
+}
+
+test "a press elsewhere, a key, or a later tap in the same place counts as usual" {
+  tab = open_tab("/")
+  (x, y) = line_up(tab, "Rename setting", "Cancel", ".grinder .handle")
+  press(tab, :finger, x, y, true)
+  expect tab.count(css(".handle[aria-current=true]")) == 0
+  match each("elsewhere", "a key", "later") {
+    "elsewhere" => tab.tap("300 µm, 73.0% finer")
+    "a key" => {
+      tab.press("enter")
+      expect tab.is_visible("Rename the setting")
+      return
+    }
+    else => {
+      wait(501ms)
+      press(tab, :finger, x, y, false)
+    }
+  }
+
+  expect tab.count(css(".handle[aria-current=true]")) == 1
 }
