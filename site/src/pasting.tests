@@ -425,3 +425,29 @@ test "under a heading in both grams and kilograms, each of two weights needs its
 // A later heading's unit takes the place of both, and a single weight still has the first of them.
 expect levels("Sample in kg or g\nEmpty (g) Full (g)\n500 4 6\npan 3 4") == [(0, 1000), (500, 2000)]
 expect levels("Caught (g) of a kg\n500 2\npan 1") == [(0, 1000), (500, 2000)]
+
+const mesh_rows = "30 4.1\n40 11.8\n60 30.2\n80 22.5\n100 9.9\npan 21.5"
+
+const mesh_levels: List<(Int, Int)> = [
+  (0, 21_500), (150, 9900), (180, 22_500), (250, 30_200), (425, 11_800), (600, 4100),
+]
+
+test "a heading's “mesh” counts after “Total”, and next to a word processor's marks" {
+  heading = each(
+    "Total weight caught on each mesh",
+    "“Mesh” Weight",
+    "Sieve–mesh Weight",
+    "Size（mesh） Weight",
+    "Mesh\u{202f}Weight",
+    "Mesh\u{2003}Weight",
+  )
+  expect levels("{heading}\n{mesh_rows}") == mesh_levels
+}
+
+expect levels("Mesh opening（µm） Weight\n500 10\n200 40\n100 30\npan 20")
+  == [(0, 20_000), (100, 30_000), (200, 40_000), (500, 10_000)]
+
+expect levels("Total weights in kg\nMesh Empty Full\n30 0.4123 0.4164\npan 0.2867 0.3082")
+  == [(0, 21_500), (600, 4100)]
+
+expect levels("Total 0.1 kg\nMesh\n{mesh_rows}") == mesh_levels
