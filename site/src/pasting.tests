@@ -451,3 +451,83 @@ expect levels("Total weights in kg\nMesh Empty Full\n30 0.4123 0.4164\npan 0.286
   == [(0, 21_500), (600, 4100)]
 
 expect levels("Total 0.1 kg\nMesh\n{mesh_rows}") == mesh_levels
+
+// Each way of naming a unit, with the micrometers and milligrams of a row of "4 2" under it.
+const unit_headings: List<(Text, Int, Int)> = [
+  ("mesh", 4750, 2000),
+  ("mm", 4000, 2000),
+  ("mesh*millimeters", 4000, 2000),
+  ("mm*kg", 4000, 2_000_000),
+  ("sieve*no", 4750, 2000),
+]
+
+fn expect_units_count_beside(mark: Char) {
+  for (words, microns, milligrams) in unit_headings {
+    for heading in ["*{words}*", "Size*{words}*weight", "Total*{words}"] {
+      expect levels("{heading.replace("*", "{mark}")}\n4 2\npan 1 g")
+        == [(0, 1000), (microns, milligrams)]
+    }
+  }
+
+  expect levels("Mesh{mark}µm{mark}\n200 2\npan 1") == [(0, 1000), (200, 2000)]
+}
+
+test "a unit counts beside any punctuation, symbol or space" {
+  (first, last) =
+    each((0x20, 0xff), (0x2b0, 0x2ff), (0x2000, 0x21ff), (0x3000, 0x3020), (0xfe10, 0xffef))
+  for code in first..=last {
+    mark = Char.of(code) else continue
+    if unicode.is_punctuation_or_symbol(mark) or mark.is_space() { expect_units_count_beside(mark) }
+  }
+}
+
+test "a unit counts beside a footnote's mark, or one that can't be seen" {
+  expect_units_count_beside(each('¹', 'ᵃ', 'ʼ', '\u{200b}', '\u{200e}', '\u{2060}', '\u{feff}'))
+}
+
+test "a unit counts wherever it is in a heading" {
+  for (words, microns, milligrams) in unit_headings {
+    for setting in settings {
+      heading = setting.replace(",g", "").replace("*", words.replace("*", " "))
+      expect levels("{heading}\n4 2\npan 1 g") == [(0, 1000), (microns, milligrams)]
+    }
+  }
+}
+
+test "a first column of “No.” is a mesh, whatever marks touch it" {
+  heading = each("“No.” Weight", "\u{feff}No.\tWeight", "«No»;Weight", "No\u{202f}\tWeight")
+  expect levels("{heading}\n{mesh_rows}") == mesh_levels
+}
+
+test "a unit's letters within a word aren't a unit" {
+  word = each("Medi\u{ad}um", "Meshed", "Éum", "Re\u{301}um", "Kgé", "Total maximum", "#\tWeight")
+  expect levels("{word}\n200 2\npan 1") == [(0, 1000), (200, 2000)]
+}
+
+test "a figure in a “Total” line keeps its own unit, and the line's other units count" {
+  total = each(
+    "0.1 kg",
+    "0,1kg",
+    "0.1\u{202f}kg",
+    "0.1 (kg)",
+    "\t0.1\tkg",
+    "(kg): 0.1",
+    "weight in kilograms\t0.1",
+    "2.1 kg 2.2 kg",
+    "100 g",
+    "under 45 µm: 7 g",
+    "over 0.6mm 4.1",
+  )
+  for top in ["Total {total}\nMesh", "Mesh\nTotal {total}", "Total {total}, by mesh"] {
+    expect levels("{top}\n{mesh_rows}") == mesh_levels
+  }
+
+  for top in ["kg\nTotal {total}", "Total {total}, with weights in kg"] {
+    expect levels("{top}\n200 2\npan 1 g") == [(0, 1000), (200, 2_000_000)]
+  }
+}
+
+expect levels("Total weights in kg (100 g sample)\n200 2\npan 1 g") == [(0, 1000), (200, 2_000_000)]
+
+// Below the first row, a "Total" line isn't a heading.
+expect levels("500 2\nTotal in kg by mesh\n250 3\npan 1") == [(0, 1000), (250, 3000), (500, 2000)]
