@@ -12,6 +12,7 @@ It's written in Stet, whose pages are experimental. It has only been tried in Ch
    - If one heading line has the whole word "empty" or "tare", and also "full" or "gross", in any case, each row has an opening and two weights, as [below](#empty-and-full-weights). Those four words are the whole rule. Without them a row has one weight, and a third column is refused.
    - Those lists are the whole rule. A paste without those words is taken as weights caught, and any mesh in it as a US one.
    - The words count in any line above the first row. If headings give different units, the last one counts, so "BSS No." under a title in µm is a mesh.
+   - A heading's unit, of size or of weight, counts whatever marks or spaces touch it, and even if its line starts with "Total". A figure's own unit in such a line doesn't count. That's the one just after it, as in "Total 0.1 kg" or "Total under 45 µm", or else a unit of weight just before it, as in "Total (kg): 0.1". No other heading may have a digit.
 2. **Shape the curves** of the grinder and of up to eight screens. Drag a point, or slide the whole line, and Escape cancels the drag. A point can also be moved by the arrow keys, and Shift makes those slide the line. Its figures can be typed, and Enter goes from the point to its fields. A double click adds a point, and Delete removes one.
 3. **Add settings** of the grinder, up to six. Each has its own name, sieve test, curve, capacity and aroma loss, and the grinder's panel acts on the one that's shown. "Add setting" copies that one, as "Setting N" with the lowest N that's free. The only setting can't be removed.
 4. **Set the job**: the feed, the target and, if there is one, the most dust. The job and the screens are shared by the settings. A field that's given anything but a number says what it takes, and goes back to what it had.
@@ -101,7 +102,7 @@ What those rules rest on is proved too:
 - That a double click or tap in a dialog does what one does, with a chart, a point and a field behind its button. The tests' browser never counts two taps as a double click, so that case was tried by hand.
 - Which pair is shown, that the controls act on that setting, and the name that a new setting gets.
 - The shape of the smooth line between its points, and how far a drag moves a curve.
-- Reading or refusing pasted text, including its units, the table of mesh sizes, and which weight is the empty one. [REVIEWS.md](REVIEWS.md) has headings whose unit is missed.
+- Reading or refusing pasted text, including its units, the table of mesh sizes, and which weight is the empty one.
 - That names which differ only in case, spacing or invisible marks count as the same.
 - Saving, opening a mill from before there were settings, the notice of an unreadable save, and undo.
 - That empty and full weights give the same test as pasting what each sieve caught, which is tried on generated sheets, and that a paste without their heading has just one weight in a row.

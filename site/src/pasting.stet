@@ -79,8 +79,8 @@ fn Reading.add_line(edit self, line: Str) {
     @columns = columns_named(line) else @columns
   }
 
-  if line.is_blank() or line.trim().starts_with("total") { return }
   if is_above_rows and is_heading(line) { return @add_heading(line) }
+  if line.is_blank() or is_total(line) { return }
 
   (level, caught) = if @columns == :caught { @one_weight(line) } else { @two_weights(line) }
   match level {
@@ -171,11 +171,15 @@ fn undotted_words(heading: Str) -> List<Text> {
   words
 }
 
-fn is_heading(line: Str) -> Bool { not line.bytes.any(byte => byte.is_digit()) }
+fn is_total(line: Str) -> Bool { line.trim().starts_with("total") }
+
+fn is_heading(line: Str) -> Bool {
+  is_total(line) or not line.bytes.any(byte => byte.is_digit())
+}
 
 // A heading such as "Mesh opening (µm)" means micrometers, so "mesh" is looked for last.
 fn Reading.add_heading(edit self, heading: Str) {
-  words = words_in(heading)
+  words = words_without_own_units(heading)
   @unit = words.filter_map(word => unit_named(word)).min_by(unit => Int(unit))
     else if numbers_its_sieves(heading.trim()) { :mesh } else { @unit }
   weight_units = words.filter_map(word => grams_in(word))
@@ -183,17 +187,55 @@ fn Reading.add_heading(edit self, heading: Str) {
   @has_two_weight_units = weight_units.any(unit => unit != @unit_grams)
 }
 
+// A figure's own unit, as in "Total 0.1 kg", "Total (kg): 0.1" or "Total under 45 µm", says nothing
+// about the rows.
+fn words_without_own_units(heading: Str) -> List<Text> {
+  pieces = unicode.split_where(heading, c => c is '0'..='9')
+  var words = words_in(pieces[0])
+  for at in 1..pieces.size {
+    after = words_in(pieces[at])
+    is_within_figure = after.is_empty() and at + 1 < pieces.size
+    if is_within_figure { continue }
+
+    if starts_with_own_unit(pieces[at]) {
+      words.extend(after[1..])
+    } else {
+      if words.last() is some(word) and grams_in(word) is not none { _ = words.pop() }
+      words.extend(after)
+    }
+  }
+
+  words
+}
+
+// A total is a weight, so in "Total 100 (mesh)" the unit isn't its own.
+fn starts_with_own_unit(after_figure: Str) -> Bool {
+  words = words_in(after_figure)
+  word = words.first() else return false
+  is_next = unicode.trim_where(after_figure, c => c.is_space() and c != '\t').starts_with(word)
+  grams_in(word) is not none or (unit_named(word) is not none and is_next)
+}
+
 fn words_in(heading: Str) -> List<Text> {
-  letters = heading.replace("u.s.", "us ").replace("#", " no ").bytes.map(byte => {
-    if byte is 'a'..='z' or byte >= 128 { byte } else { ' ' }
+  letter_runs(heading.replace("u.s.", "us ").replace("#", " no "))
+}
+
+// Any mark ends a word, even an invisible or a raised one, except that a soft hyphen is within one.
+fn letter_runs(text: Str) -> List<Text> {
+  unbroken = text.replace("\u{ad}", "")
+  runs = unicode.split_where(unbroken, c => {
+    not unicode.is_word_char(c)
+      or unicode.is_default_ignorable(c)
+      or unicode.category(c) == :modifier_letter
   })
 
-  letters.words().list().map(word => word.utf8_lossy())
+  runs.filter(run => not run.is_empty()).map(run => Text(run))
 }
 
 // "Sieve No." is over mesh numbers, and so is a plain "No.", but "Lot no." and "No drying" aren't.
 fn numbers_its_sieves(heading: Str) -> Bool {
-  if ["no.", "no\t", "no;", "no,"].any(start => heading.starts_with(start)) { return true }
+  cell_end = heading.bytes.find_where(byte => byte is '.' | '\t' | ';' | ',')
+  if cell_end is some(end) and letter_runs(heading[..end]) == ["no"] { return true }
   words = words_in(heading)
   for at in 1..words.size {
     is_a_sieve = words[at - 1] is "sieve" | "screen" | "us" | "astm" | "standard"
