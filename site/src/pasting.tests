@@ -531,3 +531,8 @@ expect levels("Total weights in kg (100 g sample)\n200 2\npan 1 g") == [(0, 1000
 
 // Below the first row, a "Total" line isn't a heading.
 expect levels("500 2\nTotal in kg by mesh\n250 3\npan 1") == [(0, 1000), (250, 3000), (500, 2000)]
+
+// One mesh number alone is taken as micrometers, and so are two beside a number that isn't one.
+expect levels("500 12.5\npan 8.5") == [(0, 8500), (500, 12_500)]
+
+expect levels("500 2.5\n250 40\n45 3\npan 7") == [(0, 7000), (45, 3000), (250, 40_000), (500, 2500)]

@@ -170,3 +170,12 @@ test "three columns with tabs fit across the field, on a phone too" {
   tab.paste("Openings and weights", "100 mesh\t349.812\t359.712 g\n".repeat(14))
   expect tab.bounding_box(css("textarea")).height == unwrapped
 }
+
+const mesh_rows = "30 4.1\n40 11.8\n60 30.2\n80 22.5\n100 9.9\npan 21.5"
+
+test "bare openings that could all be meshes are refused, until a heading says which they are" {
+  advice = "These openings could be meshes or micrometers. Put “mesh” or “µm” in a heading."
+  expect_refused(each("", "US Sieve\n", "ASTM\n") + mesh_rows, advice)
+  expect paste_weights("µm\n{mesh_rows}").texts(css(".opening"))
+    == ["100 µm", "80 µm", "60 µm", "40 µm", "30 µm", "Pan"]
+}
