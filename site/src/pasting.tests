@@ -536,3 +536,75 @@ expect levels("500 2\nTotal in kg by mesh\n250 3\npan 1") == [(0, 1000), (250, 3
 expect levels("500 12.5\npan 8.5") == [(0, 8500), (500, 12_500)]
 
 expect levels("500 2.5\n250 40\n45 3\npan 7") == [(0, 7000), (45, 3000), (250, 40_000), (500, 2500)]
+
+// The numbers of ASTM E11's sieves, written out apart from the page's own table.
+const us_meshes: List<Int> = [
+  4, 5, 6, 7, 8, 10, 12, 14, 16, 18, 20, 25, 30, 35, 40, 45, 50, 60, 70, 80, 100, 120, 140, 170,
+  200, 230, 270, 325, 400, 450, 500, 635,
+]
+
+fn asks_for_a_unit(text: Str) -> Bool {
+  problem_in(text) is some(problem) and problem.mistake.advice.contains("“µm” in a heading")
+}
+
+type MeshPlace = Int where 0 <= it < 32
+type Written = bare_mesh(MeshPlace) | bare(Opening) | with_unit(Opening)
+
+test "a unit is asked for just when two or more openings lack one, and all of those are meshes" (
+  stack: List<Written>,
+) {
+  var rows = List<(Int, Str)>()
+  for written in stack[..min(stack.size, 8)] {
+    row = match written {
+      :bare_mesh(place) => (us_meshes[place], "")
+      :bare(opening) => (Int(opening), "")
+      :with_unit(opening) => (Int(opening), " µm")
+    }
+
+    if not rows.any(other => other.0 == row.0) { rows.push(row) }
+  }
+
+  bare = rows.filter(row => row.1 == "").map(row => row.0)
+  is_doubtful = bare.size >= 2 and bare.all(number => us_meshes.has(number))
+  for (columns, weights) in [("Weight (kg)", "2"), ("Empty Full", "1 3")] {
+    text = rows.map(((number, unit)) => "{number}{unit} {weights}\n").join("") + "pan {weights}"
+    expect asks_for_a_unit("US Sieve {columns}\n{text}") == is_doubtful
+    if not is_doubtful {
+      expect outcome_of("US Sieve {columns}\n{text}") == outcome_of("µm {columns}\n{text}")
+    }
+
+    for unit in ["µm", "mm", "Mesh", "Sieve No.", "Tyler"] {
+      expect not asks_for_a_unit("{unit} {columns}\n{text}")
+    }
+  }
+}
+
+fn outcome_of(text: Str) -> (List<(Int, Int)>, Problem?) {
+  (levels(text) catch _ { [] }, problem_in(text))
+}
+
+test "any two bare meshes are refused, even those that couldn't be read as micrometers" {
+  for coarse in us_meshes {
+    for fine in us_meshes.filter(other => other != coarse) {
+      expect asks_for_a_unit("{coarse} 1\n{fine}.0 2\npan 3")
+      expect asks_for_a_unit("{coarse} µm 1\n{coarse} 1\n{fine} 2\npan 3")
+    }
+  }
+}
+
+test "a mistake that no heading would mend is still pointed out by its line" {
+  (text, mistake, line) = each(
+    ("10 1\npan 3", Mistake.odd_opening, 1),
+    ("10 1\n18 1\n250 2\npan 3", Mistake.odd_opening, 1),
+    ("10 1\n18.5 1\npan 3", Mistake.odd_opening, 1),
+    ("10 1\noops", Mistake.odd_opening, 1),
+    ("30 1\n30 2\npan 3", Mistake.repeated, 2),
+    ("30 1\n40 2\n60 lots\npan 3", Mistake.unreadable, 3),
+  )
+  expect problem_in(text) == Problem { mistake, line }
+}
+
+test "the last test of any mesh numbers in micrometers reads back" {
+  stack = read("µm\n{mesh_rows}")
+  expect read(write(stack)) == stack
+}
