@@ -13,6 +13,7 @@ It's written in Stet, whose pages are experimental. It has only been tried in Ch
    - Those lists are the whole rule. A paste without those words is taken as weights caught, and any mesh in it as a US one.
    - The words count in any line above the first row. If headings give different units, the last one counts, so "BSS No." under a title in µm is a mesh.
    - A heading's unit, of size or of weight, counts whatever marks or spaces touch it, and even if its line starts with "Total". A figure's own unit in such a line doesn't count. That's the one just after it, as in "Total 0.1 kg" or "Total under 45 µm", or else a unit of weight just before it, as in "Total (kg): 0.1". No other heading may have a digit.
+   - If two or more openings get no unit from their row or a heading, and each of those is a US mesh number, the paste is refused until a heading says "mesh" or "µm". Other bare openings are in µm. So a single mesh, or a stack with one mistyped mesh, is taken as µm, and only the preview shows it.
 2. **Shape the curves** of the grinder and of up to eight screens. Drag a point, or slide the whole line, and Escape cancels the drag. A point can also be moved by the arrow keys, and Shift makes those slide the line. Its figures can be typed, and Enter goes from the point to its fields. A double click adds a point, and Delete removes one.
 3. **Add settings** of the grinder, up to six. Each has its own name, sieve test, curve, capacity and aroma loss, and the grinder's panel acts on the one that's shown. "Add setting" copies that one, as "Setting N" with the lowest N that's free. The only setting can't be removed.
 4. **Set the job**: the feed, the target and, if there is one, the most dust. The job and the screens are shared by the settings. A field that's given anything but a number says what it takes, and goes back to what it had.

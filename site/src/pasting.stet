@@ -17,6 +17,7 @@ pub table Mistake | advice: Str {
   two_units       | "The heading has both grams and kilograms. Keep one, or give each weight its own unit."
   running_totals  | "Running totals can't be used. Give what each sieve caught by itself."
   other_mesh      | "Only US mesh is known. Give this sieve's opening in µm."
+  no_unit         | "These openings could be meshes or micrometers. Put “mesh” or “µm” in a heading."
   unknown_mesh    | "That isn't a US standard mesh. Give its opening in µm."
   odd_opening     | "Openings run from 20 to 4750 µm. For other units, write “mm” or “mesh”."
   odd_weight      | "A weight can't be over 1000 kg."
@@ -46,17 +47,27 @@ data Reading {
   has_two_weight_units: Bool = false,
   has_other_mesh: Bool = false,
   columns: Columns = :caught,
+  // The different openings that got no unit from their row or a heading.
+  bare: List<F64> = [],
   pan: Milligrams? = none,
   sieves: List<Sieve> = [],
 }
 
 pub fn read(text: Str) -> SieveTest {
   var reading = Reading {}
+  var first_problem: Problem? = none
   for index, line in text.lines() {
     reading.add_line(line.replace("\u{a0}", " ").lower_ascii()) catch mistake {
-      fail Problem { mistake, line: index + 1 }
+      problem = first_problem else Problem { mistake, line: index + 1 }
+
+      // These two may only come of reading a mesh as micrometers, which the rows below will show.
+      if mistake is not :odd_opening | :repeated or not reading.may_be_meshes() { fail problem }
+      first_problem = problem
     }
   }
+
+  if reading.bare.size >= 2 and reading.may_be_meshes() { fail Problem { mistake: :no_unit } }
+  if first_problem is some(problem) { fail problem }
 
   // The advice has to suit the columns, or following it would get the next line refused.
   (no_sieves, no_pan, no_weight) = if reading.columns == :caught {
@@ -86,9 +97,15 @@ fn Reading.add_line(edit self, line: Str) {
   match level {
     :pan if @pan is none => @pan = caught
     :pan => fail Mistake.repeated
-    :sieve(amount, unit) =>
+    :sieve(amount, unit) => {
+      if unit is none and @unit is none and not @bare.has(amount) { @bare.push(amount) }
       @add_sieve(Sieve { opening: opening_of(amount, @unit_for(unit)), caught })
+    }
   }
+}
+
+fn Reading.may_be_meshes(self) -> Bool {
+  not @bare.is_empty() and @bare.all(amount => mesh_opening(amount) is not none)
 }
 
 fn Reading.one_weight(self, line: Str) -> (Level, Milligrams) {
@@ -263,11 +280,14 @@ fn opening_of(amount: F64, unit: Unit) -> Opening {
   microns = match unit {
     :microns => nearest(amount)
     :millimeters => nearest(amount * 1000.0)
-    :mesh if amount != amount.round() => fail Mistake.unknown_mesh
-    :mesh => mesh.opening(nearest(amount)) else fail Mistake.unknown_mesh
+    :mesh => mesh_opening(amount) else fail Mistake.unknown_mesh
   }
 
   Opening.of(microns) else fail Mistake.odd_opening
+}
+
+fn mesh_opening(number: F64) -> Int? {
+  if number == number.round() { mesh.opening(nearest(number)) } else { none }
 }
 
 fn separators_of(line: Str) -> Str {

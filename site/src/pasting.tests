@@ -29,9 +29,9 @@ test "the same test reads alike however it's written" {
 
 test "a heading's units are taken as they're meant" {
   text = each(
-    "Lot no. A\nOpening\tWeight\n500\t2.5\n200\t40\npan\t7",
+    "Lot no. A\nOpening\tWeight\n500 µm\t2.5\n200\t40\npan\t7",
     "Mesh size (micrometers)\tWeight\n500\t2.5\n200\t40\npan\t7",
-    "Opening\tWeight (kg)\n500\t0.0025\n200\t0.04\npan\t7 g",
+    "Opening\tWeight (kg)\n500 µm\t0.0025\n200\t0.04\npan\t7 g",
   )
   expect levels(text) == [(0, 7000), (200, 40_000), (500, 2500)]
 }
@@ -587,7 +587,7 @@ test "any two bare meshes are refused, even those that couldn't be read as micro
   for coarse in us_meshes {
     for fine in us_meshes.filter(other => other != coarse) {
       expect asks_for_a_unit("{coarse} 1\n{fine}.0 2\npan 3")
-      expect asks_for_a_unit("{coarse} µm 1\n{coarse} 1\n{fine} 2\npan 3")
+      expect asks_for_a_unit("{max(coarse, 20)} µm 1\n{coarse} 1\n{fine} 2\npan 3")
     }
   }
 }
