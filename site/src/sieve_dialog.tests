@@ -179,3 +179,28 @@ test "bare openings that could all be meshes are refused, until a heading says w
   expect paste_weights("µm\n{mesh_rows}").texts(css(".opening"))
     == ["100 µm", "80 µm", "60 µm", "40 µm", "30 µm", "Pan"]
 }
+
+test "a total that shows a missing row is refused at its line, with both figures" {
+  text = each(
+    "Mesh\n{mesh_rows}\nTotal 100.0".replace("40 11.8\n", ""),
+    "{sheet}\nTotal 2174.5 2274.5".replace("40 398.6 410.4\n", ""),
+  )
+  figures = "The rows add up to 88.2 g, but the total is 100.0 g."
+  expect_refused(text, "Line 7: {figures} Look for a missing row or a mistyped weight.")
+}
+
+test "a total that's within 2% is accepted, and isn't what the preview adds up" {
+  text = each(
+    "{sheet}\nTotal 2174.5 2274.5",
+    "Mesh\n{mesh_rows}\nTotal 102.0",
+    "Mesh\n{mesh_rows}\nTotal 98.1",
+  )
+  expect paste_weights(text).is_visible("100.0 g in all")
+}
+
+test "a total that's just beyond 2% is refused" {
+  total = each("102.1", "98.0")
+  tab = paste_weights("Mesh\n{mesh_rows}\nTotal {total}")
+  figures = "The rows add up to 100.0 g, but the total is {total} g."
+  expect tab.has_text(css(".sieve-test .alert"), "Line 8: {figures}")
+}
