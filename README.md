@@ -14,6 +14,7 @@ It's written in Stet, whose pages are experimental. It has only been tried in Ch
    - The words count in any line above the first row. If headings give different units, the last one counts, so "BSS No." under a title in µm is a mesh.
    - A heading's unit, of size or of weight, counts whatever marks or spaces touch it, and even if its line starts with "Total". A figure's own unit in such a line doesn't count. That's the one just after it, as in "Total 0.1 kg" or "Total under 45 µm", or else a unit of weight just before it, as in "Total (kg): 0.1". No other heading may have a digit.
    - If two or more openings get no unit from their row or a heading, and each of those is a US mesh number, the paste is refused until a heading says "mesh" or "µm". Other bare openings are in µm. So a single mesh, or a stack with one mistyped mesh, is taken as µm, and only the preview shows it.
+   - If the last line that isn't blank is "Total" and a weight, it's checked against what was caught, as [below](#a-total).
 2. **Shape the curves** of the grinder and of up to eight screens. Drag a point, or slide the whole line, and Escape cancels the drag. A point can also be moved by the arrow keys, and Shift makes those slide the line. Its figures can be typed, and Enter goes from the point to its fields. A double click adds a point, and Delete removes one.
 3. **Add settings** of the grinder, up to six. Each has its own name, sieve test, curve, capacity and aroma loss, and the grinder's panel acts on the one that's shown. "Add setting" copies that one, as "Setting N" with the lowest N that's free. The only setting can't be removed.
 4. **Set the job**: the feed, the target and, if there is one, the most dust. The job and the screens are shared by the settings. A field that's given anything but a number says what it takes, and goes back to what it had.
@@ -39,6 +40,16 @@ What a sieve or the pan caught is its full weight less its empty weight, to the 
 - The subtraction comes before the rounding, so finer weights give just what pasting their difference in grams would.
 - A heading's unit of weight is for both columns, and either weight may give its own. If the heading has both grams and kilograms, each weight has to give its own.
 - Cells are parted by tabs or semicolons, or in a row that has neither, by spaces or commas. A row that could be read in two ways is refused. So the commas that come just before a digit are either all decimal marks or all between cells. A lone one is between cells only if both weights have a decimal point, so "40 398,6" is a row that lacks a weight.
+
+## A total
+
+What was caught may differ from a last "Total" by up to 2% of that total, to the milligram. Beyond that, the paste is refused at that line, with both figures. A total never changes the shares.
+
+- Its weight is in the heading's unit, unless it gives its own. On a sheet of empty and full weights, two weights stand for the full one less the empty one, and one weight for what was caught.
+- A total such as "1,250" is accepted if the rows agree with either reading of its comma.
+- No other "Total" line is checked: one that isn't last, or that has more words or columns, such as "Total weight 100" or "Total 100 g 100%".
+- Any other mistake in the paste, such as a missing pan, is named first.
+- A missing row that caught 2% of the total or less isn't noticed, and nor is any in a paste without a total.
 
 ## The advice
 
@@ -91,6 +102,7 @@ What those rules rest on is proved too:
 - **If no pair is recommended,** the advice is the one that's listed above, and names the pair with the highest top output or the least dust. Ties go to more aroma, and then to fewer passes.
 - **The slower feed** that's offered makes its pair recommended. If no pair does the job, but one would at some feed, then at least that feed is offered.
 - **What a sieve caught** is its full weight less its empty weight, to within half a milligram. The subtraction is refused exactly when the full weight is the smaller.
+- **A total,** once it's been read, is accepted exactly when what was caught is within 2% of it. Finding and reading it are only tested.
 - **Each sieve's point** is the share of the sample that landed below it, rounded down to 0.001%, and the grinder's curve from that test has those points.
 - **Reshaping a curve** changes nothing else in the mill.
 - **No mill** can make the comparison crash or run forever.
@@ -103,7 +115,7 @@ What those rules rest on is proved too:
 - That a double click or tap in a dialog does what one does, with a chart, a point and a field behind its button. The tests' browser never counts two taps as a double click, so that case was tried by hand.
 - Which pair is shown, that the controls act on that setting, and the name that a new setting gets.
 - The shape of the smooth line between its points, and how far a drag moves a curve.
-- Reading or refusing pasted text, including its units, the table of mesh sizes, and which weight is the empty one.
+- Reading or refusing pasted text, including its units, when it has to name one, its total, the table of mesh sizes, and which weight is the empty one.
 - That names which differ only in case, spacing or invisible marks count as the same.
 - Saving, opening a mill from before there were settings, the notice of an unreadable save, and undo.
 - That empty and full weights give the same test as pasting what each sieve caught, which is tried on generated sheets, and that a paste without their heading has just one weight in a row.

@@ -3,31 +3,64 @@ import unicode
 import ./mesh
 import ./screen { as_read }
 import ./sieve_test { Milligrams, Opening, Sieve, SieveTest, stacked }
-import ./weighing { Nanograms, caught_by, in_milligrams, in_nanograms, nearest }
+import ./weighing {
+  Nanograms, Total, bears_out, caught_by, in_milligrams, in_nanograms, in_total, nearest,
+}
 
 const max_sieves = 32
 
 // No row is this long, and the limit keeps a stray paste from holding up the page.
 const longest_row = 80
 
-pub table Mistake | advice: Str {
-  unreadable      | "Give one opening and one weight, such as “250 31.5”, with no thousands separators."
-  not_two_weights | "A row needs an opening, an empty weight and a full weight, with no thousands separators."
-  lighter_full    | "The full weight is less than the empty weight. Check both, and their order in the heading."
-  two_units       | "The heading has both grams and kilograms. Keep one, or give each weight its own unit."
-  running_totals  | "Running totals can't be used. Give what each sieve caught by itself."
-  other_mesh      | "Only US mesh is known. Give this sieve's opening in µm."
-  no_unit         | "These openings could be meshes or micrometers. Put “mesh” or “µm” in a heading."
-  unknown_mesh    | "That isn't a US standard mesh. Give its opening in µm."
-  odd_opening     | "Openings run from 20 to 4750 µm. For other units, write “mm” or “mesh”."
-  odd_weight      | "A weight can't be over 1000 kg."
-  repeated        | "That's already in the stack."
-  too_many        | "A stack can have up to 32 sieves."
-  no_sieves       | "Give a line for each sieve, with its opening and the weight that it caught."
-  no_pan          | "Add a line for the pan, such as “pan 12”, or “pan 0” if it was empty."
-  no_weight       | "All of the weights are zero."
-  no_pan_weights  | "Add a line for the pan, with its empty weight and its full weight."
-  no_gain         | "Nothing was caught. Each full weight is the same as its empty weight."
+pub type Mistake =
+  | unreadable
+  | not_two_weights
+  | lighter_full
+  | two_units
+  | running_totals
+  | other_mesh
+  | no_unit
+  | unknown_mesh
+  | odd_opening
+  | odd_weight
+  | repeated
+  | too_many
+  | no_sieves
+  | no_pan
+  | no_weight
+  | no_pan_weights
+  | no_gain
+  | wrong_total(caught: Int, total: Total)
+
+pub fn Mistake.advice(self) -> Text {
+  match self {
+    :unreadable =>
+      "Give one opening and one weight, such as “250 31.5”, with no thousands separators."
+    :not_two_weights =>
+      "A row needs an opening, an empty weight and a full weight, with no thousands separators."
+    :lighter_full =>
+      "The full weight is less than the empty weight. Check both, and their order in the heading."
+    :two_units =>
+      "The heading has both grams and kilograms. Keep one, or give each weight its own unit."
+    :running_totals => "Running totals can't be used. Give what each sieve caught by itself."
+    :other_mesh => "Only US mesh is known. Give this sieve's opening in µm."
+    :no_unit => "These openings could be meshes or micrometers. Put “mesh” or “µm” in a heading."
+    :unknown_mesh => "That isn't a US standard mesh. Give its opening in µm."
+    :odd_opening => "Openings run from 20 to 4750 µm. For other units, write “mm” or “mesh”."
+    :odd_weight => "A weight can't be over 1000 kg."
+    :repeated => "That's already in the stack."
+    :too_many => "A stack can have up to 32 sieves."
+    :no_sieves => "Give a line for each sieve, with its opening and the weight that it caught."
+    :no_pan => "Add a line for the pan, such as “pan 12”, or “pan 0” if it was empty."
+    :no_weight => "All of the weights are zero."
+    :no_pan_weights => "Add a line for the pan, with its empty weight and its full weight."
+    :no_gain => "Nothing was caught. Each full weight is the same as its empty weight."
+    :wrong_total(caught, total) => {
+      given = if total < 0 { "−{in_grams(-total)}" } else { in_grams(total) }
+      "The rows add up to {in_grams(caught)}, but the total is {given}. "
+        + "Look for a missing row or a mistyped weight."
+    }
+  }
 }
 
 pub data Problem { mistake: Mistake, line: Int? = none }
@@ -54,10 +87,11 @@ data Reading {
 }
 
 pub fn read(text: Str) -> SieveTest {
+  lines = text.replace("\u{a0}", " ").lower_ascii().lines()
   var reading = Reading {}
   var first_problem: Problem? = none
-  for index, line in text.lines() {
-    reading.add_line(line.replace("\u{a0}", " ").lower_ascii()) catch mistake {
+  for index, line in lines {
+    reading.add_line(line) catch mistake {
       problem = first_problem else Problem { mistake, line: index + 1 }
 
       // These two may only come of reading a mesh as micrometers, which the rows below will show.
@@ -78,7 +112,44 @@ pub fn read(text: Str) -> SieveTest {
 
   if reading.sieves.is_empty() { fail Problem { mistake: no_sieves } }
   pan = reading.pan else fail Problem { mistake: no_pan }
-  stacked(pan, reading.sieves) else fail Problem { mistake: no_weight }
+  stack = stacked(pan, reading.sieves) else fail Problem { mistake: no_weight }
+  reading.check_total(lines, stack.total())
+  stack
+}
+
+fn Reading.check_total(self, lines: [Str], caught: Int) {
+  last = lines.find_last_where(line => not line.is_blank()) else return
+  totals = @totals_in(lines[last]) catch mistake { fail Problem { mistake, line: last + 1 } }
+  total = totals.min_by(it => (it - caught).abs()) else return
+  if not bears_out(total, caught) {
+    fail Problem { mistake: :wrong_total(caught, total), line: last + 1 }
+  }
+}
+
+// Each total that a line could give. Its weights are read as the pan's would be.
+fn Reading.totals_in(self, line: Str) -> List<Total> {
+  weights = line.trim().strip_prefix("total") else return []
+  cells = unicode.split_where("pan{weights}", c => c.is_space() or c is ';' | ':' | '=')
+  row = join_filled(join_filled(cells, " ").split(',').list(), ",")
+  if @total_in(row) is some(total) { return [total] }
+
+  // A row of "1,250" is refused, but a total is only a check, so either reading will do.
+  [row.replace(",", ""), row.replace(",", ".")].filter_map(reading => @total_in(reading))
+}
+
+fn join_filled(cells: [Str], separator: Str) -> Text {
+  cells.filter(cell => not cell.is_empty()).join(separator)
+}
+
+fn Reading.total_in(self, row: Str) -> Total? {
+  grams = if @columns != :caught and read_two_weight_row(row) is some(both) {
+    gain = @grams_of(both.second) - @grams_of(both.first)
+    if @columns == :empty_then_full { gain } else { -gain }
+  } else {
+    try read_row(row, @unit_grams)?.grams
+  }
+
+  some(in_total(grams) else fail Mistake.odd_weight)
 }
 
 fn Reading.add_line(edit self, line: Str) {
@@ -121,9 +192,13 @@ fn Reading.two_weights(self, line: Str) -> (Level, Milligrams) {
 }
 
 fn Reading.nanograms_of(self, weight: Weight) -> Nanograms {
+  in_nanograms(@grams_of(weight)) else fail Mistake.odd_weight
+}
+
+fn Reading.grams_of(self, weight: Weight) -> F64 {
   // Under "Empty (kg) Full (g)", one unit for both columns would misread one of them.
   if @has_two_weight_units and weight.unit_grams is none { fail Mistake.two_units }
-  in_nanograms(weight.grams(@unit_grams)) else fail Mistake.odd_weight
+  weight.grams(@unit_grams)
 }
 
 fn Reading.unit_for(self, own: Unit?) -> Unit {

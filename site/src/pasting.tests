@@ -544,7 +544,7 @@ const us_meshes: List<Int> = [
 ]
 
 fn asks_for_a_unit(text: Str) -> Bool {
-  problem_in(text) is some(problem) and problem.mistake.advice.contains("“µm” in a heading")
+  problem_in(text) is some(problem) and problem.mistake.advice().contains("“µm” in a heading")
 }
 
 type MeshPlace = Int where 0 <= it < 32
@@ -662,7 +662,7 @@ const totaled: List<(Text, List<Text>)> = [
     "Gross Tare\n250 1400 400\npan 550 300",
     [
       "Total 1950 700", "Total:\t1950\t700", "Total,1950,700", "Total;1950,0;700,0", "Total 1250",
-      "Total 1.95 kg 700 g", "Total\t1,950.0\t700.0", "Total\t\t1250",
+      "Total 1.95 kg 700 g", "Total\t1,950.0\t700.0", "Total\t\t1250", "Total,,1250,",
     ],
   ),
 ]
@@ -707,3 +707,5 @@ test "under a heading in both grams and kilograms, a total's weights need their 
 
 // A missing pan is named, since that says more than the total does.
 expect problem_in("250 3\nTotal 10") == Problem { mistake: :no_pan }
+
+expect Mistake.wrong_total(1500, -1000).advice().contains("1.5 g, but the total is −1.0 g.")

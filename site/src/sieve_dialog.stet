@@ -45,9 +45,9 @@ pub view SieveDialog(setting: Setting, is_gone: Bool, on.accept: SieveTest, on.c
           :stack(stack) => <Stack stack={stack}/>
           :refused(problem) => <p class="alert" class.warning={not @text.is_blank()} role="status">
             if problem.line is some(line) {
-              "Line {line}: {problem.mistake.advice}"
+              "Line {line}: {problem.mistake.advice()}"
             } else {
-              {problem.mistake.advice}
+              {problem.mistake.advice()}
             }
           </p>
         }

@@ -22,3 +22,20 @@ pub fn caught_by(empty: Nanograms, full: Nanograms) -> Milligrams? {
   // Going by grams makes half a milligram round as it would if the difference had been pasted.
   in_milligrams(F64(full - empty) / 1e9)
 }
+
+// The total at the foot of a sheet, in milligrams. No stack comes near either end.
+pub type Total = Int where -1_000_000_000_000_000 <= it <= 1_000_000_000_000_000
+
+pub fn in_total(grams: F64) -> Total? { Total.of(nearest(grams * 1000.0)) }
+
+// A little powder is always lost, so what was caught may differ by up to 2% of the total.
+pub fn bears_out(total: Total, caught: Int) -> Bool {
+  require caught > 0
+  claim result == (98 * total <= 100 * caught <= 102 * total)
+
+  // A right total is never refused, and one that shows a thirtieth of the sample missing always is.
+  claim if caught == total { result }
+  claim if 30 * (total - caught) >= total { not result }
+
+  total > 0 and (caught - total).abs() <= total / 50
+}
