@@ -153,3 +153,36 @@ test "the banner is as high for each kind of advice, so the charts stay still du
     expect tab.bounding_box(css(".advice")).height.is_near(height, 1.0)
   }
 }
+
+const coarse_stack = "600 10\n425 18\n300 26\n212 34\n150 34\npan 78"
+
+const guess =
+  "Its dust is a guess, since the finest sieve tested is 150 µm. Add one of 45 µm or finer."
+
+test "dust that's below the finest sieve is called a guess, while there's a limit on it" {
+  tab = open_tab("/")
+  enter(tab, "Dust at most", "20")
+  use_weights(tab, coarse_stack)
+  expect advice(tab).starts_with("Use 40 mesh.") and advice(tab).ends_with(" kg/h. {guess}")
+  expect (column_of(tab, 1)[0], column_of(tab, 4)[0]) == ("40 mesh", "17.4%")
+  enter(tab, "Dust at most", "")
+  expect advice(tab).starts_with("Use 40 mesh.") and not advice(tab).contains("guess")
+
+  enter(tab, "Dust at most", "20")
+  use_weights(tab, coarse_stack.replace("pan 78", "90 24\n45 20\npan 34"))
+  expect advice(tab).ends_with("The least dusty is 40 mesh, with 22.6% dust.")
+}
+
+test "the warning is about the setting that the banner names, whichever is shown" {
+  tab = open_tab("/")
+  enter(tab, "Dust at most", "20")
+  tab.click("Add setting")
+  use_weights(tab, "Mesh g\n30 4.1\n40 11.8\n60 30.2\n80 22.5\n100 9.9\npan 21.5")
+  expect shown_setting(tab) == "Setting 2"
+  expect advice(tab).starts_with("Use 40 mesh at Setting 1.") and not advice(tab).contains("guess")
+
+  tab.click(role(:tab, "Setting 1"))
+  tab.click("Remove setting")
+  expect advice(tab).ends_with("50 mesh is fine enough, but the grinder can't keep up. {guess}")
+  expect tab.is_visible("Slow the feed to 85.0 kg/h")
+}
