@@ -1,9 +1,13 @@
+import json
 import test_tabs { BrowserTab, css, open_tab, role }
 import ./helpers {
   column_of, enter, open_mill, plain_mill, shown_setting, three_settings, use_weights,
 }
+import ./job { Job }
 import ./mill { Mill, Rack }
+import ./pasting
 import ./screen { woven_wire }
+import ./units { Percent, Rate }
 
 with test_tabs
 
@@ -185,4 +189,42 @@ test "the warning is about the setting that the banner names, whichever is shown
   tab.click("Remove setting")
   expect advice(tab).ends_with("50 mesh is fine enough, but the grinder can't keep up. {guess}")
   expect tab.is_visible("Slow the feed to 85.0 kg/h")
+}
+
+// Its settings were sieved down to 45, 90 and 150 µm.
+fn unevenly_sieved() -> Mill {
+  var mill = three_settings()
+  mill.settings.use_test(1, pasting.read("600 2\n300 24\n150 64\n90 48\npan 62"))
+  mill.settings.use_test(2, pasting.read(coarse_stack))
+  mill
+}
+
+test "whatever the banner advises, it warns just when a named pair's limited dust wasn't sieved" {
+  var mill = unevenly_sieved()
+  var seen = Set<(Text, Bool)>()
+  tab = open_mill(mill)
+  for (feed, target_size) in [(Rate.units(1000), 300), (2000.0, 300), (100.0, 200), (100.0, 15)] {
+    for dust_limit in [none, some(Percent.units(10)), some(100.0)] {
+      for dust_size in [44, 45, 89, 90, 149, 150] {
+        mill.job = Job { ..mill.job, feed, target_size, dust_limit, dust_size }
+        tab.store(:local, "mill", json.encode(mill))
+        said = advice(tab)
+        named = mill.settings.all.first_where(it => said.contains(" mesh at {it.name}"))
+        openings = named?.sieve_test.sieves.map(sieve => Int(sieve.opening)) else []
+        finest = openings.min() else 0
+        is_guess = dust_limit is not none and finest > dust_size
+        expect said.contains("Its dust is a guess") == is_guess
+        if is_guess {
+          expect said.ends_with(" {finest} µm. Add one of {dust_size} µm or finer.")
+        }
+
+        for kind in ["Use", "keep up", "least dusty", "Grind finer"] {
+          if said.contains(kind) { _ = seen.add((kind, is_guess)) }
+        }
+      }
+    }
+  }
+
+  // Each kind of advice came up, and each that names a pair did so with and without the warning.
+  expect seen.size == 7
 }
