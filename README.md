@@ -60,6 +60,11 @@ A pair is recommended if it's fine enough, isn't too dusty and doesn't overload 
 3. If some pairs are fine enough but all of those are too dusty, the least dusty of them.
 4. "Grind finer".
 
+If there's a dust limit, and the named pair's setting was tested with no sieve at or under the dust size, the banner adds that its dust is a guess. It gives the finest sieve, and the size to add. That changes no figure, verdict or advice.
+- It goes by the setting's test, even if its curve has been reshaped, and a sieve counts even if it caught nothing.
+- No sieve under 20 µm can be pasted, so dust that's finer than that is always a guess, and the banner says so.
+- The table and the grid don't mark guessed dust, and nothing warns of a guess above the coarsest sieve.
+
 Ties go to more aroma, then to fewer passes, then to the setting and then the screen that was added first. Aroma is compared exactly, top output to the gram, and dust to 0.001%.
 
 The loop shows the pair that the banner names, or else the first setting and the first screen in its table, until the miller chooses:
@@ -92,6 +97,7 @@ No proof shows that a paste was read as it was meant, or that the guess beyond a
 | Only pairs that meet every limit are recommended. | A pair is recommended exactly when its fineness, dust and load, as the page works them out, meet the target, any dust limit and its setting's capacity. | comparison.stet |
 | The advised pair meets every limit, and no other that does keeps more aroma. | If any pair is recommended, one of those is advised. No other recommended pair keeps more aroma, or as much in fewer passes. The best of a setting's screens is first in its table, until the table is sorted. | advice.stet, proofs/advice.stet, passes.stet |
 | Changing or removing one setting leaves the others as they were. | Using a test, reshaping, renaming, or setting a capacity or a loss changes only that part of that setting. Removing one keeps the rest in order, and a copy goes after them. There are always one to six, and no two have exactly the same name. | setting.stet, mill.stet |
+| With a dust limit, a pair whose dust wasn't sieved is never named without a warning. | The advice has a warning exactly when there's a limit, it names a pair, and that setting's test has no sieve at or under the dust size. The warning has that test's finest sieve. That the banner shows it is only tested. | advice.stet |
 
 What those rules rest on is proved too:
 - **The figures come from the smooth lines,** which go through every point that the miller set.

@@ -1,6 +1,9 @@
 // Picks the pair of a setting and a screen to use, or says what to change if none will do.
 import ./comparison { Comparison, Trial }
+import ./job { Job }
 import ./passes { aroma_rank }
+import ./setting { Setting }
+import ./sieve_test { Opening }
 import ./units { Rate, as_rate }
 
 part proofs/advice
@@ -12,6 +15,26 @@ pub fn Advice.named(self) -> Trial? {
     :use(pair) | :slow_down(pair, _) | :too_dusty(pair) => pair
     :grind_finer => none
   }
+}
+
+// Below a test's finest sieve the curve is a guess, which matters once the dust has a limit.
+pub fn guesses_dust(setting: Setting, job: Job) -> Bool {
+  job.dust_limit is not none and setting.sieve_test.finest() > job.dust_size
+}
+
+// If the named pair's dust is a guess, this is the finest sieve that its setting was tested on.
+pub fn Advice.dust_warning(self, job: Job) -> Opening? {
+  claim if @named() is none or job.dust_limit is none { result is none }
+  claim if @named() is some(pair) and job.dust_limit is not none {
+    (result is none) == any sieve in pair.setting.sieve_test.sieves { sieve.opening <= job.dust_size }
+  }
+
+  claim if result is some(finest) and @named() is some(pair) {
+    finest == pair.setting.sieve_test.sieves.map(sieve => sieve.opening).min()
+  }
+
+  pair = try @named()
+  if guesses_dust(pair.setting, job) { pair.setting.sieve_test.finest() } else { none }
 }
 
 pub fn pairs_of(comparisons: [Comparison]) -> List<Trial> {

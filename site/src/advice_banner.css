@@ -18,6 +18,7 @@
 .advice.is-good { --tone: var(--good) }
 p { max-width: none; margin: 0; color: var(--foreground); overflow-wrap: anywhere }
 strong { color: var(--tone); font-size: 1.05rem }
+.guess { font-weight: 600 }
 
 @media (width < 60rem) {
   .advice { min-height: 4.5rem }
@@ -27,3 +28,10 @@ strong { color: var(--tone); font-size: 1.05rem }
   .advice { grid-template-columns: auto 1fr; min-height: 7.25rem; padding-inline: 0.85rem }
   button { grid-column: 2; justify-self: start }
 }
+
+/* The warning about dust takes more lines as the page narrows. */
+@media (width < 68rem) { .may-warn { min-height: 4.75rem } }
+@media (width < 60rem) { .may-warn { min-height: 6rem } }
+@media (width < 44rem) { .may-warn { min-height: 7.25rem } }
+@media (width < 40rem) { .may-warn { min-height: 9.25rem } }
+@media (width < 24rem) { .may-warn { min-height: 11rem } }

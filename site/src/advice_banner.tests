@@ -228,3 +228,28 @@ test "whatever the banner advises, it warns just when a named pair's limited dus
   // Each kind of advice came up, and each that names a pair did so with and without the warning.
   expect seen.size == 7
 }
+
+test "the warning says so if the page can't take a sieve as fine as the dust" {
+  tab = open_tab("/")
+  enter(tab, "Dust at most", "20")
+  enter(tab, "Dust is finer than", "20")
+  expect advice(tab).ends_with("45 µm. Add one of 20 µm or finer.")
+  enter(tab, "Dust is finer than", "19")
+  expect advice(tab).ends_with("45 µm. It needs one of 19 µm, but the page takes none under 20 µm.")
+}
+
+test "the banner is as high with the warning as without it, when a drag could bring either" {
+  var mill = unevenly_sieved()
+  mill.job.dust_limit = 20.0
+  mill.job.dust_size = each(45, 19)
+  tab = open_mill(mill)
+  tab.resize(each(320, 390, 640, 960, 1360), 900)
+  expect advice(tab).contains("guess")
+  height = tab.bounding_box(css(".advice")).height
+  for (field, typed) in [("Feed", "900"), ("Dust at most", "0"), ("Finer than", "15")] {
+    enter(tab, field, typed)
+    expect tab.bounding_box(css(".advice")).height.is_near(height, 1.0)
+  }
+
+  expect not advice(tab).contains("guess")
+}

@@ -3,7 +3,9 @@ import json { Json }
 import ./curve { Curve, Point }
 import ./units { Share, largest, whole }
 
-pub type Opening = Int where 20 <= it <= 4750
+pub const smallest_opening = 20
+
+pub type Opening = Int where smallest_opening <= it <= 4750
 
 pub type Milligrams = Int where 0 <= it <= 1_000_000_000
 
@@ -37,6 +39,8 @@ pub fn stacked(pan: Milligrams, take sieves: List<Sieve>) -> SieveTest? {
 }
 
 pub fn SieveTest.total(self) -> Int { @pan + @sieves.sum(sieve => sieve.caught) }
+
+pub fn SieveTest.finest(self) -> Opening { @sieves[0].opening }
 
 pub fn SieveTest.share_of(self, weight: Int) -> Share {
   require 0 <= weight <= @total()
