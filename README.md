@@ -12,17 +12,17 @@ It's written in Stet, whose pages are experimental. It has only been tried in Ch
    - If one heading line has the whole word "empty" or "tare", and also "full" or "gross", in any case, each row has an opening and two weights, as [below](#empty-and-full-weights). Those four words are the whole rule. Without them a row has one weight, and a third column is refused.
    - Those lists are the whole rule. A paste without those words is taken as weights caught, and any mesh in it as a US one.
    - The words count in any line above the first row. If headings give different units, the last one counts, so "BSS No." under a title in µm is a mesh.
-   - A heading's unit, of size or of weight, counts whatever marks or spaces touch it, and even if its line starts with "Total". A figure's own unit in such a line doesn't count. That's the one just after it, as in "Total 0.1 kg" or "Total under 45 µm", or else a unit of weight just before it, as in "Total (kg): 0.1". No other heading may have a digit.
+   - A heading's unit, of size or of weight, counts whatever marks or spaces touch it, and even if its line starts with "Total". A figure's own unit in such a line doesn't count. That's the one just after it, as in "Total 0.1 kg" or "Total under 45 µm", or else a unit of weight just before it, as in "Total (kg): 0.1". No other heading may have a digit, and a soft hyphen or an accent is part of its word.
    - If two or more openings get no unit from their row or a heading, and each of those is a US mesh number, the paste is refused until a heading says "mesh" or "µm". Other bare openings are in µm. So a single mesh, or a stack with one mistyped mesh, is taken as µm, and only the preview shows it.
    - If the last line that isn't blank is "Total" and a weight, it's checked against what was caught, as [below](#a-total).
-2. **Shape the curves** of the grinder and of up to eight screens. Drag a point, or slide the whole line, and Escape cancels the drag. A point can also be moved by the arrow keys, and Shift makes those slide the line. Its figures can be typed, and Enter goes from the point to its fields. A double click adds a point, and Delete removes one.
+2. **Shape the curves** of the grinder and of up to eight screens. Drag a point, or slide the whole line, and Escape cancels the drag, unless an arrow key was pressed during it. A point can also be moved by the arrow keys, and Shift makes those slide the line. Its figures can be typed, and Enter goes from the point to its fields. A double click adds a point, and Delete removes one.
 3. **Add settings** of the grinder, up to six. Each has its own name, sieve test, curve, capacity and aroma loss, and the grinder's panel acts on the one that's shown. "Add setting" copies that one, as "Setting N" with the lowest N that's free. The only setting can't be removed.
 4. **Set the job**: the feed, the target and, if there is one, the most dust. The job and the screens are shared by the settings. A field that's given anything but a number says what it takes, and goes back to what it had.
 5. **Compare the screens** at the shown setting by fineness, dust, top hourly output, grinder load, average passes and aroma. With two or more settings, a grid has every *pair* of a setting and a screen. Choose a row or a cell to see its loop. Tab and the arrow keys move among the cells.
 
 A double click or double tap on a dialog's button, or outside the dialog, does what one does, and nothing to the page behind it. A press is taken as the second half if it comes within half a second and 24 pixels. If the browser counts a slower one as a double click, it adds no point and presses no button, but can still pick up a point or a line that's under it.
 
-The mill is saved in the browser and shared by its tabs. A browser that's killed can lose its last minute of changes, and there's no file to export. Changes can be undone until the page is reloaded, or another tab changes the mill. If a tab's save fails and another tab then saves, the first has to be reloaded before it can save again. Names that differ only in case, spacing or invisible marks count as the same. A mill that was saved before there were settings opens with one, "Setting 1", and no dust limit. Once it's been saved again, a page from before then can't read it. If another tab removes or renames a setting while its dialog is open here, the dialog says so, and can't be saved.
+The mill is saved in the browser and shared by its tabs. A browser that's killed can lose its last minute of changes, and there's no file to export. The last 1,000 changes can be undone until the page is reloaded, or another tab changes the mill. If a tab's save fails and another tab then saves, the first has to be reloaded before it can save again. Names that differ only in case, spacing or invisible marks count as the same. A mill that was saved before there were settings opens with one, "Setting 1", and no dust limit. Once it's been saved again, a page from before then can't read it. If another tab removes or renames a setting while its dialog is open here, the dialog says so, and can't be saved.
 
 If the saved mill can't be read, the page opens with the example, and says so above the advice. That notice stays until any tab saves a readable mill, which takes a change to the example: "Back to the example" alone saves nothing. A tab that holds a change that it couldn't save keeps both that change and the notice. A tab that already has the miller's own mill keeps it, with no notice, and saves it at the next change.
 
@@ -129,7 +129,7 @@ What those rules rest on is proved too:
 
 ## The code
 
-It's all in site/src. The files named above have no vars or views, and nor do smoothing, sieve_test, weighing, pasting, dragging or plot. The lemmas for sifting and for the advice are in site/src/proofs. bench.stet has the state, and app.stet lays out the views.
+It's all in site/src. The files named above have no vars or views, and nor do smoothing, sieve_test, weighing, pasting, dragging or plot. The lemmas for sifting and for the advice are in site/src/proofs. bench.stet has the state, app.stet lays out the views, and double_press.stet keeps a dialog's double clicks off the page behind it.
 
 The page uses Stet's look, icons, dialogs, toasts, tabs, shortcuts, list keys, undo and data table. It leaves out these parts:
 - The data table, for the preview of a pasted test. That's a picture of the stack, whose order is fixed.
