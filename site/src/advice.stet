@@ -26,7 +26,8 @@ pub fn guesses_dust(setting: Setting, job: Job) -> Bool {
 pub fn Advice.dust_warning(self, job: Job) -> Opening? {
   claim if @named() is none or job.dust_limit is none { result is none }
   claim if @named() is some(pair) and job.dust_limit is not none {
-    (result is none) == any sieve in pair.setting.sieve_test.sieves { sieve.opening <= job.dust_size }
+    (result is none)
+      == any sieve in pair.setting.sieve_test.sieves { sieve.opening <= job.dust_size }
   }
 
   claim if result is some(finest) and @named() is some(pair) {
