@@ -51,6 +51,15 @@ What was caught may differ from a last "Total" by up to 2% of that total, to the
 - Any other mistake in the paste, such as a missing pan, is named first.
 - A missing row that caught 2% of the total or less isn't noticed, and nor is any in a paste without a total.
 
+## Limits
+
+- Adding a point bends the line around it, and can move guessed dust by 2 points or so.
+- "kgs", "gms" and "lb" aren't known units, so under them the weights are taken as grams.
+- An empty cell is skipped, and "net" means nothing in a heading.
+- "1.250" is never thousands, and a line of just "1,18" is an opening and a weight.
+- A weight such as "412,300" is refused, where a decimal point would do.
+- A row of more than 80 bytes is refused.
+
 ## The advice
 
 A pair is recommended if it's fine enough, isn't too dusty and doesn't overload its setting. The banner gives the first of these that applies:
