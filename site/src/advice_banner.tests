@@ -97,7 +97,8 @@ test "the loop has the screen that the banner names, though it isn't first in th
   tab = open_tab("/")
   use_weights(tab, "Mesh g\n30 4.1\n40 11.8\n60 30.2\n80 22.5\n100 9.9\npan 21.5")
   expect advice(tab).starts_with("No screen does this job. 50 mesh is fine enough")
-  expect tab.is_visible("Slow the feed to 85.0 kg/h") and column_of(tab, 1).first() == "30 mesh"
+  expect tab.is_visible("Slow the feed to 85.0 kg/h")
+    and column_of(tab, :screen).first() == "30 mesh"
   expect_shown(tab, "50 mesh")
 }
 
@@ -168,7 +169,7 @@ test "dust that's below the finest sieve is called a guess, while there's a limi
   enter(tab, "Dust at most", "20")
   use_weights(tab, coarse_stack)
   expect advice(tab).starts_with("Use 40 mesh.") and advice(tab).ends_with(" kg/h. {guess}")
-  expect (column_of(tab, 1)[0], column_of(tab, 4)[0]) == ("40 mesh", "17.4%")
+  expect (column_of(tab, :screen)[0], column_of(tab, :dust)[0]) == ("40 mesh", "17.4%")
   enter(tab, "Dust at most", "")
   expect advice(tab).starts_with("Use 40 mesh.") and not advice(tab).contains("guess")
 

@@ -8,7 +8,7 @@ with test_tabs
 test "the page opens with an example that has an answer" {
   tab = open_tab("/")
   expect tab.texts(css(".advice strong")) == ["Use 40 mesh."]
-  expect column_of(tab, 1) == ["40 mesh", "50 mesh", "30 mesh", "60 mesh", "80 mesh"]
+  expect column_of(tab, :screen) == ["40 mesh", "50 mesh", "30 mesh", "60 mesh", "80 mesh"]
 }
 
 test "changes are undone and redone in order, by button or by key" {
@@ -16,24 +16,24 @@ test "changes are undone and redone in order, by button or by key" {
   enter(tab, "Feed", "30")
   tab.click("Remove")
   tab.press("ctrl+z")
-  expect (column_of(tab, 1).size, tab.value("Feed")) == (4, "30")
+  expect (column_of(tab, :screen).size, tab.value("Feed")) == (4, "30")
   tab.click("Undo")
   expect tab.value("Feed") == "60.0" and tab.is_disabled("Undo")
   tab.click("Redo")
   tab.press("ctrl+shift+z")
-  expect (column_of(tab, 1).size, tab.value("Feed")) == (3, "30.0")
+  expect (column_of(tab, :screen).size, tab.value("Feed")) == (3, "30.0")
 }
 
 test "going back to the example asks first, and can be undone" {
   tab = open_mill(plain_mill())
   tab.click("Back to the example")
   tab.click("Cancel")
-  expect column_of(tab, 1).first() == "Steel"
+  expect column_of(tab, :screen).first() == "Steel"
   tab.click("Back to the example")
   tab.click("Replace")
-  expect column_of(tab, 1).first() == "40 mesh"
+  expect column_of(tab, :screen).first() == "40 mesh"
   tab.click("Undo")
-  expect column_of(tab, 1).first() == "Steel"
+  expect column_of(tab, :screen).first() == "Steel"
 }
 
 test "two tabs share one mill, and neither can undo the other's work" {
@@ -42,7 +42,7 @@ test "two tabs share one mill, and neither can undo the other's work" {
   enter(first, "Feed", "30")
   second.click("Remove")
   expect second.value("Feed") == "30.0"
-  expect column_of(first, 1).size == 3 and first.is_disabled("Undo")
+  expect column_of(first, :screen).size == 3 and first.is_disabled("Undo")
 }
 
 // Another tab renames Silk, and this one doesn't hear of it.
@@ -57,7 +57,7 @@ test "a tab that missed another's work doesn't save over it" {
   miss_a_change(tab)
   enter(tab, "Feed", "30")
   tab.reload()
-  expect column_of(tab, 1).has("Nylon") and tab.value("Feed") == "30.0"
+  expect column_of(tab, :screen).has("Nylon") and tab.value("Feed") == "30.0"
 }
 
 test "no kind of change erases work that its tab had missed" {
@@ -71,7 +71,7 @@ test "no kind of change erases work that its tab had missed" {
   }
 
   tab.reload()
-  expect column_of(tab, 1).has("Nylon")
+  expect column_of(tab, :screen).has("Nylon")
 }
 
 test "a tab catches up when it's shown again" {
@@ -79,7 +79,7 @@ test "a tab catches up when it's shown again" {
   tab.hide()
   miss_a_change(tab)
   tab.show()
-  expect column_of(tab, 1).has("Nylon")
+  expect column_of(tab, :screen).has("Nylon")
 }
 
 fn has_notice(tab: BrowserTab) -> Bool {
@@ -93,7 +93,7 @@ test "a saved mill that can't be read gives way to the example, with a notice un
   tab.store(:local, "mill", "[1, 2")
   for _ in 0..2 {
     tab.reload()
-    expect column_of(tab, 1).first() == "40 mesh" and has_notice(tab)
+    expect column_of(tab, :screen).first() == "40 mesh" and has_notice(tab)
   }
 
   expect tab.count(css("[role=alert] + .advice")) == 1
@@ -120,7 +120,7 @@ test "every kind of unreadable save brings the notice, and a readable one doesn'
   ] {
     tab.store(:local, "mill", text)
     tab.reload()
-    expect column_of(tab, 1).first() == "40 mesh" and has_notice(tab)
+    expect column_of(tab, :screen).first() == "40 mesh" and has_notice(tab)
   }
 }
 
@@ -179,15 +179,15 @@ test "the page still works when nothing can be saved" {
   tab = open_mill(plain_mill())
   tab.set_storage_full(true)
   enter(tab, "Feed", "30")
-  expect column_of(tab, 6).first() == "40.0 kg/h"
+  expect column_of(tab, :load).first() == "40.0 kg/h"
 
   // Catching up with what's saved mustn't drop the changes that couldn't be.
   tab.hide()
   tab.show()
   tab.click("Remove")
-  expect column_of(tab, 6) == ["60.0 kg/h", "120.0 kg/h", "30.0 kg/h"]
+  expect column_of(tab, :load) == ["60.0 kg/h", "120.0 kg/h", "30.0 kg/h"]
   tab.click("Undo")
-  expect column_of(tab, 6) == ["40.0 kg/h", "60.0 kg/h", "120.0 kg/h", "30.0 kg/h"]
+  expect column_of(tab, :load) == ["40.0 kg/h", "60.0 kg/h", "120.0 kg/h", "30.0 kg/h"]
 }
 
 test "a tab whose save failed doesn't later save over another's work" {
@@ -207,7 +207,7 @@ test "a tab whose save failed doesn't later save over another's work" {
   }
 
   tab.reload()
-  expect column_of(tab, 1).has("Nylon")
+  expect column_of(tab, :screen).has("Nylon")
 }
 
 test "the page fits a phone" {

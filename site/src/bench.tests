@@ -1,7 +1,7 @@
 // These read the lines back off the charts and sift them afresh, with none of the page's own code,
 // to see that the figures are those of the curves that are drawn.
 import test_tabs { BrowserTab, css, open_tab }
-import ./helpers { column_of }
+import ./helpers { Column, column_of }
 
 with test_tabs
 
@@ -32,8 +32,8 @@ fn passed(grind: [F64], chance: [F64]) -> List<F64> {
   totals
 }
 
-fn figure(tab: BrowserTab, name: Str, column: Int) -> F64 {
-  row = column_of(tab, 1).find(name) else panic("{name} is listed")
+fn figure(tab: BrowserTab, name: Str, column: Column) -> F64 {
+  row = column_of(tab, :screen).find(name) else panic("{name} is listed")
   cell = column_of(tab, column)[row]
   cell.replace("%", "").replace(" kg/h", "").to_float() else panic("{cell} is a number")
 }
@@ -45,11 +45,11 @@ fn is_shown_as(exact: F64, shown: F64) -> Bool { shown - 0.03 <= exact <= shown 
 fn expect_figures_of_the_lines(tab: BrowserTab, name: Str) {
   totals = passed(heights(tab, ".grinder .line"), heights(tab, ".screens .line"))
   passing = totals[totals.size - 1]
-  expect is_shown_as(100.0 * totals[300 - 10] / passing, figure(tab, name, 3))
+  expect is_shown_as(100.0 * totals[300 - 10] / passing, figure(tab, name, :fineness))
 
   // Dust is rounded up instead.
-  expect is_shown_as(-100.0 * totals[45 - 10] / passing, -figure(tab, name, 4))
-  expect is_shown_as(180.0 * passing, figure(tab, name, 5))
+  expect is_shown_as(-100.0 * totals[45 - 10] / passing, -figure(tab, name, :dust))
+  expect is_shown_as(180.0 * passing, figure(tab, name, :output))
 
   bag = heights(tab, ".grinder .bag")
   for at, total in totals { expect bag[at].is_near(total / passing, 0.001) }
@@ -65,10 +65,10 @@ test "each screen's figures and its bag's line follow from the lines that are dr
 
 test "the figures still follow from the lines once both have been reshaped" {
   tab = open_tab("/")
-  before = figure(tab, "40 mesh", 5)
+  before = figure(tab, "40 mesh", :output)
   tab.press_in("340 µm, 50.0% passes", "down")
   tab.press_in("300 µm, 73.0% finer", "shift+right")
-  expect figure(tab, "40 mesh", 5) < before - 1.0
+  expect figure(tab, "40 mesh", :output) < before - 1.0
   expect_figures_of_the_lines(tab, "40 mesh")
 }
 
@@ -82,5 +82,5 @@ test "a screen's line is the same in the background as in the loop" {
 test "the example's best screen has the figures of the smooth lines" {
   tab = open_tab("/")
   expect tab.has_text(css(".advice"), "It bags 93.3% under 300 µm, at up to 133.2 kg/h.")
-  expect figure(tab, "40 mesh", 6) == 135.1
+  expect figure(tab, "40 mesh", :load) == 135.1
 }

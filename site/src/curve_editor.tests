@@ -34,7 +34,7 @@ test "the loop follows a drag, which is saved when it's let go" {
   point_to(tab, ".grinder", 60.0, 50.0)
   expect returned(tab) == "0.0 kg/h"
   tab.reload()
-  expect column_of(tab, 7) == ["1.00", "1.00", "1.00", "1.00"]
+  expect column_of(tab, :passes) == ["1.00", "1.00", "1.00", "1.00"]
 }
 
 test "points that were pushed aside spring back during the drag" {
@@ -60,7 +60,7 @@ test "a screen that's slid by its line stays in the loop, though it's no longer 
   tab.pointer_up()
   expect tab.texts(css(".loop h2")) == ["The loop with Steel"]
   expect returned(tab) == "180.0 kg/h"
-  expect column_of(tab, 1).first() == "Brass"
+  expect column_of(tab, :screen).first() == "Brass"
 }
 
 test "a second finger is ignored, and a touch that's canceled changes nothing" {

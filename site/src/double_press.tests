@@ -20,8 +20,8 @@ fn open_job(width: Int, height: Int, dust_limit: Str) -> BrowserTab {
 fn expect_sheets_curve(tab: BrowserTab, headline: Str) {
   expect tab.count(css("dialog")) == 0 and tab.count(css(".grinder .handle")) == 6
   expect tab.texts(css(".advice strong")) == [headline]
-  at = column_of(tab, 1).find("50 mesh") else panic("every screen is listed")
-  expect column_of(tab, 4)[at] == "12.4%"
+  at = column_of(tab, :screen).find("50 mesh") else panic("every screen is listed")
+  expect column_of(tab, :dust)[at] == "12.4%"
 }
 
 fn scroll_to_top(tab: BrowserTab) { tab.scroll_by(css("h1"), 0.0, -5000.0) }

@@ -97,9 +97,20 @@ pub fn enter(tab: BrowserTab, field: Str, text: Str) {
   tab.press("enter")
 }
 
-// The text down one column of the comparison, counting from 1.
-pub fn column_of(tab: BrowserTab, number: Int) -> List<Text> {
-  tab.texts(css(".comparison tbody tr > :nth-child({number})"))
+// The columns of "Screens compared", whose places count from the left.
+pub table Column | place: Int | heading: Str {
+  screen         | 1          | "Screen"
+  verdict        | 2          | "Verdict"
+  fineness       | 3          | "Fineness"
+  dust           | 4          | "Dust"
+  output         | 5          | "Top output"
+  load           | 6          | "Grinder load"
+  passes         | 7          | "Average passes"
+  aroma          | 8          | "Aroma kept"
+}
+
+pub fn column_of(tab: BrowserTab, column: Column) -> List<Text> {
+  tab.texts(css(".comparison tbody tr > :nth-child({column.place})"))
 }
 
 pub fn use_weights(tab: BrowserTab, weights: Str) {

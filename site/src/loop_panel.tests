@@ -71,7 +71,7 @@ test "the loop and the table both show the passes and aroma of odd shares and lo
   tab = open_mill(mill)
   enter(tab, "Aroma lost per pass", loss)
   expect tab.texts(css(".passes strong")) == ["{times} times", aroma]
-  expect column_of(tab, 7) == [times] and column_of(tab, 8) == [aroma]
+  expect column_of(tab, :passes) == [times] and column_of(tab, :aroma) == [aroma]
   names = ["Once", "Twice", "3 times", "4 times", "5 or more"]
   expect tab.texts(css(".passes li")) == List.filled_by(5, at => "{names[at]}: {parts[at]}")
 }

@@ -14,6 +14,12 @@ fn pairs_that_say(tab: BrowserTab, words: Str) -> List<Text> {
   cells(tab).filter(cell => cell.contains(words)).map(cell => cell.cut(':').0)
 }
 
+// The text of `part` in each cell under a setting's heading.
+fn under(tab: BrowserTab, setting: Str, part: Str) -> List<Text> {
+  at = tab.texts(css(".pairs thead th")).find(setting) else panic("{setting} has a column")
+  tab.texts(css(".pairs tbody tr > :nth-child({at + 1}) {part}"))
+}
+
 fn cell_for(pair: Str) -> Text { css(".pair", showing: "{pair}:") }
 
 fn advice(tab: BrowserTab) -> Text { tab.texts(css(".advice strong")).join("") }
@@ -35,14 +41,14 @@ test "the grid comes with a second setting, whose column is the first's until it
   expect not tab.is_visible("Settings and screens")
   tab.click("Add setting")
   expect tab.is_visible("Settings and screens") and advice(tab) == "Use 40 mesh at Setting 1."
-  first = tab.texts(css(".pairs tbody tr > :nth-child(2) .pair"))
+  first = under(tab, "Setting 1", ".pair")
   expect first.size == 5
   expect first.map(cell => cell.replace("Setting 1", "Setting 2").replace(" Best", ""))
-    == tab.texts(css(".pairs tbody tr > :nth-child(3) .pair"))
+    == under(tab, "Setting 2", ".pair")
 
   enter(tab, "Grinder capacity", "120")
-  expect shown_setting(tab) == "Setting 2" and not column_of(tab, 2).has("Recommended")
-  expect tab.texts(css(".pairs tbody tr > :nth-child(2) .pair")) == first
+  expect shown_setting(tab) == "Setting 2" and not column_of(tab, :verdict).has("Recommended")
+  expect under(tab, "Setting 1", ".pair") == first
 }
 
 test "choosing a cell shows its pair, and leaves the advice" {
@@ -67,7 +73,7 @@ test "the dust limit is kept to the tenth, and a blank takes it away" {
   tab = open_mill(three_settings())
   enter(tab, "Dust at most", "9")
   expect pairs_that_say(tab, "Recommended") == ["40 mesh at Coarse", "50 mesh at Coarse"]
-  expect tab.texts(css(".pairs tbody tr > :nth-child(2) .badge"))[..4]
+  expect under(tab, "Setting 1", ".badge")[..4]
     == ["Too coarse", "Too dusty", "Too dusty", "Too dusty, and overloads"]
   enter(tab, "Dust at most", "9.2")
   expect pairs_that_say(tab, "Too dusty").has("40 mesh at Setting 1")
@@ -117,9 +123,10 @@ test "each cell has the verdict and the figures that its setting has when it's t
   }
 
   tab = open_mill(mill)
-  (verdicts, outputs, aromas) = (column_of(tab, 2), column_of(tab, 5), column_of(tab, 8))
+  (verdicts, outputs, aromas) =
+    (column_of(tab, :verdict), column_of(tab, :output), column_of(tab, :aroma))
   expect in_the_grid.size == 48 and verdicts.size == 8
-  for row, name in column_of(tab, 1) {
+  for row, name in column_of(tab, :screen) {
     expect in_the_grid.has(
       "{name} at {setting.name}: {verdicts[row]} {aromas[row]} aroma {outputs[row]}"
     )

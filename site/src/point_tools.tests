@@ -23,7 +23,7 @@ test "a point's size and chance can be typed" {
   expect tab.value("Size") == "299"
 
   // Now 80% of three quarters passes, so 60 kg/h takes 100 kg/h of grinding.
-  expect column_of(tab, 6).first() == "100.0 kg/h"
+  expect column_of(tab, :load).first() == "100.0 kg/h"
 }
 
 test "points are added and removed, down to the last two" {

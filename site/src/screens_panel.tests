@@ -26,7 +26,7 @@ test "a new screen goes in the loop, and passes nothing wider than its opening" 
 test "screens that are alike are each listed once, up to eight" {
   tab = open_mill(plain_mill())
   for _ in 0..4 { add_screen(tab) }
-  expect column_of(tab, 1).sorted().join(", ")
+  expect column_of(tab, :screen).sorted().join(", ")
     == "100 mesh, 100 mesh (2), 100 mesh (3), 100 mesh (4), Brass, Punched, Silk, Steel"
   expect tab.is_disabled("8 screens at most")
 }
@@ -40,7 +40,7 @@ test "a screen is renamed, but not to a blank or to another's name" {
   expect tab.is_disabled("Save")
   tab.type("Name", "New steel")
   tab.press("enter")
-  expect column_of(tab, 1) == ["New steel", "Brass", "Punched", "Silk"]
+  expect column_of(tab, :screen) == ["New steel", "Brass", "Punched", "Silk"]
 }
 
 test "a screen can't take a name that only looks like another's, or looks blank" {
@@ -57,7 +57,7 @@ test "a name isn't given to the screen that another tab put in this one's place"
   other.click("Remove")
   add_screen(other)
   enter(tab, "Name", "Old steel")
-  expect column_of(other, 1).sorted() == ["100 mesh", "Brass", "Punched", "Silk"]
+  expect column_of(other, :screen).sorted() == ["100 mesh", "Brass", "Punched", "Silk"]
 }
 
 test "whatever another tab does meanwhile, a dialog does as it offered or says why it can't" {
@@ -71,7 +71,7 @@ test "whatever another tab does meanwhile, a dialog does as it offered or says w
   if removes { other.click("Remove") }
   for _ in 0..adds { add_screen(other) }
 
-  before = column_of(other, 1)
+  before = column_of(other, :screen)
   button = if is_renaming { "Save" } else { "Add" }
   is_possible = if is_renaming { not removes } else { before.size < 8 }
   expect tab.is_enabled(button) == is_possible
@@ -85,17 +85,17 @@ test "whatever another tab does meanwhile, a dialog does as it offered or says w
     before + ["60 mesh"]
   }
 
-  expect column_of(other, 1).sorted() == after.sorted()
+  expect column_of(other, :screen).sorted() == after.sorted()
 }
 
 test "every screen can be removed, and the page says what to do next" {
   tab = open_mill(plain_mill())
   tab.click("Remove")
-  expect column_of(tab, 1) == ["Brass", "Punched", "Silk"]
+  expect column_of(tab, :screen) == ["Brass", "Punched", "Silk"]
   for _ in 0..3 { tab.click("Remove") }
   expect tab.is_visible("Add a screen to close the loop.")
   add_screen(tab)
-  expect column_of(tab, 1) == ["100 mesh"]
+  expect column_of(tab, :screen) == ["100 mesh"]
 }
 
 test "Remove takes the screen that was showing, even if what was typed favors another" {
@@ -103,7 +103,7 @@ test "Remove takes the screen that was showing, even if what was typed favors an
   tab.type("Fineness target", "70")
   expect tab.texts(css(".loop h2")) == ["The loop with Steel"]
   tab.click("Remove")
-  expect column_of(tab, 1) == ["Punched", "Brass", "Silk"]
+  expect column_of(tab, :screen) == ["Punched", "Brass", "Silk"]
 }
 
 test "whichever field makes another screen the best, a button acts on the one that was showing" {
@@ -115,6 +115,6 @@ test "whichever field makes another screen the best, a button acts on the one th
   tab.type(field, typed)
   if each(false, true) { tab.tap(button) } else { tab.click(button) }
   if button == "Rename" { enter(tab, "Name", "Mine") }
-  expect column_of(tab, 1).sorted().join(", ") == names
-  expect column_of(tab, 1).first() != "Mine"
+  expect column_of(tab, :screen).sorted().join(", ") == names
+  expect column_of(tab, :screen).first() != "Mine"
 }

@@ -28,9 +28,9 @@ test "pasted weights become the grinder's curve, and the screens are compared on
   tab.click("Use these weights")
   expect tab.is_visible("45 µm, 15.0% finer") and tab.is_visible("350 µm, 80.0% finer")
   expect tab.count(css(".measured")) == 6
-  expect column_of(tab, 1) == ["Brass", "Steel", "Silk", "Punched"]
-  expect column_of(tab, 4) == ["18.8%", "18.8%", "30.0%", "15.0%"]
-  expect column_of(tab, 7) == ["1.25", "1.25", "2.00", "1.00"]
+  expect column_of(tab, :screen) == ["Brass", "Steel", "Silk", "Punched"]
+  expect column_of(tab, :dust) == ["18.8%", "18.8%", "30.0%", "15.0%"]
+  expect column_of(tab, :passes) == ["1.25", "1.25", "2.00", "1.00"]
 }
 
 test "a mistake is pointed out by its line, and can't be used" {
@@ -46,7 +46,7 @@ fn expect_refused(text: Str, message: Str) {
   expect tab.is_disabled("Use these weights")
   tab.click("Cancel")
   expect tab.stored(:local, "mill") == saved
-  expect column_of(tab, 7) == ["1.33", "2.00", "1.00", "4.00"]
+  expect column_of(tab, :passes) == ["1.33", "2.00", "1.00", "4.00"]
 }
 
 test "running totals are refused at their heading, before a missing pan is" {
@@ -73,7 +73,7 @@ test "a Tyler or British mesh number is refused at its row" {
 test "Cancel changes nothing, and the next paste starts afresh" {
   tab = paste_weights(weights)
   tab.click("Cancel")
-  expect column_of(tab, 7) == ["1.33", "2.00", "1.00", "4.00"]
+  expect column_of(tab, :passes) == ["1.33", "2.00", "1.00", "4.00"]
   tab.click("Paste sieve weights")
   expect tab.value("Openings and weights") == ""
   tab.click("Start from the last test")
