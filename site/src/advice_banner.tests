@@ -1,12 +1,14 @@
 import json
 import test_tabs { BrowserTab, css, open_tab, role }
 import ./helpers {
-  column_of, enter, open_mill, plain_mill, shown_setting, three_settings, use_weights,
+  banner, column_of, enter, headline, open_mill, plain_mill, shown_setting, three_settings,
+  use_weights,
 }
 import ./job { Job }
 import ./mill { Mill, Rack }
 import ./pasting
 import ./screen { woven_wire }
+import ./sheets { caught_sheet, coarse_stack }
 import ./units { Percent, Rate }
 
 with test_tabs
@@ -14,7 +16,7 @@ with test_tabs
 test "the advice names the best screen, whichever is in the loop" {
   tab = open_mill(plain_mill())
   tab.click("Put Punched in the loop")
-  expect tab.texts(css(".advice strong")) == ["Use Steel."]
+  expect headline(tab) == "Use Steel."
   expect tab.has_text(css(".advice"), "It bags 100.0% under 250 µm, at up to 112.5 kg/h.")
 }
 
@@ -24,7 +26,7 @@ test "when the grinder can't keep up, the feed that's offered works" {
   expect tab.has_text(css(".advice"), "No screen does this job. Steel is fine enough")
   tab.click("Slow the feed to 52.5 kg/h")
   expect tab.value("Feed") == "52.5"
-  expect tab.texts(css(".advice strong")) == ["Use Steel."]
+  expect headline(tab) == "Use Steel."
 }
 
 test "no feed is offered when no screen is fine enough, or none could be slow enough" {
@@ -37,10 +39,8 @@ test "no feed is offered when no screen is fine enough, or none could be slow en
 
 test "with no screens, there's nothing to recommend" {
   tab = open_mill(Mill { ..plain_mill(), rack: Rack() })
-  expect tab.texts(css(".advice strong")) == ["There are no screens yet."]
+  expect headline(tab) == "There are no screens yet."
 }
-
-fn advice(tab: BrowserTab) -> Text { tab.texts(css(".advice p")).join("") }
 
 fn expect_shown(tab: BrowserTab, pair: Str) {
   expect tab.texts(css(".loop h2")) == ["The loop with {pair}"]
@@ -48,7 +48,7 @@ fn expect_shown(tab: BrowserTab, pair: Str) {
 
 test "the pair that keeps the most aroma is advised and shown, though it takes more passes" {
   tab = open_mill(three_settings())
-  expect advice(tab)
+  expect banner(tab)
     == "Use 40 mesh at Coarse. It keeps 95.1% of the aroma, and nothing that does the job keeps "
       + "more. It bags 90.1% under 300 µm, at up to 142.5 kg/h."
   expect_shown(tab, "40 mesh at Coarse")
@@ -64,13 +64,13 @@ test "with the same aroma from every pair, the banner names the one with the few
     enter(tab, "Aroma lost per pass", loss)
   }
 
-  expect advice(tab).starts_with("Use 30 mesh at Fine.")
+  expect banner(tab).starts_with("Use 30 mesh at Fine.")
 }
 
 test "if all that's fine enough is too dusty, the least dusty is named, and no feed is offered" {
   tab = open_mill(three_settings())
   enter(tab, "Dust at most", "5")
-  expect advice(tab)
+  expect banner(tab)
     == "No screen does this job. Everything that's fine enough is too dusty. "
       + "The least dusty is 40 mesh at Coarse, with 6.6% dust."
   expect tab.count(css(".advice button")) == 0
@@ -82,21 +82,21 @@ test "the feed that's offered is that of the fastest pair that isn't too dusty" 
   mill.settings.set_capacity(2, 200.0)
   tab = open_mill(mill)
   enter(tab, "Feed", "150")
-  expect advice(tab).starts_with("No screen does this job. 40 mesh at Setting 1 is fine enough")
+  expect banner(tab).starts_with("No screen does this job. 40 mesh at Setting 1 is fine enough")
   expect tab.is_visible("Slow the feed to 133.2 kg/h")
   expect_shown(tab, "40 mesh at Setting 1")
 
   enter(tab, "Dust at most", "9")
-  expect advice(tab).starts_with("No screen does this job. 40 mesh at Coarse is fine enough")
+  expect banner(tab).starts_with("No screen does this job. 40 mesh at Coarse is fine enough")
   expect_shown(tab, "40 mesh at Coarse")
   tab.click("Slow the feed to 118.8 kg/h")
-  expect advice(tab).starts_with("Use 40 mesh at Coarse.")
+  expect banner(tab).starts_with("Use 40 mesh at Coarse.")
 }
 
 test "the loop has the screen that the banner names, though it isn't first in the table" {
   tab = open_tab("/")
-  use_weights(tab, "Mesh g\n30 4.1\n40 11.8\n60 30.2\n80 22.5\n100 9.9\npan 21.5")
-  expect advice(tab).starts_with("No screen does this job. 50 mesh is fine enough")
+  use_weights(tab, caught_sheet)
+  expect banner(tab).starts_with("No screen does this job. 50 mesh is fine enough")
   expect tab.is_visible("Slow the feed to 85.0 kg/h")
     and column_of(tab, :screen).first() == "30 mesh"
   expect_shown(tab, "50 mesh")
@@ -108,7 +108,7 @@ test "if the banner names no pair, the loop has the first setting and the first 
   _ = mill.rack.add("20 mesh", woven_wire(850))
   tab = open_mill(mill)
   enter(tab, "Finer than", "15")
-  expect advice(tab).contains("Grind finer")
+  expect banner(tab).contains("Grind finer")
   expect_shown(tab, "20 mesh at Setting 1")
 }
 
@@ -123,7 +123,7 @@ test "a setting that's worked on stays shown, though another becomes the best" {
 
   // This rules out 50 mesh at Coarse, which would be the next best.
   enter(tab, "Feed", "110")
-  expect advice(tab).starts_with("Use") and not advice(tab).contains("Coarse")
+  expect banner(tab).starts_with("Use") and not banner(tab).contains("Coarse")
   expect shown_setting(tab) == "Coarse"
 }
 
@@ -139,7 +139,7 @@ test "a pair that was chosen stays shown, until the mill goes back to the exampl
   tab.click(each(role(:tab, "60 mesh"), role(:button, "Put 60 mesh in the loop")))
   enter(tab, "Fineness target", "91")
   enter(tab, "Feed", "120")
-  expect not advice(tab).contains("Coarse")
+  expect not banner(tab).contains("Coarse")
   expect_shown(tab, "60 mesh at Coarse")
   tab.click(role(:tab, "Fine"))
   expect_shown(tab, "60 mesh at Fine")
@@ -159,8 +159,6 @@ test "the banner is as high for each kind of advice, so the charts stay still du
   }
 }
 
-const coarse_stack = "600 10\n425 18\n300 26\n212 34\n150 34\npan 78"
-
 const guess =
   "Its dust is a guess, since the finest sieve tested is 150 µm. Add one of 45 µm or finer."
 
@@ -168,27 +166,27 @@ test "dust that's below the finest sieve is called a guess, while there's a limi
   tab = open_tab("/")
   enter(tab, "Dust at most", "20")
   use_weights(tab, coarse_stack)
-  expect advice(tab).starts_with("Use 40 mesh.") and advice(tab).ends_with(" kg/h. {guess}")
+  expect banner(tab).starts_with("Use 40 mesh.") and banner(tab).ends_with(" kg/h. {guess}")
   expect (column_of(tab, :screen)[0], column_of(tab, :dust)[0]) == ("40 mesh", "17.4%")
   enter(tab, "Dust at most", "")
-  expect advice(tab).starts_with("Use 40 mesh.") and not advice(tab).contains("guess")
+  expect banner(tab).starts_with("Use 40 mesh.") and not banner(tab).contains("guess")
 
   enter(tab, "Dust at most", "20")
   use_weights(tab, coarse_stack.replace("pan 78", "90 24\n45 20\npan 34"))
-  expect advice(tab).ends_with("The least dusty is 40 mesh, with 22.6% dust.")
+  expect banner(tab).ends_with("The least dusty is 40 mesh, with 22.6% dust.")
 }
 
 test "the warning is about the setting that the banner names, whichever is shown" {
   tab = open_tab("/")
   enter(tab, "Dust at most", "20")
   tab.click("Add setting")
-  use_weights(tab, "Mesh g\n30 4.1\n40 11.8\n60 30.2\n80 22.5\n100 9.9\npan 21.5")
+  use_weights(tab, caught_sheet)
   expect shown_setting(tab) == "Setting 2"
-  expect advice(tab).starts_with("Use 40 mesh at Setting 1.") and not advice(tab).contains("guess")
+  expect banner(tab).starts_with("Use 40 mesh at Setting 1.") and not banner(tab).contains("guess")
 
   tab.click(role(:tab, "Setting 1"))
   tab.click("Remove setting")
-  expect advice(tab).ends_with("50 mesh is fine enough, but the grinder can't keep up. {guess}")
+  expect banner(tab).ends_with("50 mesh is fine enough, but the grinder can't keep up. {guess}")
   expect tab.is_visible("Slow the feed to 85.0 kg/h")
 }
 
@@ -209,7 +207,7 @@ test "whatever the banner advises, it warns just when a named pair's limited dus
       for dust_size in [44, 45, 89, 90, 149, 150] {
         mill.job = Job { ..mill.job, feed, target_size, dust_limit, dust_size }
         tab.store(:local, "mill", json.encode(mill))
-        said = advice(tab)
+        said = banner(tab)
         named = mill.settings.all.first_where(it => said.contains(" mesh at {it.name}"))
         openings = named?.sieve_test.sieves.map(sieve => Int(sieve.opening)) else []
         finest = openings.min() else 0
@@ -234,9 +232,9 @@ test "the warning says so if the page can't take a sieve as fine as the dust" {
   tab = open_tab("/")
   enter(tab, "Dust at most", "20")
   enter(tab, "Dust is finer than", "20")
-  expect advice(tab).ends_with("45 µm. Add one of 20 µm or finer.")
+  expect banner(tab).ends_with("45 µm. Add one of 20 µm or finer.")
   enter(tab, "Dust is finer than", "19")
-  expect advice(tab).ends_with("45 µm. It needs one of 19 µm, but the page takes none under 20 µm.")
+  expect banner(tab).ends_with("45 µm. It needs one of 19 µm, but the page takes none under 20 µm.")
 }
 
 test "the banner is as high with the warning as without it, when a drag could bring either" {
@@ -245,12 +243,12 @@ test "the banner is as high with the warning as without it, when a drag could br
   mill.job.dust_size = each(45, 19)
   tab = open_mill(mill)
   tab.resize(each(320, 390, 640, 960, 1360), 900)
-  expect advice(tab).contains("guess")
+  expect banner(tab).contains("guess")
   height = tab.bounding_box(css(".advice")).height
   for (field, typed) in [("Feed", "900"), ("Dust at most", "0"), ("Finer than", "15")] {
     enter(tab, field, typed)
     expect tab.bounding_box(css(".advice")).height.is_near(height, 1.0)
   }
 
-  expect not advice(tab).contains("guess")
+  expect not banner(tab).contains("guess")
 }

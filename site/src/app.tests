@@ -1,13 +1,13 @@
 import json
 import test_tabs { BrowserTab, css, open_tab, role }
-import ./helpers { column_of, enter, open_mill, plain_mill }
+import ./helpers { column_of, enter, headline, open_mill, plain_mill }
 import ./mill { Mill }
 
 with test_tabs
 
 test "the page opens with an example that has an answer" {
   tab = open_tab("/")
-  expect tab.texts(css(".advice strong")) == ["Use 40 mesh."]
+  expect headline(tab) == "Use 40 mesh."
   expect column_of(tab, :screen) == ["40 mesh", "50 mesh", "30 mesh", "60 mesh", "80 mesh"]
 }
 

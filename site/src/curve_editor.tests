@@ -1,6 +1,7 @@
 import json
 import test_tabs { BrowserTab, css }
-import ./helpers { column_of, open_mill, plain_mill }
+import ./helpers { column_of, headline, open_mill, plain_mill }
+import ./pointing { Device, pull }
 
 with test_tabs
 
@@ -119,28 +120,6 @@ test "Undo during a drag takes back the drag" {
   expect returned(tab) == "20.0 kg/h"
 }
 
-type Device = mouse | finger
-
-// Presses the middle of something, and lets go this many pixels to its right.
-fn pull(tab: BrowserTab, device: Device, target: Str, right: F64) {
-  (area, item) = (tab.bounding_box(css("main")), tab.bounding_box(target))
-  (x, y) = (item.x + item.width / 2.0 - area.x, item.y + item.height / 2.0 - area.y)
-  match device {
-    :mouse => {
-      tab.point_at(css("main"), x, y)
-      tab.pointer_down()
-      tab.point_at(css("main"), x + right, y)
-      tab.pointer_up()
-    }
-    :finger if right == 0.0 => tab.tap(target)
-    :finger => {
-      tab.finger_down(css("main"), x, y)
-      tab.finger_move(css("main"), x + right, y)
-      tab.finger_up()
-    }
-  }
-}
-
 test "whatever is pressed on a chart, what was being typed counts as if it had been entered" {
   set_time_limit(120s)
   (field, typed) = each(("Size", "280"), ("Chance of passing", "90"), ("Grinder capacity", "125"))
@@ -173,7 +152,7 @@ test "the screen that's pressed is the one that's dragged, even if what was type
   tab.resize(1360, 1000)
   tab.type("Fineness target", "70")
   pull(tab, each(Device.mouse, :finger), "300 µm, 0.0% passes", 100.0)
-  expect tab.texts(css(".advice strong")) == ["Use Punched."]
+  expect headline(tab) == "Use Punched."
   expect tab.texts(css(".loop h2")) == ["The loop with Steel"]
   expect tab.is_visible("290 µm, 100.0% passes") and not tab.is_visible("300 µm, 0.0% passes")
 }

@@ -1,12 +1,11 @@
 import test_tabs { BoundingBox, BrowserTab, css, open_tab, role, wait }
 import ./example { example_mill }
-import ./helpers { column_of, enter, fine_weights, saved_mill, use_weights }
+import ./helpers { column_of, enter, fine_weights, headline, saved_mill, use_weights }
+import ./pointing { Device, press, press_twice }
+import ./sheets { weighed_sheet }
 import ./weighing { nearest }
 
 with test_tabs
-
-const sheet = "Mesh Empty Full\n"
-  + "30 412.3 416.4\n40 398.6 410.4\n60 371.9 402.1\n80 355.2 377.7\n100 349.8 359.7\npan 286.7 308.2"
 
 // With the sheet's weights and this feed, only 50 mesh may do the job, and it has 12.4% dust.
 fn open_job(width: Int, height: Int, dust_limit: Str) -> BrowserTab {
@@ -17,9 +16,9 @@ fn open_job(width: Int, height: Int, dust_limit: Str) -> BrowserTab {
   tab
 }
 
-fn expect_sheets_curve(tab: BrowserTab, headline: Str) {
+fn expect_sheets_curve(tab: BrowserTab, advised: Str) {
   expect tab.count(css("dialog")) == 0 and tab.count(css(".grinder .handle")) == 6
-  expect tab.texts(css(".advice strong")) == [headline]
+  expect headline(tab) == advised
   at = column_of(tab, :screen).find("50 mesh") else panic("every screen is listed")
   expect column_of(tab, :dust)[at] == "12.4%"
 }
@@ -28,7 +27,7 @@ fn scroll_to_top(tab: BrowserTab) { tab.scroll_by(css("h1"), 0.0, -5000.0) }
 
 test "a double click on Cancel leaves the curve behind it as it was" {
   tab = open_job(1366, 768, "12")
-  use_weights(tab, sheet)
+  use_weights(tab, weighed_sheet)
   scroll_to_top(tab)
   tab.click(each("Rename setting", "Back to the example"))
   tab.double_click("Cancel")
@@ -41,7 +40,7 @@ test "a double click on “Use these weights” uses them, and is one step to un
   tab = open_job(1366, 650, "13")
   scroll_to_top(tab)
   tab.click("Paste sieve weights")
-  tab.paste("Openings and weights", sheet)
+  tab.paste("Openings and weights", weighed_sheet)
   tab.double_click("Use these weights")
   expect_sheets_curve(tab, "Use 50 mesh.")
   tab.click("Undo")
@@ -61,8 +60,6 @@ test "a double click outside a dialog closes it, but only the next one adds a po
   tab.double_click(css(".grinder .plot"))
   expect tab.count(css(".grinder .handle")) == 10
 }
-
-type Device = mouse | finger
 
 // Opens a dialog in a narrow window, whose height then puts `button` over the middle of something
 // that `behind` matches. This returns the place to press, in pixels from the window's corner.
@@ -85,24 +82,6 @@ fn line_up(tab: BrowserTab, opener: Str, button: Str, behind: Str) -> (F64, F64)
 
 fn distance_across(box: BoundingBox, x: F64) -> Int {
   nearest((x - x.clamp(box.x, box.x + box.width)).abs())
-}
-
-fn press(tab: BrowserTab, device: Device, x: F64, y: F64, is_double: Bool) {
-  surface = if tab.count(css("dialog")) > 0 { css("dialog") } else { css("main") }
-  corner = tab.bounding_box(surface)
-  match device {
-    :mouse => {
-      tab.point_at(surface, x - corner.x, y - corner.y)
-      if is_double { return tab.double_click(surface) }
-      tab.pointer_down()
-      tab.pointer_up()
-    }
-    :finger => {
-      tab.finger_down(surface, x - corner.x, y - corner.y)
-      tab.finger_up()
-      if is_double { press(tab, device, x, y, false) }
-    }
-  }
 }
 
 // All that a press could leave behind it: what's saved, what's shown, and where the keys will go.
@@ -128,7 +107,7 @@ test "whatever is behind a dialog's button, a double click or tap does just what
     tab = open_tab("/", browser: "{is_double}")
     seen = [".screens .plot", ".grinder .handle", ".setting-tools input"].map(behind => {
       (x, y) = line_up(tab, opener, button, behind)
-      press(tab, device, x, y, is_double)
+      if is_double { press_twice(tab, device, x, y) } else { press(tab, device, x, y) }
       state = state_of(tab)
       expect tab.count(role(:button, button)) == 0
       tab.press("escape")
@@ -145,7 +124,7 @@ test "whatever is behind a dialog's button, a double click or tap does just what
 test "a press elsewhere, a key, or a later tap in the same place counts as usual" {
   tab = open_tab("/")
   (x, y) = line_up(tab, "Rename setting", "Cancel", ".grinder .handle")
-  press(tab, :finger, x, y, true)
+  press_twice(tab, :finger, x, y)
   expect tab.count(css(".handle[aria-current=true]")) == 0
   match each("elsewhere", "a key", "later") {
     "elsewhere" => tab.tap("300 µm, 73.0% finer")
@@ -156,7 +135,7 @@ test "a press elsewhere, a key, or a later tap in the same place counts as usual
     }
     else => {
       wait(501ms)
-      press(tab, :finger, x, y, false)
+      press(tab, :finger, x, y)
     }
   }
 

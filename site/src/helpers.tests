@@ -113,6 +113,15 @@ pub fn column_of(tab: BrowserTab, column: Column) -> List<Text> {
   tab.texts(css(".comparison tbody tr > :nth-child({column.place})"))
 }
 
+// All that the banner says, apart from its button.
+pub fn banner(tab: BrowserTab) -> Text { tab.texts(css(".advice p")).join("") }
+
+// Just the banner's first sentence, which is in bold.
+pub fn headline(tab: BrowserTab) -> Text {
+  [text] = tab.texts(css(".advice strong")) else panic("the banner has one headline")
+  text
+}
+
 pub fn use_weights(tab: BrowserTab, weights: Str) {
   tab.click("Paste sieve weights")
   tab.paste("Openings and weights", weights)

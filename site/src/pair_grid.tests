@@ -1,6 +1,6 @@
 import test_tabs { BrowserTab, css, open_tab, role }
 import ./helpers {
-  column_of, curve_of, enter, full_mill, open_mill, plain_mill, saved_mill, shown_setting,
+  column_of, curve_of, enter, full_mill, headline, open_mill, plain_mill, saved_mill, shown_setting,
   three_settings,
 }
 import ./mill { Rack }
@@ -22,10 +22,8 @@ fn under(tab: BrowserTab, setting: Str, part: Str) -> List<Text> {
 
 fn cell_for(pair: Str) -> Text { css(".pair", showing: "{pair}:") }
 
-fn advice(tab: BrowserTab) -> Text { tab.texts(css(".advice strong")).join("") }
-
 fn expect_the_three_settings(tab: BrowserTab) {
-  expect advice(tab) == "Use 40 mesh at Coarse."
+  expect headline(tab) == "Use 40 mesh at Coarse."
   expect tab.texts(css(".pairs thead th")) == ["Screen", "Setting 1", "Fine", "Coarse"]
   expect cells(tab).size == 15
   expect pairs_that_say(tab, "Recommended") == [
@@ -40,7 +38,7 @@ test "the grid comes with a second setting, whose column is the first's until it
   tab = open_tab("/")
   expect not tab.is_visible("Settings and screens")
   tab.click("Add setting")
-  expect tab.is_visible("Settings and screens") and advice(tab) == "Use 40 mesh at Setting 1."
+  expect tab.is_visible("Settings and screens") and headline(tab) == "Use 40 mesh at Setting 1."
   first = under(tab, "Setting 1", ".pair")
   expect first.size == 5
   expect first.map(cell => cell.replace("Setting 1", "Setting 2").replace(" Best", ""))
@@ -89,7 +87,7 @@ test "a removed setting comes back whole, and is there after a reload and in ano
   tab = open_mill(three_settings())
   before = cells(tab)
   tab.click("Remove setting")
-  expect advice(tab) == "Use 40 mesh at Setting 1." and cells(tab).size == 10
+  expect headline(tab) == "Use 40 mesh at Setting 1." and cells(tab).size == 10
   tab.click("Undo")
   expect saved_mill(tab) == three_settings()
 

@@ -1,3 +1,5 @@
+import ./sheets { caught_rows, sample_levels, weighed_rows, weighed_sheet }
+
 // Lists the openings and milligrams that were read, from the pan upward.
 fn levels(text: Str) -> List<(Int, Int)> {
   stack = read(text)
@@ -237,22 +239,18 @@ test "any text is either read or refused" (before: Text, after: Text) {
   expect stack.total() >= 2000
 }
 
-const sheet_rows =
-  "30 412.3 416.4\n40 398.6 410.4\n60 371.9 402.1\n80 355.2 377.7\n100 349.8 359.7\npan 286.7 308.2"
-
 test "a sheet of empty and full weights reads alike however it's written" {
   text = each(
-    "Mesh Empty Full\n{sheet_rows}",
-    "Mesh Empty Full\n{sheet_rows}".replace(" ", "\t"),
-    "Mesh Empty Full\n{sheet_rows}".replace(" ", "    "),
-    "Mesh Empty Full\n{sheet_rows}\nTotal 2174.5 2274.5\n".replace("\n", "\r\n"),
+    weighed_sheet,
+    weighed_sheet.replace(" ", "\t"),
+    weighed_sheet.replace(" ", "    "),
+    "{weighed_sheet}\nTotal 2174.5 2274.5\n".replace("\n", "\r\n"),
     "Mesh;GROSS (g);TARE (g)\n30;416,4;412,3\n40;410,4;398,6\n60;402,1;371,9\n80;377,7;355,2\n"
       + "100;359,7;349,8\npan;308,2;286,7",
     "Tare Gross\nNo. 30 412,3 416,4\n#40,398.6, 410.4\n60 mesh: 371.9g 402.1 g\n"
       + "0,18 mm, 355,2, 377,7\n150 µm,349.8 g,0.3597 kg\n0 286.7,308.2",
   )
-  expect levels(text)
-    == [(0, 21_500), (150, 9900), (180, 22_500), (250, 30_200), (425, 11_800), (600, 4100)]
+  expect levels(text) == sample_levels
 }
 
 expect levels("mm Empty Full kg\n0.5 0.4123 0.4248\n0.25 371.9 g 0.4199\npan 0.2867 0.2952")
@@ -331,19 +329,19 @@ test "under empty and full, a row with more or fewer weights, or two readings, i
 }
 
 test problem_in {
-  "Empty Full\n500 4 5\npan 300 299.9"  => Problem { mistake: :lighter_full, line: 3 }
-  "Gross Tare\n500 4 5\npan 3 3"        => Problem { mistake: :lighter_full, line: 2 }
-  "Empty Full kg\n500 999 1001"         => Problem { mistake: :odd_weight, line: 2 }
+  "Empty Full\n500 4 5\npan 300 299.9"    => Problem { mistake: :lighter_full, line: 3 }
+  "Gross Tare\n500 4 5\npan 3 3"          => Problem { mistake: :lighter_full, line: 2 }
+  "Empty Full kg\n500 999 1001"           => Problem { mistake: :odd_weight, line: 2 }
   "Empty Full\n500 99999999999999999999998 99999999999999999999999" => Problem { mistake: :odd_weight, line: 2 }
-  "Empty Full\npan 4 5"                 => Problem { mistake: :not_two_weights, line: none }
-  "Empty Full\n500 4 5"                 => Problem { mistake: :no_pan_weights, line: none }
-  "Empty Full\n500 4 4\npan 3 3"        => Problem { mistake: :no_gain, line: none }
-  "Empty Full\n0.5 4 5"                 => Problem { mistake: :odd_opening, line: 2 }
-  "Empty Full\n250 4 5\n#60 4 5"        => Problem { mistake: :repeated, line: 3 }
-  "Empty Full Cum.\n250 4 5"            => Problem { mistake: :running_totals, line: 1 }
-  "Tyler mesh Empty Full\n{sheet_rows}" => Problem { mistake: :other_mesh, line: 2 }
-  "Mesh Before After\n{sheet_rows}"     => Problem { mistake: :unreadable, line: 2 }
-  "Mesh g %\n30 4.1 8.2\npan 45.9 91.8" => Problem { mistake: :unreadable, line: 2 }
+  "Empty Full\npan 4 5"                   => Problem { mistake: :not_two_weights, line: none }
+  "Empty Full\n500 4 5"                   => Problem { mistake: :no_pan_weights, line: none }
+  "Empty Full\n500 4 4\npan 3 3"          => Problem { mistake: :no_gain, line: none }
+  "Empty Full\n0.5 4 5"                   => Problem { mistake: :odd_opening, line: 2 }
+  "Empty Full\n250 4 5\n#60 4 5"          => Problem { mistake: :repeated, line: 3 }
+  "Empty Full Cum.\n250 4 5"              => Problem { mistake: :running_totals, line: 1 }
+  "Tyler mesh Empty Full\n{weighed_rows}" => Problem { mistake: :other_mesh, line: 2 }
+  "Mesh Before After\n{weighed_rows}"     => Problem { mistake: :unreadable, line: 2 }
+  "Mesh g %\n30 4.1 8.2\npan 45.9 91.8"   => Problem { mistake: :unreadable, line: 2 }
 }
 
 test "empty and full weights give the test that pasting their differences does" (
@@ -426,12 +424,6 @@ test "under a heading in both grams and kilograms, each of two weights needs its
 expect levels("Sample in kg or g\nEmpty (g) Full (g)\n500 4 6\npan 3 4") == [(0, 1000), (500, 2000)]
 expect levels("Caught (g) of a kg\n500 2\npan 1") == [(0, 1000), (500, 2000)]
 
-const mesh_rows = "30 4.1\n40 11.8\n60 30.2\n80 22.5\n100 9.9\npan 21.5"
-
-const mesh_levels: List<(Int, Int)> = [
-  (0, 21_500), (150, 9900), (180, 22_500), (250, 30_200), (425, 11_800), (600, 4100),
-]
-
 test "a heading's “mesh” counts after “Total”, and next to a word processor's marks" {
   heading = each(
     "Total weight caught on each mesh",
@@ -441,7 +433,7 @@ test "a heading's “mesh” counts after “Total”, and next to a word proces
     "Mesh\u{202f}Weight",
     "Mesh\u{2003}Weight",
   )
-  expect levels("{heading}\n{mesh_rows}") == mesh_levels
+  expect levels("{heading}\n{caught_rows}") == sample_levels
 }
 
 expect levels("Mesh opening（µm） Weight\n500 10\n200 40\n100 30\npan 20")
@@ -450,7 +442,7 @@ expect levels("Mesh opening（µm） Weight\n500 10\n200 40\n100 30\npan 20")
 expect levels("Total weights in kg\nMesh Empty Full\n30 0.4123 0.4164\npan 0.2867 0.3082")
   == [(0, 21_500), (600, 4100)]
 
-expect levels("Total 0.1 kg\nMesh\n{mesh_rows}") == mesh_levels
+expect levels("Total 0.1 kg\nMesh\n{caught_rows}") == sample_levels
 
 // Each way of naming a unit, with the micrometers and milligrams of a row of "4 2" under it.
 const unit_headings: List<(Text, Int, Int)> = [
@@ -496,7 +488,7 @@ test "a unit counts wherever it is in a heading" {
 
 test "a first column of “No.” is a mesh, whatever marks touch it" {
   heading = each("“No.” Weight", "\u{feff}No.\tWeight", "«No»;Weight", "No\u{202f}\tWeight")
-  expect levels("{heading}\n{mesh_rows}") == mesh_levels
+  expect levels("{heading}\n{caught_rows}") == sample_levels
 }
 
 test "a unit's letters within a word aren't a unit" {
@@ -519,7 +511,7 @@ test "a figure in a “Total” line keeps its own unit, and the line's other un
     "over 0.6mm 4.1",
   )
   for top in ["Total {total}\nMesh", "Mesh\nTotal {total}", "Total {total}, by mesh"] {
-    expect levels("{top}\n{mesh_rows}") == mesh_levels
+    expect levels("{top}\n{caught_rows}") == sample_levels
   }
 
   for top in ["kg\nTotal {total}", "Total {total}, with weights in kg"] {
@@ -605,7 +597,7 @@ test "a mistake that no heading would mend is still pointed out by its line" {
 }
 
 test "the last test of any mesh numbers in micrometers reads back" {
-  stack = read("µm\n{mesh_rows}")
+  stack = read("µm\n{caught_rows}")
   expect read(write(stack)) == stack
 }
 

@@ -1,6 +1,8 @@
 import test_tabs { css }
 import ./example { example_mill }
-import ./helpers { Column, column_of, curve_of, enter, near_miss_mill, open_mill, plain_mill }
+import ./helpers {
+  Column, column_of, curve_of, enter, headline, near_miss_mill, open_mill, plain_mill,
+}
 import ./mill { Mill }
 import ./units { Percent, Rate }
 
@@ -100,7 +102,7 @@ test "whatever the job, each verdict and the advice follow from the figures that
 
   // The lower a mesh's number, the more it passes.
   advice = if will_do.min() is some(name) { "Use {name}." } else { "No screen does this job." }
-  expect tab.texts(css(".advice strong")) == [advice]
+  expect headline(tab) == advice
   expect tab.count(css(".advice.is-good")) == min(will_do.size, 1)
 }
 

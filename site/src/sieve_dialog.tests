@@ -1,6 +1,7 @@
 import test_tabs { BrowserTab, css, open_tab }
 import ./example { example_mill }
-import ./helpers { column_of, open_mill, plain_mill, saved_mill, use_weights }
+import ./helpers { banner, column_of, headline, open_mill, plain_mill, saved_mill, use_weights }
+import ./sheets { caught_rows, caught_sheet, weighed_sheet }
 
 with test_tabs
 
@@ -90,28 +91,18 @@ test "a curve that's been moved can be matched to the test again" {
   expect tab.is_visible("45 µm, 15.0% finer")
 }
 
-const sheet = """
-  Mesh Empty Full
-  30 412.3 416.4
-  40 398.6 410.4
-  60 371.9 402.1
-  80 355.2 377.7
-  100 349.8 359.7
-  pan 286.7 308.2
-  """
-
 test "empty and full weights are shown as what each sieve caught, and give the same advice" {
   tab = open_tab("/")
   tab.click("Paste sieve weights")
-  tab.paste("Openings and weights", sheet.replace(" ", each(" ", "\t")))
+  tab.paste("Openings and weights", weighed_sheet.replace(" ", each(" ", "\t")))
   expect tab.texts(css(".caught")) == ["4.1 g", "11.8 g", "30.2 g", "22.5 g", "9.9 g", "21.5 g"]
   expect tab.is_visible("100.0 g in all")
   tab.click("Use these weights")
-  expect tab.texts(css(".advice p")).join("").contains("50 mesh is fine enough")
+  expect banner(tab).contains("50 mesh is fine enough")
   expect tab.is_visible("Slow the feed to 85.0 kg/h")
 
   by_hand = open_tab("/", browser: "another")
-  use_weights(by_hand, "Mesh g\n30 4.1\n40 11.8\n60 30.2\n80 22.5\n100 9.9\npan 21.5")
+  use_weights(by_hand, caught_sheet)
   expect saved_mill(tab) == saved_mill(by_hand) and tab.screen() == by_hand.screen()
 }
 
@@ -129,21 +120,24 @@ test "a row with more or fewer than two weights is told what a row needs" {
     ("pan 286.7 308.2", "pan 21.5", 7),
   )
   needs = "A row needs an opening, an empty weight and a full weight"
-  expect_refused(sheet.replace(row, slip), "Line {line}: {needs}, with no thousands separators.")
+  expect_refused(
+    weighed_sheet.replace(row, slip),
+    "Line {line}: {needs}, with no thousands separators.",
+  )
 }
 
 test "a full weight that's less than the empty one is refused at its row" {
   advice =
     "The full weight is less than the empty weight. Check both, and their order in the heading."
-  expect_refused(sheet.replace("402.1", "302.1"), "Line 4: {advice}")
+  expect_refused(weighed_sheet.replace("402.1", "302.1"), "Line 4: {advice}")
 }
 
 test "a sheet changes only the shown setting, which keeps just what each sieve caught" {
   tab = open_tab("/")
   tab.click("Add setting")
-  use_weights(tab, sheet)
+  use_weights(tab, weighed_sheet)
   expect saved_mill(tab).settings.all[0] == example_mill().settings.all[0]
-  expect tab.texts(css(".advice strong")) == ["Use 40 mesh at Setting 1."]
+  expect headline(tab) == "Use 40 mesh at Setting 1."
 
   tab.reload()
   tab.click(css(".grinder [role=tab]", text: "Setting 2"))
@@ -171,19 +165,17 @@ test "three columns with tabs fit across the field, on a phone too" {
   expect tab.bounding_box(css("textarea")).height == unwrapped
 }
 
-const mesh_rows = "30 4.1\n40 11.8\n60 30.2\n80 22.5\n100 9.9\npan 21.5"
-
 test "bare openings that could all be meshes are refused, until a heading says which they are" {
   advice = "These openings could be meshes or micrometers. Put “mesh” or “µm” in a heading."
-  expect_refused(each("", "US Sieve\n", "ASTM\n") + mesh_rows, advice)
-  expect paste_weights("µm\n{mesh_rows}").texts(css(".opening"))
+  expect_refused(each("", "US Sieve\n", "ASTM\n") + caught_rows, advice)
+  expect paste_weights("µm\n{caught_rows}").texts(css(".opening"))
     == ["100 µm", "80 µm", "60 µm", "40 µm", "30 µm", "Pan"]
 }
 
 test "a total that shows a missing row is refused at its line, with both figures" {
   text = each(
-    "Mesh\n{mesh_rows}\nTotal 100.0".replace("40 11.8\n", ""),
-    "{sheet}\nTotal 2174.5 2274.5".replace("40 398.6 410.4\n", ""),
+    "Mesh\n{caught_rows}\nTotal 100.0".replace("40 11.8\n", ""),
+    "{weighed_sheet}\nTotal 2174.5 2274.5".replace("40 398.6 410.4\n", ""),
   )
   figures = "The rows add up to 88.2 g, but the total is 100.0 g."
   expect_refused(text, "Line 7: {figures} Look for a missing row or a mistyped weight.")
@@ -191,16 +183,16 @@ test "a total that shows a missing row is refused at its line, with both figures
 
 test "a total that's within 2% is accepted, and isn't what the preview adds up" {
   text = each(
-    "{sheet}\nTotal 2174.5 2274.5",
-    "Mesh\n{mesh_rows}\nTotal 102.0",
-    "Mesh\n{mesh_rows}\nTotal 98.1",
+    "{weighed_sheet}\nTotal 2174.5 2274.5",
+    "Mesh\n{caught_rows}\nTotal 102.0",
+    "Mesh\n{caught_rows}\nTotal 98.1",
   )
   expect paste_weights(text).is_visible("100.0 g in all")
 }
 
 test "a total that's just beyond 2% is refused" {
   total = each("102.1", "98.0")
-  tab = paste_weights("Mesh\n{mesh_rows}\nTotal {total}")
+  tab = paste_weights("Mesh\n{caught_rows}\nTotal {total}")
   figures = "The rows add up to 100.0 g, but the total is {total} g."
   expect tab.has_text(css(".sieve-test .alert"), "Line 8: {figures}")
 }
