@@ -102,6 +102,16 @@ test "the loop has the screen that the banner names, though it isn't first in th
   expect_shown(tab, "50 mesh")
 }
 
+test "the README's sheet is offered a slower feed, and then 50 mesh does the job" {
+  tab = open_tab("/")
+  use_weights(tab, caught_sheet)
+  expect headline(tab) == "No screen does this job."
+  tab.click("Slow the feed to 85.0 kg/h")
+  expect headline(tab) == "Use 50 mesh."
+  expect tab.texts(css(".comparison tbody tr")).first()
+    == "50 mesh Recommended 100.0% 12.4% 85.0 kg/h 179.9 kg/h 2.12 88.1%"
+}
+
 test "if the banner names no pair, the loop has the first setting and the first in its table" {
   var mill = three_settings()
   mill.rack.remove(0)
@@ -174,6 +184,18 @@ test "dust that's below the finest sieve is called a guess, while there's a limi
   enter(tab, "Dust at most", "20")
   use_weights(tab, coarse_stack.replace("pan 78", "90 24\n45 20\npan 34"))
   expect banner(tab).ends_with("The least dusty is 40 mesh, with 22.6% dust.")
+}
+
+test "the warning goes by the test's sieves, even an empty one, and not by the curve" {
+  tab = open_tab("/")
+  enter(tab, "Dust at most", "20")
+  use_weights(tab, coarse_stack.replace("pan", "45 0\npan"))
+  expect banner(tab).ends_with("The least dusty is 40 mesh, with 51.7% dust.")
+
+  use_weights(tab, coarse_stack)
+  tab.focus("150 µm, 39.0% finer")
+  enter(tab, "Size", "40")
+  expect banner(tab).ends_with("The least dusty is 40 mesh, with 53.7% dust. {guess}")
 }
 
 test "the warning is about the setting that the banner names, whichever is shown" {

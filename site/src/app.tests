@@ -24,6 +24,14 @@ test "changes are undone and redone in order, by button or by key" {
   expect (column_of(tab, :screen).size, tab.value("Feed")) == (3, "30.0")
 }
 
+test "the last 1,000 changes can be undone, and no more" {
+  set_time_limit(300s)
+  tab = open_tab("/")
+  for feed in 101..=1101 { enter(tab, "Feed", "{feed}") }
+  for _ in 0..1000 { tab.click("Undo") }
+  expect tab.value("Feed") == "101.0" and tab.is_disabled("Undo")
+}
+
 test "going back to the example asks first, and can be undone" {
   tab = open_mill(plain_mill())
   tab.click("Back to the example")

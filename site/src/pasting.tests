@@ -701,3 +701,70 @@ test "under a heading in both grams and kilograms, a total's weights need their 
 expect problem_in("250 3\nTotal 10") == Problem { mistake: :no_pan }
 
 expect Mistake.wrong_total(1500, -1000).advice().contains("1.5 g, but the total is −1.0 g.")
+
+test "the pan may be called the receiver, the bottom or the base" {
+  text =
+    each("Mesh\n30 4.1 gm\nReceiver 21.5", "Mesh Tare Gross\n30 412.3 416.4\nBottom 286.7 308.2")
+  expect levels(text) == [(0, 21_500), (600, 4100)]
+  expect problem_in("Mesh\n30 4.1\nbase 20\npan 1.5") == Problem { mistake: :repeated, line: 4 }
+}
+
+test "a screen's number, or a standard's, is a mesh" {
+  heading = each("Screen No. Weight", "ASTM No.", "U.S. Standard No.")
+  expect levels("{heading}\n{caught_rows}") == sample_levels
+}
+
+test "a row may have 80 bytes, and no more" {
+  (heading, spaces, weights, pan, mistake) = each(
+    ("Mesh", 75, "4.1", "21.5", Mistake.unreadable),
+    ("Mesh Tare Gross", 67, "412.3 416.4", "286.7 308.2", Mistake.not_two_weights),
+  )
+  row = "30{" ".repeat(spaces)}{weights}"
+  expect levels("{heading}\n{row}\npan {pan}") == [(0, 21_500), (600, 4100)]
+  expect problem_in("{heading}\n{row.replace("30", "30 ")}\npan {pan}")
+    == Problem { mistake, line: 2 }
+}
+
+test "a unit of weight that isn't known means nothing in a heading, and is refused in a row" {
+  unit = each("lb", "kgs", "gms")
+  expect levels("Mesh {unit}\n30 4.1\npan 21.5") == [(0, 21_500), (600, 4100)]
+  expect problem_in("Mesh\n30 4.1 {unit}\npan 21.5") == Problem { mistake: :unreadable, line: 2 }
+}
+
+test "three decimals are refused after a comma, and read after a point" {
+  text = "Mesh;Tare;Gross\n30;412,300;416,401\npan;286,700;308,200"
+  expect problem_in(text) == Problem { mistake: :not_two_weights, line: 2 }
+  expect levels(text.replace(",", ".")) == [(0, 21_500), (600, 4101)]
+}
+
+test "a line with a digit is a row, though its words for the weights still count" {
+  expect problem_in("Mesh Empty (W1) Full (W2)\n{weighed_rows}")
+    == Problem { mistake: :not_two_weights, line: 1 }
+}
+
+test "an empty cell is skipped, and “net” means nothing in a heading" {
+  top = each("Mesh Gross Tare\n30\t416.4\t\t4.1", "Mesh Gross Net (less tare)\n30 416.4 4.1")
+  expect levels("{top}\npan 2 1") == [(0, 1000), (600, 412_300)]
+}
+
+test "a point is never between thousands, and a line's only comma may part its two cells" {
+  expect levels("Mesh;Weight\n60;1.250\npan;980") == [(0, 980_000), (250, 1250)]
+  expect levels("Opening (mm)\n1,18\npan 21,5") == [(0, 21_500), (1000, 18_000)]
+}
+
+test "of two weights that are both wrong, the one that's written first is named" {
+  top = each("Empty (kg) Full (g)", "Full (kg) Empty (g)")
+  expect problem_in("{top}\n500 2000 kg 5") == Problem { mistake: :odd_weight, line: 2 }
+  expect problem_in("{top}\n500 5 2000 kg") == Problem { mistake: :two_units, line: 2 }
+}
+
+test "a unit of weight before several figures belongs to the first that has none after it" {
+  expect levels("Total kg 100 g 5\n200 2\npan 1 g") == [(0, 1000), (200, 2000)]
+  expect levels("Total kg 100 g\n200 2\npan 1 g") == [(0, 1000), (200, 2_000_000)]
+}
+
+test "a total is checked if its weight would fit in the pan's row" {
+  text = "250 1\npan 3\nTotal 9.{"0".repeat(74)}"
+  expect problem_in(text) == Problem { mistake: :wrong_total(4000, 9000), line: 3 }
+  expect problem_in("{text}0") is none
+}

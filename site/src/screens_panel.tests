@@ -1,5 +1,5 @@
 import test_tabs { BrowserTab, css, open_tab, role }
-import ./helpers { column_of, enter, open_mill, plain_mill }
+import ./helpers { Column, column_of, enter, headline, open_mill, plain_mill }
 
 with test_tabs
 
@@ -21,6 +21,20 @@ test "a new screen goes in the loop, and passes nothing wider than its opening" 
   add_screen(tab)
   expect tab.texts(css(".loop h2")) == ["The loop with 100 mesh"]
   expect tab.is_visible("150 µm, 0.0% passes")
+}
+
+test "the meshes from 4 to 325 are offered, and the finest overloads the example's grinder" {
+  tab = open_tab("/")
+  tab.click("Add screen")
+  offered = tab.texts(css("dialog option"))
+  expect (offered.size, offered[0], offered[27]) == (28, "4 mesh, 4750 µm", "325 mesh, 45 µm")
+  expect tab.value("Nearest US mesh") == "60"
+  tab.type("Nearest US mesh", "325 mesh, 45 µm")
+  tab.click("Add")
+  columns: List<Column> = [:screen, :verdict, :dust, :output, :passes, :aroma]
+  expect columns.map(column => column_of(tab, column)[5])
+    == ["325 mesh", "Overloads grinder", "100.0%", "8.8 kg/h", "20.38", "43.5%"]
+  expect headline(tab) == "Use 40 mesh."
 }
 
 test "screens that are alike are each listed once, up to eight" {
