@@ -1,6 +1,8 @@
 // Reads a sieve test from text, as it's copied from a spreadsheet or typed from a notebook.
 import unicode
+import ./figures
 import ./mesh
+import ./pasting/mistakes { Mistake, Problem }
 import ./screen { as_read }
 import ./sieve_test { Milligrams, Opening, Sieve, SieveTest, stacked }
 import ./weighing {
@@ -12,64 +14,11 @@ const max_sieves = 32
 // No row is this long, and the limit keeps a stray paste from holding up the page.
 const longest_row = 80
 
-pub type Mistake =
-  | unreadable
-  | not_two_weights
-  | lighter_full
-  | two_units
-  | running_totals
-  | other_mesh
-  | no_unit
-  | unknown_mesh
-  | odd_opening
-  | odd_weight
-  | repeated
-  | too_many
-  | no_sieves
-  | no_pan
-  | no_weight
-  | no_pan_weights
-  | no_gain
-  | wrong_total(caught: Int, total: Total)
-
-pub fn Mistake.advice(self) -> Text {
-  match self {
-    :unreadable =>
-      "Give one opening and one weight, such as “250 31.5”, with no thousands separators."
-    :not_two_weights =>
-      "A row needs an opening, an empty weight and a full weight, with no thousands separators."
-    :lighter_full =>
-      "The full weight is less than the empty weight. Check both, and their order in the heading."
-    :two_units =>
-      "The heading has both grams and kilograms. Keep one, or give each weight its own unit."
-    :running_totals => "Running totals can't be used. Give what each sieve caught by itself."
-    :other_mesh => "Only US mesh is known. Give this sieve's opening in µm."
-    :no_unit => "These openings could be meshes or micrometers. Put “mesh” or “µm” in a heading."
-    :unknown_mesh => "That isn't a US standard mesh. Give its opening in µm."
-    :odd_opening => "Openings run from 20 to 4750 µm. For other units, write “mm” or “mesh”."
-    :odd_weight => "A weight can't be over 1000 kg."
-    :repeated => "That's already in the stack."
-    :too_many => "A stack can have up to 32 sieves."
-    :no_sieves => "Give a line for each sieve, with its opening and the weight that it caught."
-    :no_pan => "Add a line for the pan, such as “pan 12”, or “pan 0” if it was empty."
-    :no_weight => "All of the weights are zero."
-    :no_pan_weights => "Add a line for the pan, with its empty weight and its full weight."
-    :no_gain => "Nothing was caught. Each full weight is the same as its empty weight."
-    :wrong_total(caught, total) => {
-      given = if total < 0 { "−{in_grams(-total)}" } else { in_grams(total) }
-      "The rows add up to {in_grams(caught)}, but the total is {given}. "
-        + "Look for a missing row or a mistyped weight."
-    }
-  }
-}
-
-pub data Problem { mistake: Mistake, line: Int? = none }
-
 type Unit = microns | millimeters | mesh
 type Level = pan | sieve(amount: F64, unit: Unit?)
 data Row { level: Level, grams: F64 }
 
-type Columns = caught | empty_then_full | full_then_empty
+pub type Columns = caught | empty_then_full | full_then_empty
 data Weight { amount: F64, unit_grams: F64? }
 data TwoWeightRow { level: Level, first: Weight, second: Weight }
 
@@ -103,16 +52,9 @@ pub fn read(text: Str) -> SieveTest {
   if reading.bare.size >= 2 and reading.may_be_meshes() { fail Problem { mistake: :no_unit } }
   if first_problem is some(problem) { fail problem }
 
-  // The advice has to suit the columns, or following it would get the next line refused.
-  (no_sieves, no_pan, no_weight) = if reading.columns == :caught {
-    (Mistake.no_sieves, Mistake.no_pan, Mistake.no_weight)
-  } else {
-    (Mistake.not_two_weights, Mistake.no_pan_weights, Mistake.no_gain)
-  }
-
-  if reading.sieves.is_empty() { fail Problem { mistake: no_sieves } }
-  pan = reading.pan else fail Problem { mistake: no_pan }
-  stack = stacked(pan, reading.sieves) else fail Problem { mistake: no_weight }
+  if reading.sieves.is_empty() { fail Problem { mistake: :no_sieves(reading.columns) } }
+  pan = reading.pan else fail Problem { mistake: :no_pan(reading.columns) }
+  stack = stacked(pan, reading.sieves) else fail Problem { mistake: :no_weight(reading.columns) }
   reading.check_total(lines, stack.total())
   stack
 }
@@ -180,12 +122,12 @@ fn Reading.may_be_meshes(self) -> Bool {
 }
 
 fn Reading.one_weight(self, line: Str) -> (Level, Milligrams) {
-  row = read_row(line, @unit_grams) else fail Mistake.unreadable
+  row = read_row(line, @unit_grams) else fail Mistake.unreadable(@columns)
   (row.level, in_milligrams(row.grams) else fail Mistake.odd_weight)
 }
 
 fn Reading.two_weights(self, line: Str) -> (Level, Milligrams) {
-  row = read_two_weight_row(line) else fail Mistake.not_two_weights
+  row = read_two_weight_row(line) else fail Mistake.unreadable(@columns)
   (first, second) = (@nanograms_of(row.first), @nanograms_of(row.second))
   (empty, full) = if @columns == :empty_then_full { (first, second) } else { (second, first) }
   (row.level, caught_by(empty, full) else fail Mistake.lighter_full)
@@ -471,12 +413,7 @@ fn read_number(text: Str) -> F64? {
 
 // Writes a test as text that reads back the same, with the top of the stack first.
 pub fn write(stack: SieveTest) -> Text {
-  rows = stack.sieves.reversed().map(sieve => "{sieve.opening} µm\t{in_grams(sieve.caught)}\n")
-  rows.join("") + "pan\t{in_grams(stack.pan)}"
-}
-
-pub fn in_grams(milligrams: Int) -> Text {
-  var decimals = (milligrams % 1000).zero_pad(3)
-  while decimals.size > 1 and decimals.ends_with("0") { decimals.truncate(decimals.size - 1) }
-  "{milligrams / 1000}.{decimals} g"
+  rows =
+    stack.sieves.reversed().map(sieve => "{sieve.opening} µm\t{figures.weight(sieve.caught)}\n")
+  rows.join("") + "pan\t{figures.weight(stack.pan)}"
 }

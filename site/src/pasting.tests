@@ -178,12 +178,12 @@ expect levels("Tyler mesh\n425 µm 4.1\n0.25 mm 30.2\npan 45.7")
 test "a line that could be misread is refused, by its number" {
   line =
     each("250", "250 -4", "250 lots", "250\t310\t352", "250,12,5", "250\t1,250", "250 4%", "oops")
-  expect read("500 1\n{line}\npan 1") fails Problem { mistake: :unreadable, line: 2 }
+  expect read("500 1\n{line}\npan 1") fails Problem { mistake: :unreadable(:caught), line: 2 }
 }
 
 test "a comma in a number isn't taken for the one between the columns" {
   line = each("250,1,250", "250,12,500", "250,1,250.5", "250,12,5.5")
-  expect read("500 1\n{line}\npan 1") fails Problem { mistake: :unreadable, line: 2 }
+  expect read("500 1\n{line}\npan 1") fails Problem { mistake: :unreadable(:caught), line: 2 }
 }
 
 expect read("0.5 3\npan 1") fails Problem { mistake: :odd_opening, line: 1 }
@@ -191,9 +191,9 @@ expect read("#61 3\npan 1") fails Problem { mistake: :unknown_mesh, line: 1 }
 expect read("250 3\n60 mesh 4") fails Problem { mistake: :repeated, line: 2 }
 expect read("250 3\npan 1\npan 1") fails Problem { mistake: :repeated, line: 3 }
 expect read("250 99999999999999999999999") fails Problem { mistake: :odd_weight, line: 1 }
-expect read("") fails Problem { mistake: :no_sieves, line: none }
-expect read("250 3") fails Problem { mistake: :no_pan, line: none }
-expect read("250 0\npan 0") fails Problem { mistake: :no_weight, line: none }
+expect read("") fails Problem { mistake: :no_sieves(:caught), line: none }
+expect read("250 3") fails Problem { mistake: :no_pan(:caught), line: none }
+expect read("250 0\npan 0") fails Problem { mistake: :no_weight(:caught), line: none }
 
 test "a stack has at most 32 sieves" {
   text = List.filled_by(33, index => "{100 + index} 1\n").join("")
@@ -306,7 +306,7 @@ test "without both words in one heading line, a row has one weight" {
   expect levels("{top}\n500 12.5\npan 8.5") == [(0, 8500), (500, 12_500)]
   for gap in ["\t", ";", " ", ",", ", "] {
     expect problem_in("{top}\npan 8.5\n500{gap}4.1{gap}8.2")
-      == Problem { mistake: :unreadable, line: "{top}\n".lines().size + 2 }
+      == Problem { mistake: :unreadable(:caught), line: "{top}\n".lines().size + 2 }
   }
 }
 
@@ -315,7 +315,8 @@ expect levels("500 2.5\nTotal (full less empty)\npan 7") == [(0, 7000), (500, 25
 
 test "under empty and full, a row with more or fewer weights, or two readings, is refused" {
   // With either order, one of a wrong reading's weights would be large enough to be the full one.
-  heading = each("Empty Full", "Full Empty")
+  (heading, columns) =
+    each(("Empty Full", Columns.empty_then_full), ("Full Empty", :full_then_empty))
   for line in [
     "40", "40 398.6", "40 398.6 g", "40\t\t410.4", "40;398,6;", "40,,410.4", "pan 21.5", "pan,21",
     "40 398.6 410.4 11.8", "40\t398.6\t410.4\t2%", "40,398.6,410.4,11.8", "40,398,410,12",
@@ -324,7 +325,7 @@ test "under empty and full, a row with more or fewer weights, or two readings, i
     "40,398,6,410,4", "40,398,410,4", "40 398,6,410.4", "40 -4 8", "40 4.1 8.2%", "40 4 lb 5 lb",
   ] {
     expect problem_in("{heading}\n500 1 1\n{line}")
-      == Problem { mistake: :not_two_weights, line: 3 }
+      == Problem { mistake: :unreadable(columns), line: 3 }
   }
 }
 
@@ -333,15 +334,15 @@ test problem_in {
   "Gross Tare\n500 4 5\npan 3 3"          => Problem { mistake: :lighter_full, line: 2 }
   "Empty Full kg\n500 999 1001"           => Problem { mistake: :odd_weight, line: 2 }
   "Empty Full\n500 99999999999999999999998 99999999999999999999999" => Problem { mistake: :odd_weight, line: 2 }
-  "Empty Full\npan 4 5"                   => Problem { mistake: :not_two_weights, line: none }
-  "Empty Full\n500 4 5"                   => Problem { mistake: :no_pan_weights, line: none }
-  "Empty Full\n500 4 4\npan 3 3"          => Problem { mistake: :no_gain, line: none }
+  "Empty Full\npan 4 5"                   => Problem { mistake: :no_sieves(:empty_then_full), line: none }
+  "Empty Full\n500 4 5"                   => Problem { mistake: :no_pan(:empty_then_full), line: none }
+  "Empty Full\n500 4 4\npan 3 3"          => Problem { mistake: :no_weight(:empty_then_full), line: none }
   "Empty Full\n0.5 4 5"                   => Problem { mistake: :odd_opening, line: 2 }
   "Empty Full\n250 4 5\n#60 4 5"          => Problem { mistake: :repeated, line: 3 }
   "Empty Full Cum.\n250 4 5"              => Problem { mistake: :running_totals, line: 1 }
   "Tyler mesh Empty Full\n{weighed_rows}" => Problem { mistake: :other_mesh, line: 2 }
-  "Mesh Before After\n{weighed_rows}"     => Problem { mistake: :unreadable, line: 2 }
-  "Mesh g %\n30 4.1 8.2\npan 45.9 91.8"   => Problem { mistake: :unreadable, line: 2 }
+  "Mesh Before After\n{weighed_rows}"     => Problem { mistake: :unreadable(:caught), line: 2 }
+  "Mesh g %\n30 4.1 8.2\npan 45.9 91.8"   => Problem { mistake: :unreadable(:caught), line: 2 }
 }
 
 test "empty and full weights give the test that pasting their differences does" (
@@ -355,7 +356,7 @@ test "empty and full weights give the test that pasting their differences does" 
     for (level, a, b) in rows {
       (empty, full) = (min(a, b), max(a, b))
       (tare, gross) = (written(empty, ".", false, is_padded), written(full, ".", false, is_padded))
-      caught.add("\n{level}\t{in_grams(full - empty)}")
+      caught.add("\n{level}\t{figures.weight(full - empty)}")
       empty_first.add("\n{level}{gap}{tare}{gap}{gross}")
       full_first.add("\n{level}{gap}{gross}{gap}{tare}")
     }
@@ -591,7 +592,7 @@ test "a mistake that no heading would mend is still pointed out by its line" {
     ("10 1\n18.5 1\npan 3", Mistake.odd_opening, 1),
     ("10 1\noops", Mistake.odd_opening, 1),
     ("30 1\n30 2\npan 3", Mistake.repeated, 2),
-    ("30 1\n40 2\n60 lots\npan 3", Mistake.unreadable, 3),
+    ("30 1\n40 2\n60 lots\npan 3", Mistake.unreadable(:caught), 3),
   )
   expect problem_in(text) == Problem { mistake, line }
 }
@@ -616,8 +617,10 @@ test "a last total is accepted just when it's within 2%, and never changes the t
   total = max(0, caught * 1000 / part + slip)
   is_near = 98 * total <= 100 * caught <= 102 * total
   rows = [("250", top / 2 + 1, empty), ("pan", pan / 2, empty), ("Total", total, 2 * empty)]
-  plain = rows.map(((level, weight, _)) => "{level} {in_grams(weight)}")
-  sheet = rows.map(((level, weight, own)) => "{level} {in_grams(own)} {in_grams(own + weight)}")
+  plain = rows.map(((level, weight, _)) => "{level} {figures.weight(weight)}")
+  sheet = rows.map(
+    ((level, weight, own)) => "{level} {figures.weight(own)} {figures.weight(own + weight)}"
+  )
   for lines in [
     ["Caught"] + plain,
     ["Empty Full"] + sheet,
@@ -698,9 +701,7 @@ test "under a heading in both grams and kilograms, a total's weights need their 
 }
 
 // A missing pan is named, since that says more than the total does.
-expect problem_in("250 3\nTotal 10") == Problem { mistake: :no_pan }
-
-expect Mistake.wrong_total(1500, -1000).advice().contains("1.5 g, but the total is −1.0 g.")
+expect problem_in("250 3\nTotal 10") == Problem { mistake: :no_pan(:caught) }
 
 test "the pan may be called the receiver, the bottom or the base" {
   text =
@@ -716,8 +717,8 @@ test "a screen's number, or a standard's, is a mesh" {
 
 test "a row may have 80 bytes, and no more" {
   (heading, spaces, weights, pan, mistake) = each(
-    ("Mesh", 75, "4.1", "21.5", Mistake.unreadable),
-    ("Mesh Tare Gross", 67, "412.3 416.4", "286.7 308.2", Mistake.not_two_weights),
+    ("Mesh", 75, "4.1", "21.5", Mistake.unreadable(:caught)),
+    ("Mesh Tare Gross", 67, "412.3 416.4", "286.7 308.2", Mistake.unreadable(:empty_then_full)),
   )
   row = "30{" ".repeat(spaces)}{weights}"
   expect levels("{heading}\n{row}\npan {pan}") == [(0, 21_500), (600, 4100)]
@@ -728,18 +729,19 @@ test "a row may have 80 bytes, and no more" {
 test "a unit of weight that isn't known means nothing in a heading, and is refused in a row" {
   unit = each("lb", "kgs", "gms")
   expect levels("Mesh {unit}\n30 4.1\npan 21.5") == [(0, 21_500), (600, 4100)]
-  expect problem_in("Mesh\n30 4.1 {unit}\npan 21.5") == Problem { mistake: :unreadable, line: 2 }
+  expect problem_in("Mesh\n30 4.1 {unit}\npan 21.5")
+    == Problem { mistake: :unreadable(:caught), line: 2 }
 }
 
 test "three decimals are refused after a comma, and read after a point" {
   text = "Mesh;Tare;Gross\n30;412,300;416,401\npan;286,700;308,200"
-  expect problem_in(text) == Problem { mistake: :not_two_weights, line: 2 }
+  expect problem_in(text) == Problem { mistake: :unreadable(:empty_then_full), line: 2 }
   expect levels(text.replace(",", ".")) == [(0, 21_500), (600, 4101)]
 }
 
 test "a line with a digit is a row, though its words for the weights still count" {
   expect problem_in("Mesh Empty (W1) Full (W2)\n{weighed_rows}")
-    == Problem { mistake: :not_two_weights, line: 1 }
+    == Problem { mistake: :unreadable(:empty_then_full), line: 1 }
 }
 
 test "an empty cell is skipped, and “net” means nothing in a heading" {

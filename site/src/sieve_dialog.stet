@@ -1,7 +1,8 @@
 // Takes pasted weights, and shows how they were read before they're used.
 import widgets/dialog
 import ./figures
-import ./pasting { Problem }
+import ./pasting
+import ./pasting/mistakes { Problem }
 import ./setting { Setting }
 import ./sieve_test { SieveTest }
 import ./units { Share }
@@ -91,7 +92,7 @@ view Stack(stack: SieveTest) {
       }
       <Tray name="Pan" caught={stack.pan} heaviest={@heaviest} share={stack.share_of(stack.pan)}/>
     </ul>
-    <p class="total">"{pasting.in_grams(stack.total())} in all"</p>
+    <p class="total">"{figures.weight(stack.total())} in all"</p>
   </div>
 }
 
@@ -99,7 +100,7 @@ view Tray(name: Str, caught: Int, heaviest: Int, share: Share) {
   <li>
     <span class="opening">{name}</span>
     <span class="tray"><span class="heap" style.height="{caught * 90 / heaviest}%"></span></span>
-    <span class="caught">{pasting.in_grams(caught)}</span>
+    <span class="caught">{figures.weight(caught)}</span>
     <span class="share">{figures.percent(share)}</span>
   </li>
 }
