@@ -3,7 +3,10 @@ import unicode
 import ./figures
 import ./mesh
 import ./pasting/mistakes { Mistake, Problem }
-import ./screen { as_read }
+import ./pasting/unit_words {
+  Unit, grams_in, numbers_its_sieves, opening_unit_among, unit_named, words_without_own_units,
+}
+import ./pasting/words { words_as_read, words_with_initials_joined }
 import ./sieve_test { Milligrams, Opening, Sieve, SieveTest, stacked }
 import ./weighing {
   Nanograms, Total, bears_out, caught_by, in_milligrams, in_nanograms, in_total, nearest,
@@ -14,7 +17,6 @@ const max_sieves = 32
 // No row is this long, and the limit keeps a stray paste from holding up the page.
 const longest_row = 80
 
-type Unit = microns | millimeters | mesh
 type Level = pan | sieve(amount: F64, unit: Unit?)
 data Row { level: Level, grams: F64 }
 
@@ -155,17 +157,14 @@ fn Reading.add_sieve(edit self, sieve: Sieve) {
   @sieves.push(sieve)
 }
 
-fn whole_words(heading: Str) -> List<Text> {
-  unicode.split_where(as_read(heading), c => not unicode.is_word_char(c)).map(word => Text(word))
-}
-
 fn names_running_totals(heading: Str) -> Bool {
-  whole_words(heading).any(word => word is "cumulative" | "cum" | "passing" | "finer" | "undersize")
+  words_as_read(heading)
+    .any(word => word is "cumulative" | "cum" | "passing" | "finer" | "undersize")
 }
 
 // This is none unless the line names both weights, so "Full sample" is only a title.
 fn columns_named(heading: Str) -> Columns? {
-  words = whole_words(heading)
+  words = words_as_read(heading)
   empty = try words.find_where(word => word is "empty" | "tare")
   full = try words.find_where(word => word is "full" | "gross")
   if empty < full { :empty_then_full } else { :full_then_empty }
@@ -175,7 +174,7 @@ fn columns_named(heading: Str) -> Columns? {
 fn Reading.note_other_mesh(edit self, heading: Str) {
   // The space after a dot is within the name in "B. S. S.", and before it in "Lot A. B.S.".
   for spelling in [heading, heading.replace(". ", ".")] {
-    words = undotted_words(spelling.replace("#", " no "))
+    words = words_with_initials_joined(spelling.replace("#", " no "))
     at = words.find_where(word => word is "tyler" | "bss" | "bs") else continue
     @has_other_mesh = true
 
@@ -184,113 +183,19 @@ fn Reading.note_other_mesh(edit self, heading: Str) {
   }
 }
 
-// Initials make one word, so "B.S.S.No." is "bss" and "no".
-fn undotted_words(heading: Str) -> List<Text> {
-  visible = as_read(heading)
-  var words = List<Text>()
-  for dotted in unicode.split_where(visible, c => c != '.' and not unicode.is_word_char(c)) {
-    var follows_initial = false
-    for piece in dotted.split('.') {
-      is_initial = piece.char_count() == 1
-      if is_initial and follows_initial {
-        words[words.size - 1].add(piece)
-      } else if not piece.is_empty() {
-        words.push(piece)
-      }
-
-      follows_initial = is_initial
-    }
-  }
-
-  words
-}
-
 fn is_total(line: Str) -> Bool { line.trim().starts_with("total") }
 
 fn is_heading(line: Str) -> Bool {
   is_total(line) or not line.bytes.any(byte => byte.is_digit())
 }
 
-// A heading such as "Mesh opening (µm)" means micrometers, so "mesh" is looked for last.
 fn Reading.add_heading(edit self, heading: Str) {
   words = words_without_own_units(heading)
-  @unit = words.filter_map(word => unit_named(word)).min_by(unit => Int(unit))
+  @unit = opening_unit_among(words)
     else if numbers_its_sieves(heading.trim()) { :mesh } else { @unit }
   weight_units = words.filter_map(word => grams_in(word))
   @unit_grams = weight_units.first() else return
   @has_two_weight_units = weight_units.any(unit => unit != @unit_grams)
-}
-
-// A figure's own unit, as in "Total 0.1 kg", "Total (kg): 0.1" or "Total under 45 µm", says nothing
-// about the rows.
-fn words_without_own_units(heading: Str) -> List<Text> {
-  pieces = unicode.split_where(heading, c => c is '0'..='9')
-  var words = words_in(pieces[0])
-  for at in 1..pieces.size {
-    after = words_in(pieces[at])
-    is_within_figure = after.is_empty() and at + 1 < pieces.size
-    if is_within_figure { continue }
-
-    if starts_with_own_unit(pieces[at]) {
-      words.extend(after[1..])
-    } else {
-      if words.last() is some(word) and grams_in(word) is not none { _ = words.pop() }
-      words.extend(after)
-    }
-  }
-
-  words
-}
-
-// A total is a weight, so in "Total 100 (mesh)" the unit isn't its own.
-fn starts_with_own_unit(after_figure: Str) -> Bool {
-  words = words_in(after_figure)
-  word = words.first() else return false
-  is_next = unicode.trim_where(after_figure, c => c.is_space() and c != '\t').starts_with(word)
-  grams_in(word) is not none or (unit_named(word) is not none and is_next)
-}
-
-fn words_in(heading: Str) -> List<Text> {
-  letter_runs(heading.replace("u.s.", "us ").replace("#", " no "))
-}
-
-// Any mark ends a word, even an invisible or a raised one, except that a soft hyphen is within one.
-fn letter_runs(text: Str) -> List<Text> {
-  unbroken = text.replace("\u{ad}", "")
-  runs = unicode.split_where(unbroken, c => {
-    not unicode.is_word_char(c)
-      or unicode.is_default_ignorable(c)
-      or unicode.category(c) == :modifier_letter
-  })
-
-  runs.filter(run => not run.is_empty()).map(run => Text(run))
-}
-
-// "Sieve No." is over mesh numbers, and so is a plain "No.", but "Lot no." and "No drying" aren't.
-fn numbers_its_sieves(heading: Str) -> Bool {
-  cell_end = heading.bytes.find_where(byte => byte is '.' | '\t' | ';' | ',')
-  if cell_end is some(end) and letter_runs(heading[..end]) == ["no"] { return true }
-  words = words_in(heading)
-  for at in 1..words.size {
-    is_a_sieve = words[at - 1] is "sieve" | "screen" | "us" | "astm" | "standard"
-    if is_a_sieve and words[at] is "no" | "number" { return true }
-  }
-
-  false
-}
-
-table unit_named(word: Str) -> Unit? {
-  "µm" or "μm" or "µ" or "μ" or "um" or "micron" or "microns" => :microns
-  "micrometer" or "micrometers" or "micrometre" or "micrometres" => :microns
-  "mm" or "millimeter" or "millimeters" or "millimetre" or "millimetres" => :millimeters
-  "mesh" => :mesh
-  else   => none
-}
-
-table grams_in(word: Str) -> F64? {
-  "g" or "gm" or "gram" or "grams"  => 1.0
-  "kg" or "kilogram" or "kilograms" => 1000.0
-  else                              => none
 }
 
 fn opening_of(amount: F64, unit: Unit) -> Opening {
