@@ -2,11 +2,9 @@
 import unicode
 import ./figures
 import ./mesh
+import ./pasting/headings { Headings }
 import ./pasting/mistakes { Mistake, Problem }
-import ./pasting/unit_words {
-  Unit, grams_in, numbers_its_sieves, opening_unit_among, unit_named, words_without_own_units,
-}
-import ./pasting/words { words_as_read, words_with_initials_joined }
+import ./pasting/unit_words { Unit, grams_in, unit_named }
 import ./sieve_test { Milligrams, Opening, Sieve, SieveTest, stacked }
 import ./weighing {
   Nanograms, Total, bears_out, caught_by, in_milligrams, in_nanograms, in_total, nearest,
@@ -20,17 +18,12 @@ const longest_row = 80
 type Level = pan | sieve(amount: F64, unit: Unit?)
 data Row { level: Level, grams: F64 }
 
-pub type Columns = caught | empty_then_full | full_then_empty
-data Weight { amount: F64, unit_grams: F64? }
+pub data Weight { amount: F64, unit_grams: F64? }
 data TwoWeightRow { level: Level, first: Weight, second: Weight }
 
-// What has been read so far. The units are for openings and weights that don't give their own.
+// What has been read so far.
 data Reading {
-  unit: Unit? = none,
-  unit_grams: F64 = 1.0,
-  has_two_weight_units: Bool = false,
-  has_other_mesh: Bool = false,
-  columns: Columns = :caught,
+  headings: Headings = Headings(),
   // The different openings that got no unit from their row or a heading.
   bare: List<F64> = [],
   pan: Milligrams? = none,
@@ -54,9 +47,13 @@ pub fn read(text: Str) -> SieveTest {
   if reading.bare.size >= 2 and reading.may_be_meshes() { fail Problem { mistake: :no_unit } }
   if first_problem is some(problem) { fail problem }
 
-  if reading.sieves.is_empty() { fail Problem { mistake: :no_sieves(reading.columns) } }
-  pan = reading.pan else fail Problem { mistake: :no_pan(reading.columns) }
-  stack = stacked(pan, reading.sieves) else fail Problem { mistake: :no_weight(reading.columns) }
+  if reading.sieves.is_empty() {
+    fail Problem { mistake: :no_sieves(reading.headings.columns) }
+  }
+
+  pan = reading.pan else fail Problem { mistake: :no_pan(reading.headings.columns) }
+  stack = stacked(pan, reading.sieves)
+    else fail Problem { mistake: :no_weight(reading.headings.columns) }
   reading.check_total(lines, stack.total())
   stack
 }
@@ -86,11 +83,14 @@ fn join_filled(cells: [Str], separator: Str) -> Text {
 }
 
 fn Reading.total_in(self, row: Str) -> Total? {
-  grams = if @columns != :caught and read_two_weight_row(row) is some(both) {
-    gain = @grams_of(both.second) - @grams_of(both.first)
-    if @columns == :empty_then_full { gain } else { -gain }
+  grams = if @headings.columns != :caught and read_two_weight_row(row) is some(both) {
+    (empty, full) = @headings.columns.empty_and_full(
+      @headings.grams_of_one_of_two(both.first),
+      @headings.grams_of_one_of_two(both.second),
+    )
+    full - empty
   } else {
-    try read_row(row, @unit_grams)?.grams
+    try read_row(row, @headings)?.grams
   }
 
   some(in_total(grams) else fail Mistake.odd_weight)
@@ -99,22 +99,25 @@ fn Reading.total_in(self, row: Str) -> Total? {
 fn Reading.add_line(edit self, line: Str) {
   // A line can say how to read the rows below it even if it has a digit, or starts with "total".
   is_above_rows = @sieves.is_empty() and @pan is none
-  if is_above_rows {
-    if names_running_totals(line) { fail Mistake.running_totals }
-    @note_other_mesh(line)
-    @columns = columns_named(line) else @columns
-  }
-
-  if is_above_rows and is_heading(line) { return @add_heading(line) }
+  if is_above_rows { @headings.note_keywords(line) }
+  if is_above_rows and is_heading(line) { return @headings.note_units(line) }
   if line.is_blank() or is_total(line) { return }
 
-  (level, caught) = if @columns == :caught { @one_weight(line) } else { @two_weights(line) }
+  (level, caught) = if @headings.columns == :caught {
+    @one_weight(line)
+  } else {
+    @two_weights(line)
+  }
+
   match level {
     :pan if @pan is none => @pan = caught
     :pan => fail Mistake.repeated
     :sieve(amount, unit) => {
-      if unit is none and @unit is none and not @bare.has(amount) { @bare.push(amount) }
-      @add_sieve(Sieve { opening: opening_of(amount, @unit_for(unit)), caught })
+      if unit is none and @headings.opening_unit is none and not @bare.has(amount) {
+        @bare.push(amount)
+      }
+
+      @add_sieve(Sieve { opening: opening_of(amount, @headings.unit_for(unit)), caught })
     }
   }
 }
@@ -124,31 +127,19 @@ fn Reading.may_be_meshes(self) -> Bool {
 }
 
 fn Reading.one_weight(self, line: Str) -> (Level, Milligrams) {
-  row = read_row(line, @unit_grams) else fail Mistake.unreadable(@columns)
+  row = read_row(line, @headings) else fail Mistake.unreadable(@headings.columns)
   (row.level, in_milligrams(row.grams) else fail Mistake.odd_weight)
 }
 
 fn Reading.two_weights(self, line: Str) -> (Level, Milligrams) {
-  row = read_two_weight_row(line) else fail Mistake.unreadable(@columns)
-  (first, second) = (@nanograms_of(row.first), @nanograms_of(row.second))
-  (empty, full) = if @columns == :empty_then_full { (first, second) } else { (second, first) }
+  row = read_two_weight_row(line) else fail Mistake.unreadable(@headings.columns)
+  (empty, full) =
+    @headings.columns.empty_and_full(@nanograms_of(row.first), @nanograms_of(row.second))
   (row.level, caught_by(empty, full) else fail Mistake.lighter_full)
 }
 
 fn Reading.nanograms_of(self, weight: Weight) -> Nanograms {
-  in_nanograms(@grams_of(weight)) else fail Mistake.odd_weight
-}
-
-fn Reading.grams_of(self, weight: Weight) -> F64 {
-  // Under "Empty (kg) Full (g)", one unit for both columns would misread one of them.
-  if @has_two_weight_units and weight.unit_grams is none { fail Mistake.two_units }
-  weight.grams(@unit_grams)
-}
-
-fn Reading.unit_for(self, own: Unit?) -> Unit {
-  given = if own is none { @unit } else { own }
-  if @has_other_mesh and given is none | some(:mesh) { fail Mistake.other_mesh }
-  given else :microns
+  in_nanograms(@headings.grams_of_one_of_two(weight)) else fail Mistake.odd_weight
 }
 
 fn Reading.add_sieve(edit self, sieve: Sieve) {
@@ -157,45 +148,10 @@ fn Reading.add_sieve(edit self, sieve: Sieve) {
   @sieves.push(sieve)
 }
 
-fn names_running_totals(heading: Str) -> Bool {
-  words_as_read(heading)
-    .any(word => word is "cumulative" | "cum" | "passing" | "finer" | "undersize")
-}
-
-// This is none unless the line names both weights, so "Full sample" is only a title.
-fn columns_named(heading: Str) -> Columns? {
-  words = words_as_read(heading)
-  empty = try words.find_where(word => word is "empty" | "tare")
-  full = try words.find_where(word => word is "full" | "gross")
-  if empty < full { :empty_then_full } else { :full_then_empty }
-}
-
-// Tyler and British sieves are numbered as US ones are, but have other openings.
-fn Reading.note_other_mesh(edit self, heading: Str) {
-  // The space after a dot is within the name in "B. S. S.", and before it in "Lot A. B.S.".
-  for spelling in [heading, heading.replace(". ", ".")] {
-    words = words_with_initials_joined(spelling.replace("#", " no "))
-    at = words.find_where(word => word is "tyler" | "bss" | "bs") else continue
-    @has_other_mesh = true
-
-    // "BSS No." is over mesh numbers, even if the title spoke of micrometers.
-    if words.get(at + 1) is some("no" | "number") { @unit = :mesh }
-  }
-}
-
 fn is_total(line: Str) -> Bool { line.trim().starts_with("total") }
 
 fn is_heading(line: Str) -> Bool {
   is_total(line) or not line.bytes.any(byte => byte.is_digit())
-}
-
-fn Reading.add_heading(edit self, heading: Str) {
-  words = words_without_own_units(heading)
-  @unit = opening_unit_among(words)
-    else if numbers_its_sieves(heading.trim()) { :mesh } else { @unit }
-  weight_units = words.filter_map(word => grams_in(word))
-  @unit_grams = weight_units.first() else return
-  @has_two_weight_units = weight_units.any(unit => unit != @unit_grams)
 }
 
 fn opening_of(amount: F64, unit: Unit) -> Opening {
@@ -217,14 +173,14 @@ fn separators_of(line: Str) -> Str {
 }
 
 // This tries every place where the line could be cut, and only accepts it if they all agree.
-fn read_row(line: Str, unit_grams: F64) -> Row? {
+fn read_row(line: Str, headings: Headings) -> Row? {
   if line.size > longest_row { return none }
   separators = separators_of(line)
   var found: Row? = none
   for at, byte in line.bytes {
     if not separators.bytes.has(byte) or may_be_in_a_number(line, at) { continue }
     level = read_level(line[..at].trim()) else continue
-    grams = read_weight(line[at + 1..].trim())?.grams(unit_grams) else continue
+    grams = headings.grams_of(read_weight(line[at + 1..].trim()) else continue)
     if found is some(other) and other != (Row { level, grams }) { return none }
     found = Row { level, grams }
   }
@@ -298,8 +254,6 @@ fn read_weight(cell: Str) -> Weight? {
   (amount, word) = try read_amount(cell)
   Weight { amount, unit_grams: if word.is_empty() { none } else { try grams_in(word) } }
 }
-
-fn Weight.grams(self, heading_grams: F64) -> F64 { @amount * (@unit_grams else heading_grams) }
 
 // Reads a number, and returns it with the word that follows it.
 fn read_amount(cell: Str) -> (F64, Str)? {

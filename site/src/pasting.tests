@@ -1,3 +1,4 @@
+import ./pasting/headings { Columns }
 import ./sheets { caught_rows, sample_levels, weighed_rows, weighed_sheet }
 
 // Lists the openings and milligrams that were read, from the pan upward.

@@ -1,7 +1,7 @@
 // Why a paste is refused, and what the miller is told to do about it.
+import ./headings { Columns }
 import ../figures
 import ../weighing { Total }
-import ../pasting { Columns }
 
 // A mistake carries the sheet's columns if its advice depends on them. Advice for the other kind of
 // sheet would only get the next line refused.
