@@ -1,3 +1,4 @@
+import unicode
 import ./pasting/headings { Columns }
 import ./sheets { caught_rows, sample_levels, weighed_rows, weighed_sheet }
 

@@ -1,10 +1,10 @@
 // What the lines above a paste's rows say about how to read them.
 import ./mistakes { Mistake }
+import ./rows { Weight }
 import ./unit_words {
   Unit, grams_in, numbers_its_sieves, opening_unit_among, words_without_own_units,
 }
 import ./words { words_as_read, words_with_initials_joined }
-import ../pasting { Weight }
 
 // The weights that follow the opening in each row.
 pub type Columns = caught | empty_then_full | full_then_empty
