@@ -237,7 +237,9 @@ test "however a row's numbers are written, it's read as it was meant or else ref
 }
 
 test "any text is either read or refused" (before: Text, after: Text) {
-  stack = read("500 1\n{before} {after}\npan 1") catch _ { return }
+  // Generated text seldom makes a whole row, so each cell is also tried beside a sound one.
+  row = "{each(before, "250")} {each(after, "3")}"
+  stack = read("500 1\n{row}\npan 1") catch _ { return }
   expect stack.total() >= 2000
 }
 
@@ -410,7 +412,8 @@ test "however two weights are written, they're read as they were meant or else r
 }
 
 test "any text under empty and full is either read or refused" (cells: (Text, Text, Text)) {
-  stack = read("Empty Full\n500 1 2\n{cells.0} {cells.1},{cells.2}\npan 1 2") catch _ { return }
+  row = "{each(cells.0, "250")} {each(cells.1, "3.5")},{each(cells.2, "4.5")}"
+  stack = read("Empty Full\n500 1 2\n{row}\npan 1 2") catch _ { return }
   expect stack.total() >= 2000
 }
 

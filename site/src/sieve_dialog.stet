@@ -7,16 +7,17 @@ import ./setting { Setting }
 import ./sieve_test { SieveTest }
 import ./units { Share }
 
-type Reading = stack(SieveTest) | refused(Problem)
+// What the dialog shows beside the text.
+type Preview = stack(SieveTest) | refused(Problem)
 
-fn reading_of(text: Str) -> Reading {
+fn preview_of(text: Str) -> Preview {
   stack = pasting.read(text) catch problem { return :refused(problem) }
   :stack(stack)
 }
 
 pub view SieveDialog(setting: Setting, is_gone: Bool, on.accept: SieveTest, on.close) {
   var text = ""
-  live reading = reading_of(@text)
+  live preview = preview_of(@text)
 
   fn show_last_test() {
     @text = pasting.write(setting.sieve_test)
@@ -24,7 +25,7 @@ pub view SieveDialog(setting: Setting, is_gone: Bool, on.accept: SieveTest, on.c
   }
 
   <dialog.AlertDialog class="sieve-test" aria-label="Sieve test" on.close={on.close()}>
-    <form on.submit={if @reading is :stack(stack) { on.accept(stack) }}>
+    <form on.submit={if @preview is :stack(stack) { on.accept(stack) }}>
       <hgroup>
         <h2>"Sieve test at {setting.name}"</h2>
         <p>
@@ -42,7 +43,7 @@ pub view SieveDialog(setting: Setting, is_gone: Bool, on.accept: SieveTest, on.c
             value={edit @text}
           ></textarea>
         </label>
-        match @reading {
+        match @preview {
           :stack(stack) => <Stack stack={stack}/>
           :refused(problem) => <p class="alert" class.warning={not @text.is_blank()} role="status">
             if problem.line is some(line) {
@@ -69,7 +70,7 @@ pub view SieveDialog(setting: Setting, is_gone: Bool, on.accept: SieveTest, on.c
           </button>
         }
         <button type="button" class="ghost" on.click={on.close()}>"Cancel"</button>
-        <button class="primary" disabled={is_gone or @reading is :refused(_)}>
+        <button class="primary" disabled={is_gone or @preview is :refused(_)}>
           "Use these weights"
         </button>
       </footer>
