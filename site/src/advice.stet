@@ -1,5 +1,5 @@
 // Picks the pair of a setting and a screen to use, or says what to change if none will do.
-import ./comparison { Comparison, Trial }
+import ./comparison { Comparison, Pair }
 import ./job { Job }
 import ./passes { aroma_rank }
 import ./setting { Setting }
@@ -8,9 +8,9 @@ import ./units { Rate, as_rate }
 
 part proofs/advice
 
-pub type Advice = use(Trial) | slow_down(Trial, Rate) | too_dusty(Trial) | grind_finer
+pub type Advice = use(Pair) | slow_down(Pair, Rate) | too_dusty(Pair) | grind_finer
 
-pub fn Advice.named(self) -> Trial? {
+pub fn Advice.named(self) -> Pair? {
   match self {
     :use(pair) | :slow_down(pair, _) | :too_dusty(pair) => pair
     :grind_finer => none
@@ -38,19 +38,19 @@ pub fn Advice.dust_warning(self, job: Job) -> Opening? {
   if guesses_dust(pair.setting, job) { pair.setting.sieve_test.finest() } else { none }
 }
 
-pub fn pairs_of(comparisons: [Comparison]) -> List<Trial> {
+pub fn pairs_of(comparisons: [Comparison]) -> List<Pair> {
   claim every compared in comparisons {
-    every pair in compared.trials { result.has(pair) }
+    every pair in compared.pairs { result.has(pair) }
   }
 
   claim every pair in result {
-    any compared in comparisons { compared.trials.has(pair) }
+    any compared in comparisons { compared.pairs.has(pair) }
   }
 
-  comparisons.flat_map(compared => compared.trials)
+  comparisons.flat_map(compared => compared.pairs)
 }
 
-pub fn advise(pairs: [Trial]) -> Advice {
+pub fn advise(pairs: [Pair]) -> Advice {
   claim never panics
   claim terminates
   claim if result.named() is some(pair) { pairs.has(pair) }
@@ -102,30 +102,30 @@ pub fn advise(pairs: [Trial]) -> Advice {
   :too_dusty(least_dusty(pairs) else return :grind_finer)
 }
 
-spec fn is_fine(pair: Trial) -> Bool { pair.verdict != :blocked and not pair.verdict.is_too_coarse }
+spec fn is_fine(pair: Pair) -> Bool { pair.verdict != :blocked and not pair.verdict.is_too_coarse }
 
 // It keeps more aroma, or as much in fewer passes.
-spec fn is_gentler(pair: Trial, other: Trial) -> Bool {
+spec fn is_gentler(pair: Pair, other: Pair) -> Bool {
   rank = aroma_rank(pair.passing(), pair.setting.aroma_loss)
   other_rank = aroma_rank(other.passing(), other.setting.aroma_loss)
   rank > other_rank or (rank == other_rank and pair.passing() > other.passing())
 }
 
 // In each of these three, the first of the pairs that tie is taken.
-fn best(pairs: [Trial]) -> Trial? {
+fn best(pairs: [Pair]) -> Pair? {
   pairs.filter(pair => pair.is_recommended()).max_by(pair => (aroma_of(pair), pair.passing()))
 }
 
-fn least_overloading(pairs: [Trial]) -> Trial? {
+fn least_overloading(pairs: [Pair]) -> Pair? {
   pairs
     .filter(pair => pair.verdict == :overloads)
     .max_by(pair => (pair.top_output(), aroma_of(pair), pair.passing()))
 }
 
-fn least_dusty(pairs: [Trial]) -> Trial? {
+fn least_dusty(pairs: [Pair]) -> Pair? {
   pairs
     .filter(pair => pair.verdict.is_too_dusty and not pair.verdict.is_too_coarse)
     .max_by(pair => (-pair.dust(), aroma_of(pair), pair.passing()))
 }
 
-fn aroma_of(pair: Trial) -> i128 { aroma_rank(pair.passing(), pair.setting.aroma_loss) }
+fn aroma_of(pair: Pair) -> i128 { aroma_rank(pair.passing(), pair.setting.aroma_loss) }

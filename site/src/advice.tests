@@ -88,7 +88,7 @@ test "dust isn't blamed if a fine pair is within its limit, or if none is fine" 
 // they were added, and only leaves one for another that's strictly better.
 fn modeled(mill: Mill) -> Text {
   pairs = mill.settings.all.flat_map(setting => {
-    mill.rack.screens.flat_map(screen => compare(setting, [screen], mill.job).trials)
+    mill.rack.screens.flat_map(screen => compare(setting, [screen], mill.job).pairs)
   })
 
   fine = pairs.filter(
@@ -103,7 +103,7 @@ fn modeled(mill: Mill) -> Text {
   "slow {winner(clean, it => it.top_output())} to {most / 1000}.{most / 100 % 10}"
 }
 
-fn winner(pairs: [Trial], score: fn(Trial) -> Int) -> Text {
+fn winner(pairs: [Pair], score: fn(Pair) -> Int) -> Text {
   var at = 0
   for next, pair in pairs {
     held = pairs[at]

@@ -2,7 +2,7 @@
 import icons { Icon }
 import ./advice { guesses_dust }
 import ./bench
-import ./comparison { Outcome, Trial }
+import ./comparison { Outcome, Pair }
 import ./figures
 import ./passes
 import ./sieve_test { Opening, smallest_opening }
@@ -20,7 +20,7 @@ pub view AdviceBanner() {
     <p>
       if bench.advice is :use(pair) and pair.outcome is some(outcome) {
         <Best pair={pair} outcome={outcome}/>
-      } else if bench.trials.is_empty() {
+      } else if bench.pairs.is_empty() {
         <strong>"There are no screens yet."</strong>
         " Add one to balance the loop."
       } else {
@@ -39,7 +39,7 @@ pub view AdviceBanner() {
   </div>
 }
 
-view Best(pair: Trial, outcome: Outcome) {
+view Best(pair: Pair, outcome: Outcome) {
   aroma = passes.aroma_kept(outcome.passing, pair.setting.aroma_loss)
 
   <strong role="status">"Use {bench.name_of(pair)}."</strong>

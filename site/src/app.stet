@@ -48,7 +48,7 @@ view Page() {
     <AdviceBanner/>
     <div class="overview">
       <div class="half">
-        if bench.shown is some(trial) { <LoopPanel trial={trial}/> }
+        if bench.shown is some(pair) { <LoopPanel pair={pair}/> }
         <JobPanel job={bench.mill.job}/>
       </div>
       <div class="half">
@@ -59,7 +59,7 @@ view Page() {
     if bench.comparisons.size > 1 {
       <PairGrid comparisons={bench.comparisons} screens={bench.mill.rack.screens}/>
     }
-    <ScreenTable trials={bench.trials} job={bench.mill.job}/>
+    <ScreenTable pairs={bench.pairs} job={bench.mill.job}/>
     <Assumptions/>
     <dialog.ConfirmDialog/>
     <toasts.ToastList/>

@@ -2,7 +2,7 @@
 import storage
 import extra/undo { History }
 import ./advice { advise, pairs_of }
-import ./comparison { Trial }
+import ./comparison { Pair }
 import ./curve { Curve }
 import ./example { example_mill }
 import ./mill { Mill, Part }
@@ -40,18 +40,18 @@ live compared =
 
 pub live setting = @compared.setting
 pub live grind = @compared.grind
-pub live trials = @compared.trials
+pub live pairs = @compared.pairs
 
-pub live shown = @trials.get(
-  @trials.find_where(trial => trial.screen.id == @chosen_screen)
-    else @trials.find_where(trial => trial == @named)
+pub live shown = @pairs.get(
+  @pairs.find_where(pair => pair.screen.id == @chosen_screen)
+    else @pairs.find_where(pair => pair == @named)
     else 0
 )
 
 fn place_of_setting(id: SettingId?) -> Size? { @comparisons.find_where(it => it.setting.id == id) }
 
 // A screen's name is enough while there's only one setting.
-pub fn name_of(pair: Trial) -> Text {
+pub fn name_of(pair: Pair) -> Text {
   if @comparisons.size == 1 {
     pair.screen.name
   } else {

@@ -31,8 +31,8 @@ pub table Verdict          | is_too_coarse: Bool | is_too_dusty: Bool | is_overl
   blocked                  | false               | false              | false
 }
 
-// A pair of a setting and a screen, and how it does.
-pub data Trial {
+// A setting and a screen, and how they do together.
+pub data Pair {
   setting: Setting,
   screen: Screen,
   // The smooth line that the screen was sifted by, which is the one to draw.
@@ -42,16 +42,16 @@ pub data Trial {
   verdict: Verdict,
 }
 
-pub fn Trial.is_recommended(self) -> Bool { @verdict == :recommended }
+pub fn Pair.is_recommended(self) -> Bool { @verdict == :recommended }
 
 // The more that passes, the fewer times the powder is ground.
-pub fn Trial.passing(self) -> Chance { @outcome?.passing else 0 }
+pub fn Pair.passing(self) -> Chance { @outcome?.passing else 0 }
 
-pub fn Trial.top_output(self) -> Int { @outcome?.top_output else 0 }
-pub fn Trial.dust(self) -> Share { @outcome?.dust else 0 }
+pub fn Pair.top_output(self) -> Int { @outcome?.top_output else 0 }
+pub fn Pair.dust(self) -> Share { @outcome?.dust else 0 }
 
 // `grind` is the grinder's smooth line that the screens were tried on, which is the one to draw.
-pub data Comparison { setting: Setting, grind: Curve, trials: List<Trial> }
+pub data Comparison { setting: Setting, grind: Curve, pairs: List<Pair> }
 
 // Each setting is compared by itself, so its figures are the same whatever others there are.
 pub fn compare_all(mill: Mill) -> List<Comparison> {
@@ -80,64 +80,64 @@ pub fn compare(setting: Setting, screens: [Screen], job: Job) -> Comparison {
   claim terminates
 
   // Every screen is listed once, at this setting.
-  claim result.setting == setting and every trial in result.trials { trial.setting == setting }
-  claim is_permutation(result.trials.map(trial => trial.screen), screens)
+  claim result.setting == setting and every pair in result.pairs { pair.setting == setting }
+  claim is_permutation(result.pairs.map(pair => pair.screen), screens)
 
   // The figures come from the lines that are handed out, and those come from the miller's points.
   claim result.grind == smooth_powder(setting.grind)
-  claim every trial in result.trials { trial.line == smooth(trial.screen.held) }
-  claim every trial in result.trials { is_sifted_from(trial, result.grind) }
+  claim every pair in result.pairs { pair.line == smooth(pair.screen.held) }
+  claim every pair in result.pairs { is_sifted_from(pair, result.grind) }
 
-  claim every trial in result.trials { trial.is_recommended() == does_the_job(trial, job) }
-  claim every trial in result.trials { not trial.is_recommended() or keeps_up(trial, job) }
-  claim every trial in result.trials { bags_the_feed(trial, job) }
-  claim every trial in result.trials { has_the_bags_figures(trial, job) }
-  claim every trial in result.trials { gives_the_reason(trial, job) }
+  claim every pair in result.pairs { pair.is_recommended() == does_the_job(pair, job) }
+  claim every pair in result.pairs { not pair.is_recommended() or keeps_up(pair, job) }
+  claim every pair in result.pairs { bags_the_feed(pair, job) }
+  claim every pair in result.pairs { has_the_bags_figures(pair, job) }
+  claim every pair in result.pairs { gives_the_reason(pair, job) }
 
-  claim every later in 0..result.trials.size {
-    every earlier in 0..later { may_precede(result.trials[earlier], result.trials[later]) }
+  claim every later in 0..result.pairs.size {
+    every earlier in 0..later { may_precede(result.pairs[earlier], result.pairs[later]) }
   }
 
   grind = smooth_powder(setting.grind)
-  var trials = screens.map(screen => try_screen(setting, grind, screen, job))
-  trials.sort_by(trial => (not trial.is_recommended(), -trial.passing()))
-  Comparison { setting, grind, trials }
+  var pairs = screens.map(screen => try_screen(setting, grind, screen, job))
+  pairs.sort_by(pair => (not pair.is_recommended(), -pair.passing()))
+  Comparison { setting, grind, pairs }
 }
 
 // A screen goes without an outcome only if nothing at all passes it.
-pub spec fn is_sifted_from(trial: Trial, grind: Curve) -> Bool {
-  sifting = sift(grind, trial.line)
-  outcome = trial.outcome else return sifting.passing == 0
+pub spec fn is_sifted_from(pair: Pair, grind: Curve) -> Bool {
+  sifting = sift(grind, pair.line)
+  outcome = pair.outcome else return sifting.passing == 0
   outcome.passing == sifting.passing and some(outcome.bag) == sifting.bag
 }
 
-pub spec fn does_the_job(trial: Trial, job: Job) -> Bool {
-  outcome = trial.outcome else return false
+pub spec fn does_the_job(pair: Pair, job: Job) -> Bool {
+  outcome = pair.outcome else return false
   outcome.bag.at(job.target_size) >= job.target_share.units * 100
     and outcome.bag.at(job.dust_size) <= (job.dust_limit?.units else 1000) * 100
-    and outcome.flows.ground <= trial.setting.capacity.units * 100
+    and outcome.flows.ground <= pair.setting.capacity.units * 100
 }
 
 // The harm to rule out is a mill that chokes: with the grinder full, less leaves than is fed.
-pub spec fn keeps_up(trial: Trial, job: Job) -> Bool {
-  outcome = trial.outcome else return false
-  trial.setting.capacity.units * outcome.passing >= job.feed.units * certain
+pub spec fn keeps_up(pair: Pair, job: Job) -> Bool {
+  outcome = pair.outcome else return false
+  pair.setting.capacity.units * outcome.passing >= job.feed.units * certain
     and outcome.top_output >= outcome.flows.fed
 }
 
-pub spec fn bags_the_feed(trial: Trial, job: Job) -> Bool {
-  outcome = trial.outcome else return trial.verdict == :blocked
+pub spec fn bags_the_feed(pair: Pair, job: Job) -> Bool {
+  outcome = pair.outcome else return pair.verdict == :blocked
   (feed, load) = (job.feed.units * 100, outcome.flows.ground)
   outcome.flows.bagged == feed
     and (load - 1) * outcome.passing < feed * certain <= load * outcome.passing
 }
 
 // The top output is the capacity times the share that passes, rounded down to a gram. The advice
-// reads three of the figures through the trial.
-pub spec fn has_the_bags_figures(trial: Trial, job: Job) -> Bool {
-  outcome = trial.outcome else return true
-  full_load = trial.setting.capacity.units * 100
-  (trial.passing(), trial.top_output(), trial.dust())
+// reads three of the figures through the pair.
+pub spec fn has_the_bags_figures(pair: Pair, job: Job) -> Bool {
+  outcome = pair.outcome else return true
+  full_load = pair.setting.capacity.units * 100
+  (pair.passing(), pair.top_output(), pair.dust())
       == (outcome.passing, outcome.top_output, outcome.dust)
     and outcome.fineness == outcome.bag.at(job.target_size)
     and outcome.dust == outcome.bag.at(job.dust_size)
@@ -145,12 +145,12 @@ pub spec fn has_the_bags_figures(trial: Trial, job: Job) -> Bool {
 }
 
 // The verdict names each limit that the screen's own figures miss, and no other.
-pub spec fn gives_the_reason(trial: Trial, job: Job) -> Bool {
-  outcome = trial.outcome else return trial.verdict == :blocked
+pub spec fn gives_the_reason(pair: Pair, job: Job) -> Bool {
+  outcome = pair.outcome else return pair.verdict == :blocked
   is_coarse = outcome.fineness < job.target_share.units * 100
-  is_heavy = outcome.flows.ground > trial.setting.capacity.units * 100
+  is_heavy = outcome.flows.ground > pair.setting.capacity.units * 100
   is_dusty = job.dust_limit is some(limit) and outcome.dust > limit.units * 100
-  is_named = match trial.verdict {
+  is_named = match pair.verdict {
     :recommended => not is_coarse and not is_dusty and not is_heavy
     :too_coarse => is_coarse and not is_dusty and not is_heavy
     :too_dusty => is_dusty and not is_coarse and not is_heavy
@@ -164,12 +164,12 @@ pub spec fn gives_the_reason(trial: Trial, job: Job) -> Bool {
 
   // The page marks the figures that miss by these three.
   is_named
-    and trial.verdict.is_too_coarse == is_coarse
-    and trial.verdict.is_too_dusty == is_dusty
-    and trial.verdict.is_overloaded == is_heavy
+    and pair.verdict.is_too_coarse == is_coarse
+    and pair.verdict.is_too_dusty == is_dusty
+    and pair.verdict.is_overloaded == is_heavy
 }
 
-spec fn may_precede(earlier: Trial, later: Trial) -> Bool {
+spec fn may_precede(earlier: Pair, later: Pair) -> Bool {
   if (earlier.verdict == :recommended) != (later.verdict == :recommended) {
     return earlier.verdict == :recommended
   }
@@ -177,10 +177,10 @@ spec fn may_precede(earlier: Trial, later: Trial) -> Bool {
   (earlier.outcome?.passing else 0) >= (later.outcome?.passing else 0)
 }
 
-fn try_screen(setting: Setting, finer: Curve, screen: Screen, job: Job) -> Trial {
+fn try_screen(setting: Setting, finer: Curve, screen: Screen, job: Job) -> Pair {
   line = smooth(screen.held)
   sifting = sift(finer, line)
-  bag = sifting.bag else return Trial { setting, screen, line, outcome: none, verdict: :blocked }
+  bag = sifting.bag else return Pair { setting, screen, line, outcome: none, verdict: :blocked }
   outcome = Outcome {
     passing: sifting.passing,
     flows: balance(in_grams(job.feed), sifting.passing),
@@ -193,7 +193,7 @@ fn try_screen(setting: Setting, finer: Curve, screen: Screen, job: Job) -> Trial
   is_fine = outcome.fineness >= as_share(job.target_share)
   is_dusty = job.dust_limit is some(limit) and outcome.dust > as_share(limit)
   fits_grinder = outcome.flows.ground <= in_grams(setting.capacity)
-  Trial { setting, screen, line, outcome, verdict: judge(is_fine, is_dusty, fits_grinder) }
+  Pair { setting, screen, line, outcome, verdict: judge(is_fine, is_dusty, fits_grinder) }
 }
 
 table judge(is_fine: Bool, is_dusty: Bool, fits_grinder: Bool) -> Verdict {

@@ -3,34 +3,34 @@ import ./helpers { curve_of, plain_mill }
 import ./mill { Rack }
 import ./units { Rate }
 
-fn trials_of(mill: Mill) -> List<Trial> {
-  compare(mill.settings.all[0], mill.rack.screens, mill.job).trials
+fn pairs_at_first_setting(mill: Mill) -> List<Pair> {
+  compare(mill.settings.all[0], mill.rack.screens, mill.job).pairs
 }
 
 // The plain mill's grinder makes four narrow sizes in equal parts, so each screen's share is plain.
-fn cutting_at(sizes: [Int], job: Job, capacity: Rate = 120.0) -> List<Trial> {
+fn cutting_at(sizes: [Int], job: Job, capacity: Rate = 120.0) -> List<Pair> {
   var rack = Rack()
   for size in sizes {
     _ = rack.add("{size}", curve_of([(size - 1, 0), (size, 100)]))
   }
 
-  compare(Setting { ..plain_mill().settings.all[0], capacity }, rack.screens, job).trials
+  compare(Setting { ..plain_mill().settings.all[0], capacity }, rack.screens, job).pairs
 }
 
-fn trials_for(job: Job, capacity: Rate = 120.0) -> List<Trial> {
+fn pairs_for(job: Job, capacity: Rate = 120.0) -> List<Pair> {
   cutting_at([15, 100, 500, 200, 300], job, capacity: capacity)
 }
 
 fn verdicts(job: Job, capacity: Rate = 120.0) -> List<Text> {
-  trials_for(job, capacity: capacity).map(trial => "{trial.screen.name} {trial.verdict.name}")
+  pairs_for(job, capacity: capacity).map(pair => "{pair.screen.name} {pair.verdict.name}")
 }
 
-fn best(trials: List<Trial>) -> Trial? {
-  if advise(trials) is :use(trial) { trial } else { none }
+fn best(pairs: List<Pair>) -> Pair? {
+  if advise(pairs) is :use(pair) { pair } else { none }
 }
 
-fn slower_feed(trials: List<Trial>) -> (Trial, Rate)? {
-  if advise(trials) is :slow_down(trial, feed) { (trial, feed) } else { none }
+fn slower_feed(pairs: List<Pair>) -> (Pair, Rate)? {
+  if advise(pairs) is :slow_down(pair, feed) { (pair, feed) } else { none }
 }
 
 const usual = Job { feed: 60.0, target_share: 90.0, target_size: 250, dust_size: 45 }
@@ -38,11 +38,11 @@ const usual = Job { feed: 60.0, target_share: 90.0, target_size: 250, dust_size:
 test "the screens that do the job come first, by fewest passes" {
   expect verdicts(usual)
     == ["300 recommended", "200 recommended", "500 too_coarse", "100 overloads", "15 blocked"]
-  expect best(trials_for(usual))?.screen.name == "300"
+  expect best(pairs_for(usual))?.screen.name == "300"
 }
 
 test "a screen's figures are those worked out by hand" {
-  outcome = trials_for(usual)[0].outcome else panic("three quarters passes")
+  outcome = pairs_for(usual)[0].outcome else panic("three quarters passes")
   expect (outcome.flows.ground, outcome.flows.returned) == (80_000, 20_000)
   expect (outcome.fineness, outcome.dust, outcome.top_output) == (100_000, 33_333, 90_000)
 }
@@ -57,7 +57,7 @@ test "a limit that's met exactly is met, and one that's missed by a hair is miss
 }
 
 test "nothing is best when the grinder can't even take the feed" {
-  expect best(trials_for(usual, capacity: 59.9)) is none
+  expect best(pairs_for(usual, capacity: 59.9)) is none
   expect verdicts(usual, capacity: 59.9).has("500 too_coarse_and_overloads")
 }
 
@@ -66,8 +66,8 @@ test "a screen that passes nothing isn't recommended, even with no target" {
 }
 
 test "the slower feed is the most that any fine screen can take, rounded down to a tenth" {
-  (trial, feed) = slower_feed(trials_for(usual, capacity: 70.1)) else panic("one is fine")
-  expect (trial.screen.name, feed) == ("300", 52.5)
+  (pair, feed) = slower_feed(pairs_for(usual, capacity: 70.1)) else panic("one is fine")
+  expect (pair.screen.name, feed) == ("300", 52.5)
   expect verdicts(Job { ..usual, feed: 52.5 }, capacity: 70.1).has("300 recommended")
   expect verdicts(Job { ..usual, feed: 52.6 }, capacity: 70.1).has("300 overloads")
 }
@@ -78,26 +78,26 @@ test "the least feed that can be set is still offered" {
 }
 
 test "screens that tie are both listed, and the first is best" {
-  trials = cutting_at([310, 300], usual)
-  expect trials.map(trial => trial.screen.id) == [0, 1]
-  expect best(trials)?.screen.id == 0
+  pairs = cutting_at([310, 300], usual)
+  expect pairs.map(pair => pair.screen.id) == [0, 1]
+  expect best(pairs)?.screen.id == 0
 }
 
 test "a screen that passes very little still has a balance" {
   var mill = plain_mill()
   mill.rack.reshape(0, curve_of([(100, 99), (110, 100)]))
-  trial = trials_of(mill)[3]
-  expect (trial.screen.name, trial.verdict) == ("Silk", :overloads)
-  expect trial.outcome?.flows.ground == 400 * 60_000
+  pair = pairs_at_first_setting(mill)[3]
+  expect (pair.screen.name, pair.verdict) == ("Silk", :overloads)
+  expect pair.outcome?.flows.ground == 400 * 60_000
 }
 
 test "a screen that passes everything isn't recommended for powder that's coarser than the chart" {
   var mill = plain_mill()
   mill.settings.reshape(0, curve_of([(20, 0), (200, 80), (each(4999, 5000), 80)]))
   mill.rack.reshape(3, curve_of([(100, 0), (500, 0)]))
-  trial = trials_of(mill).first_where(it => it.screen.id == 3) else panic("it's listed")
-  expect trial.verdict == :too_coarse
-  expect (trial.outcome?.fineness, trial.outcome?.flows.returned) == (80_000, 0)
+  pair = pairs_at_first_setting(mill).first_where(it => it.screen.id == 3) else panic("it's listed")
+  expect pair.verdict == :too_coarse
+  expect (pair.outcome?.fineness, pair.outcome?.flows.returned) == (80_000, 0)
 }
 
 expect cutting_at([], usual).is_empty()

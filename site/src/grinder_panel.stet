@@ -49,16 +49,16 @@ view Backdrop() {
     for other in bench.comparisons if other.setting.id != bench.setting.id key other.setting.id {
       <path class="other" d={plot.line(other.grind, :finer)}/>
     }
-    if bench.shown is some(trial) and trial.outcome is some(outcome) {
-      <path class="bag screen-{trial.screen.id}" d={plot.line(outcome.bag, :finer)}/>
+    if bench.shown is some(pair) and pair.outcome is some(outcome) {
+      <path class="bag screen-{pair.screen.id}" d={plot.line(outcome.bag, :finer)}/>
     }
   </Layer>
   <Measurements stack={bench.setting.sieve_test}/>
   <ul class="legend">
     <li><span class="key"></span>"Grinder"</li>
     if bench.comparisons.size > 1 { <li><span class="key faint"></span>"Other settings"</li> }
-    if bench.shown is some(trial) and trial.outcome is not none {
-      <li class="screen-{trial.screen.id}"><span class="key dashed"></span>"Bag"</li>
+    if bench.shown is some(pair) and pair.outcome is not none {
+      <li class="screen-{pair.screen.id}"><span class="key dashed"></span>"Bag"</li>
     }
     <li><span class="cross"></span>"Sieve test"</li>
   </ul>

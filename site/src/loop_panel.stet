@@ -1,5 +1,5 @@
 import ./bench
-import ./comparison { Outcome, Trial }
+import ./comparison { Outcome, Pair }
 import ./figures
 import ./loop_drawing { LoopDrawing }
 import ./passes
@@ -7,27 +7,27 @@ import ./units { Percent, in_grams }
 
 const pass_names: List<Text> = ["Once", "Twice", "3 times", "4 times", "5 or more"]
 
-pub view LoopPanel(trial: Trial) {
-  <section class="panel loop screen-{trial.screen.id}" aria-label="The loop">
+pub view LoopPanel(pair: Pair) {
+  <section class="panel loop screen-{pair.screen.id}" aria-label="The loop">
     <hgroup>
-      <h2>"The loop with " <span class="name">{bench.name_of(trial)}</span></h2>
-      if trial.verdict.is_overloaded and trial.outcome is some(outcome) {
+      <h2>"The loop with " <span class="name">{bench.name_of(pair)}</span></h2>
+      if pair.verdict.is_overloaded and pair.outcome is some(outcome) {
         <p class="caution">
           "The grinder can't carry this balance. It can bag {figures.output(outcome.top_output)} at most."
         </p>
-      } else if trial.outcome is not none {
+      } else if pair.outcome is not none {
         <p>"At balance, the bag gets just as much as is fed."</p>
       }
     </hgroup>
-    if trial.outcome is some(outcome) {
+    if pair.outcome is some(outcome) {
       <figure>
         <p class="returning">
           <strong>{figures.load(outcome.flows.returned)}</strong> " goes around again"
         </p>
-        <LoopDrawing flows={outcome.flows} is_overloaded={trial.verdict.is_overloaded}/>
-        <Stations trial={trial} outcome={outcome}/>
+        <LoopDrawing flows={outcome.flows} is_overloaded={pair.verdict.is_overloaded}/>
+        <Stations pair={pair} outcome={outcome}/>
       </figure>
-      <Passes outcome={outcome} loss={trial.setting.aroma_loss}/>
+      <Passes outcome={outcome} loss={pair.setting.aroma_loss}/>
     } else {
       <p class="empty">
         "Nothing that the grinder makes can pass this screen, so the loop fills up and never "
@@ -37,16 +37,16 @@ pub view LoopPanel(trial: Trial) {
   </section>
 }
 
-view Stations(trial: Trial, outcome: Outcome) {
+view Stations(pair: Pair, outcome: Outcome) {
   <dl class="stations">
     <div>
       <dt>"Fed"</dt>
       <dd>{figures.output(outcome.flows.fed)}</dd>
     </div>
-    <div class.missed={trial.verdict.is_overloaded}>
+    <div class.missed={pair.verdict.is_overloaded}>
       <dt>"Ground"</dt>
       <dd>{figures.load(outcome.flows.ground)}</dd>
-      <dd>"limit {figures.output(in_grams(trial.setting.capacity))}"</dd>
+      <dd>"limit {figures.output(in_grams(pair.setting.capacity))}"</dd>
     </div>
     <div>
       <dt>"Gets through"</dt>
@@ -56,8 +56,8 @@ view Stations(trial: Trial, outcome: Outcome) {
     <div>
       <dt>"Bagged"</dt>
       <dd>{figures.output(outcome.flows.bagged)}</dd>
-      <dd class.missed={trial.verdict.is_too_coarse}>"{figures.percent(outcome.fineness)} fine"</dd>
-      <dd class.missed={trial.verdict.is_too_dusty}>"{figures.dust(outcome.dust)} dust"</dd>
+      <dd class.missed={pair.verdict.is_too_coarse}>"{figures.percent(outcome.fineness)} fine"</dd>
+      <dd class.missed={pair.verdict.is_too_dusty}>"{figures.dust(outcome.dust)} dust"</dd>
     </div>
   </dl>
 }

@@ -3,7 +3,7 @@ import fields
 import extra/data_table { column }
 import widgets/list_keys
 import ./bench
-import ./comparison { Comparison, Trial }
+import ./comparison { Comparison, Pair }
 import ./figures
 import ./passes
 import ./screen { Screen, ScreenId }
@@ -20,7 +20,7 @@ pub view PairGrid(comparisons: List<Comparison>, screens: List<Screen>) {
   live rows = screens.map(screen => Row { id: screen.id, name: screen.name })
   live table = data_table.table(@rows, row => "{row.id}", @columns)
 
-  fn move_focus(from: Trial, event: KeyEvent) {
+  fn move_focus(from: Pair, event: KeyEvent) {
     if event.alt or event.ctrl or event.meta or event.shift { return }
     var across = comparisons.find_where(it => it.setting.id == from.setting.id) else return
     var down = screens.find_where(it => it.id == from.screen.id) else return
@@ -48,7 +48,7 @@ pub view PairGrid(comparisons: List<Comparison>, screens: List<Screen>) {
     >
       view cell(row, field) {
         if comparisons.first_where(it => field_of(it) == field) is some(compared) {
-          pair = compared.trials.first_where(it => it.screen.id == row.id) else return
+          pair = compared.pairs.first_where(it => it.screen.id == row.id) else return
           <Cell pair={pair} on.keydown={move_focus(pair, event)}/>
         } else {
           <span class="name screen-{row.id}"><span class="swatch"></span>{row.name}</span>
@@ -58,7 +58,7 @@ pub view PairGrid(comparisons: List<Comparison>, screens: List<Screen>) {
   </section>
 }
 
-view Cell(pair: Trial, ...button) {
+view Cell(pair: Pair, ...button) {
   live is_best = bench.advice is :use(best) and best == pair
 
   <button

@@ -1,7 +1,7 @@
 import fields
 import extra/data_table { column }
 import ./bench
-import ./comparison { Outcome, Trial, Verdict }
+import ./comparison { Outcome, Pair, Verdict }
 import ./figures
 import ./job { Job }
 import ./passes
@@ -22,18 +22,18 @@ data Row {
 
 Row is fields.Fields
 
-fn row_for(trial: Trial) -> Row {
-  loss = trial.setting.aroma_loss
+fn row_for(pair: Pair) -> Row {
+  loss = pair.setting.aroma_loss
   Row {
-    id: trial.screen.id,
-    name: trial.screen.name,
-    verdict: trial.verdict,
-    fineness: trial.outcome?.fineness,
-    dust: trial.outcome?.dust,
-    output: trial.outcome?.top_output,
-    load: trial.outcome?.flows.ground,
-    passes: trial.outcome.map(outcome => passes.average(outcome.passing)),
-    aroma: trial.outcome.map(outcome => passes.aroma_kept(outcome.passing, loss)),
+    id: pair.screen.id,
+    name: pair.screen.name,
+    verdict: pair.verdict,
+    fineness: pair.outcome?.fineness,
+    dust: pair.outcome?.dust,
+    output: pair.outcome?.top_output,
+    load: pair.outcome?.flows.ground,
+    passes: pair.outcome.map(outcome => passes.average(outcome.passing)),
+    aroma: pair.outcome.map(outcome => passes.aroma_kept(outcome.passing, loss)),
   }
 }
 
@@ -74,7 +74,7 @@ pub view VerdictBadge(verdict: Verdict) {
   <span class="badge" class.success={verdict == :recommended}>{in_words(verdict)}</span>
 }
 
-pub view ScreenTable(trials: List<Trial>, job: Job) {
+pub view ScreenTable(pairs: List<Pair>, job: Job) {
   live columns = [
     column("name", "Screen"),
     column("verdict", "Verdict", cell_class: "card-top"),
@@ -85,7 +85,7 @@ pub view ScreenTable(trials: List<Trial>, job: Job) {
     column("passes", "Average passes"),
     column("aroma", "Aroma kept"),
   ]
-  live rows = trials.map(row_for)
+  live rows = pairs.map(row_for)
   live table = data_table.table(@rows, row => "{row.id}", @columns)
 
   <section class="panel comparison" aria-label="Screens compared">

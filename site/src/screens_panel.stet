@@ -2,7 +2,7 @@ import icons { Icon }
 import widgets/tabs
 import ./bench
 import ./chart { Layer }
-import ./comparison { Trial }
+import ./comparison { Pair }
 import ./curve_editor { CurveEditor }
 import ./plot
 import ./screen { Screen, max_screens }
@@ -17,8 +17,8 @@ pub view ScreensPanel() {
       </hgroup>
       <Buttons/>
     </header>
-    if bench.shown is some(trial) {
-      <Editor trial={trial}/>
+    if bench.shown is some(pair) {
+      <Editor pair={pair}/>
     } else {
       <p class="empty">"Add a screen to close the loop."</p>
     }
@@ -30,11 +30,9 @@ view Buttons() {
   var renaming: Screen? = none
 
   <div class="row">
-    if bench.shown is some(trial) {
-      <ScreenButton screen={trial.screen} on.click={@renaming = trial.screen}>
-        "Rename"
-      </ScreenButton>
-      <ScreenButton screen={trial.screen} on.click={bench.remove_screen(trial.screen.id)}>
+    if bench.shown is some(pair) {
+      <ScreenButton screen={pair.screen} on.click={@renaming = pair.screen}>"Rename"</ScreenButton>
+      <ScreenButton screen={pair.screen} on.click={bench.remove_screen(pair.screen.id)}>
         "Remove"
       </ScreenButton>
     }
@@ -61,15 +59,15 @@ view ScreenButton(screen: Screen, children: view(), ...button) {
   </button>
 }
 
-view Editor(trial: Trial) {
-  screen = trial.screen
+view Editor(pair: Pair) {
+  screen = pair.screen
 
   <tabs.Tabs
     id="screens"
     aria-label="The screen in the loop"
     items={bench.mill.rack.screens.map(it => it.id)}
     selected={screen.id}
-    on.select={bench.choose(trial.setting.id, value)}
+    on.select={bench.choose(pair.setting.id, value)}
   >
     view label(id) {
       <span class="swatch screen-{id}"></span>
@@ -81,21 +79,21 @@ view Editor(trial: Trial) {
       key={screen.id}
       part={:screen(screen.id)}
       curve={screen.held}
-      line={trial.line}
+      line={pair.line}
       scale={:passing}
     >
-      <Backdrop shown={trial}/>
+      <Backdrop shown={pair}/>
     </CurveEditor>
   </tabs.Panel>
 }
 
-view Backdrop(shown: Trial) {
+view Backdrop(shown: Pair) {
   live heaps = plot.heaps(bench.grind, shown.line)
 
   <Layer>
     <path class="heap going-around" d={@heaps.ground}/>
     <path class="heap to-the-bag" d={@heaps.passed}/>
-    for other in bench.trials if other.screen.id != shown.screen.id key other.screen.id {
+    for other in bench.pairs if other.screen.id != shown.screen.id key other.screen.id {
       <path class="other screen-{other.screen.id}" d={plot.line(other.line, :passing)}/>
     }
   </Layer>

@@ -13,7 +13,7 @@ import ../setting { Setting }
 import ../smoothing { smooth, smooth_powder }
 
 // These are the pairs that the page advises on.
-fn pairs_in(mill: Mill) -> List<Trial> {
+fn pairs_in(mill: Mill) -> List<Pair> {
   claim every pair in result { is_of(mill, pair) }
   claim every pair in result { is_sifted(pair) }
   claim every pair in result { is_judged(pair, mill.job) }
@@ -26,15 +26,15 @@ fn pairs_in(mill: Mill) -> List<Trial> {
   pairs_of(compare_all(mill))
 }
 
-spec fn is_of(mill: Mill, pair: Trial) -> Bool {
+spec fn is_of(mill: Mill, pair: Pair) -> Bool {
   mill.settings.all.has(pair.setting) and mill.rack.screens.has(pair.screen)
 }
 
-spec fn is_sifted(pair: Trial) -> Bool {
+spec fn is_sifted(pair: Pair) -> Bool {
   pair.line == smooth(pair.screen.held) and is_sifted_from(pair, smooth_powder(pair.setting.grind))
 }
 
-spec fn is_judged(pair: Trial, job: Job) -> Bool {
+spec fn is_judged(pair: Pair, job: Job) -> Bool {
   pair.is_recommended() == does_the_job(pair, job)
     and (not pair.is_recommended() or keeps_up(pair, job))
     and bags_the_feed(pair, job)
@@ -73,19 +73,19 @@ pub proof fn the_advised_pair_is_the_best(mill: Mill) {
   }
 }
 
-spec fn has_more_aroma(pair: Trial, other: Trial) -> Bool {
+spec fn has_more_aroma(pair: Pair, other: Pair) -> Bool {
   keeps_more(pair.passing(), pair.setting.aroma_loss, other.passing(), other.setting.aroma_loss)
 }
 
 // Of one setting's screens, the best is the one at the top of its table.
 pub proof fn the_best_is_listed_first(setting: Setting, screens: [Screen], job: Job) {
   claim if compare(setting, screens, job) returns compared
-      and advise(compared.trials) is :use(chosen) {
-    chosen == compared.trials[0]
+      and advise(compared.pairs) is :use(chosen) {
+    chosen == compared.pairs[0]
   }
 
-  if compare(setting, screens, job) returns compared and advise(compared.trials) is :use(chosen) {
-    first = compared.trials[0]
+  if compare(setting, screens, job) returns compared and advise(compared.pairs) is :use(chosen) {
+    first = compared.pairs[0]
     prove first.is_recommended() and first.passing() >= chosen.passing()
     the_rank_is_exact(chosen.passing(), setting.aroma_loss, first.passing(), setting.aroma_loss)
     prove first.passing() == chosen.passing()
@@ -138,12 +138,12 @@ pub proof fn no_feed_is_overlooked(mill: Mill, feed: Rate) {
   }
 }
 
-spec fn is_same_pair(pair: Trial, other: Trial) -> Bool {
+spec fn is_same_pair(pair: Pair, other: Pair) -> Bool {
   pair.setting == other.setting and pair.screen == other.screen
 }
 
 // Finds a pair from one comparison in another of the same settings and screens.
-spec fn same_pair(pairs: [Trial], wanted: Trial) -> Trial {
+spec fn same_pair(pairs: [Pair], wanted: Pair) -> Pair {
   require any pair in pairs { is_same_pair(pair, wanted) }
   claim pairs.has(result) and is_same_pair(result, wanted)
 
