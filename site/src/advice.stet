@@ -113,19 +113,17 @@ spec fn is_gentler(pair: Pair, other: Pair) -> Bool {
 
 // In each of these three, the first of the pairs that tie is taken.
 fn best(pairs: [Pair]) -> Pair? {
-  pairs.filter(pair => pair.is_recommended()).max_by(pair => (aroma_of(pair), pair.passing()))
+  pairs.filter(pair => pair.is_recommended()).max_by(pair => (pair.aroma_rank(), pair.passing()))
 }
 
 fn least_overloading(pairs: [Pair]) -> Pair? {
   pairs
     .filter(pair => pair.verdict == :overloads)
-    .max_by(pair => (pair.top_output(), aroma_of(pair), pair.passing()))
+    .max_by(pair => (pair.top_output(), pair.aroma_rank(), pair.passing()))
 }
 
 fn least_dusty(pairs: [Pair]) -> Pair? {
   pairs
     .filter(pair => pair.verdict.is_too_dusty and not pair.verdict.is_too_coarse)
-    .max_by(pair => (-pair.dust(), aroma_of(pair), pair.passing()))
+    .max_by(pair => (-pair.dust(), pair.aroma_rank(), pair.passing()))
 }
-
-fn aroma_of(pair: Pair) -> i128 { aroma_rank(pair.passing(), pair.setting.aroma_loss) }

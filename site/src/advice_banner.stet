@@ -4,7 +4,6 @@ import ./advice { guesses_dust }
 import ./bench
 import ./comparison { Outcome, Pair }
 import ./figures
-import ./passes
 import ./sieve_test { Opening, smallest_opening }
 import ./units { Microns, in_grams }
 
@@ -40,10 +39,9 @@ pub view AdviceBanner() {
 }
 
 view Best(pair: Pair, outcome: Outcome) {
-  aroma = passes.aroma_kept(outcome.passing, pair.setting.aroma_loss)
-
   <strong role="status">"Use {bench.name_of(pair)}."</strong>
-  " It keeps {figures.fraction(aroma)} of the aroma, and nothing that does the job keeps more. "
+  " It keeps {figures.fraction(pair.aroma_kept())} of the aroma, "
+  "and nothing that does the job keeps more. "
   "It bags {figures.percent(outcome.fineness)} under {bench.mill.job.target_size} µm, "
   "at up to {figures.output(outcome.top_output)}."
 }

@@ -3,6 +3,7 @@ import ./balance { Flows, balance, top_output }
 import ./curve { Curve }
 import ./job { Job }
 import ./mill { Mill }
+import ./passes
 import ./screen { Screen }
 import ./setting { Setting }
 import ./sifting { Chance, certain, sift }
@@ -49,6 +50,15 @@ pub fn Pair.passing(self) -> Chance { @outcome?.passing else 0 }
 
 pub fn Pair.top_output(self) -> Int { @outcome?.top_output else 0 }
 pub fn Pair.dust(self) -> Share { @outcome?.dust else 0 }
+
+// The fraction of the feed's aroma that reaches the bag, which is the figure to show.
+pub fn Pair.aroma_kept(self) -> F64 {
+  outcome = @outcome else return 0.0
+  passes.aroma_kept(outcome.passing, @setting.aroma_loss)
+}
+
+// This is only for comparing pairs, which it does exactly.
+pub fn Pair.aroma_rank(self) -> i128 { passes.aroma_rank(@passing(), @setting.aroma_loss) }
 
 // `grind` is the grinder's smooth line that the screens were tried on, which is the one to draw.
 pub data Comparison { setting: Setting, grind: Curve, pairs: List<Pair> }

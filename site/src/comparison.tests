@@ -47,6 +47,12 @@ test "a screen's figures are those worked out by hand" {
   expect (outcome.fineness, outcome.dust, outcome.top_output) == (100_000, 33_333, 90_000)
 }
 
+test "a pair's aroma is by its own setting's loss, and none is kept if nothing passes" {
+  pairs = pairs_for(usual)
+  expect pairs[1].screen.name == "200" and pairs[1].aroma_kept().is_near(9.0 / 11.0, 1e-9)
+  expect pairs[4].verdict == :blocked and pairs[4].aroma_kept() == 0.0
+}
+
 test "a limit that's met exactly is met, and one that's missed by a hair is missed" {
   expect verdicts(usual, capacity: 120.0).has("200 recommended")
   expect verdicts(usual, capacity: 119.9).has("200 overloads")

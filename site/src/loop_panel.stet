@@ -3,7 +3,7 @@ import ./comparison { Outcome, Pair }
 import ./figures
 import ./loop_drawing { LoopDrawing }
 import ./passes
-import ./units { Percent, in_grams }
+import ./units { in_grams }
 
 const pass_names: List<Text> = ["Once", "Twice", "3 times", "4 times", "5 or more"]
 
@@ -27,7 +27,7 @@ pub view LoopPanel(pair: Pair) {
         <LoopDrawing flows={outcome.flows} is_overloaded={pair.verdict.is_overloaded}/>
         <Stations pair={pair} outcome={outcome}/>
       </figure>
-      <Passes outcome={outcome} loss={pair.setting.aroma_loss}/>
+      <Passes outcome={outcome} aroma={pair.aroma_kept()}/>
     } else {
       <p class="empty">
         "Nothing that the grinder makes can pass this screen, so the loop fills up and never "
@@ -62,7 +62,7 @@ view Stations(pair: Pair, outcome: Outcome) {
   </dl>
 }
 
-view Passes(outcome: Outcome, loss: Percent) {
+view Passes(outcome: Outcome, aroma: F64) {
   live spread = passes.spread(outcome.passing, pass_names.size)
 
   <div class="passes">
@@ -70,7 +70,7 @@ view Passes(outcome: Outcome, loss: Percent) {
       "The bag has been ground "
       <strong>"{figures.average_passes(outcome.passing)} times"</strong>
       " on average, and keeps "
-      <strong>{figures.fraction(passes.aroma_kept(outcome.passing, loss))}</strong>
+      <strong>{figures.fraction(aroma)}</strong>
       " of its aroma."
     </p>
     <div class="bar" aria-hidden="true">

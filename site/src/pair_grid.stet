@@ -5,7 +5,6 @@ import widgets/list_keys
 import ./bench
 import ./comparison { Comparison, Pair }
 import ./figures
-import ./passes
 import ./screen { Screen, ScreenId }
 import ./screen_table { VerdictBadge }
 
@@ -75,10 +74,9 @@ view Cell(pair: Pair, ...button) {
       if @is_best { " " <strong>"Best"</strong> }
     </span>
     if pair.outcome is some(outcome) {
-      aroma = passes.aroma_kept(outcome.passing, pair.setting.aroma_loss)
       " "
       <span class="figures">
-        <span>"{figures.fraction(aroma)} aroma"</span> " "
+        <span>"{figures.fraction(pair.aroma_kept())} aroma"</span> " "
         <span>{figures.output(outcome.top_output)}</span>
       </span>
     }

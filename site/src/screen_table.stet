@@ -23,7 +23,6 @@ data Row {
 Row is fields.Fields
 
 fn row_for(pair: Pair) -> Row {
-  loss = pair.setting.aroma_loss
   Row {
     id: pair.screen.id,
     name: pair.screen.name,
@@ -33,7 +32,7 @@ fn row_for(pair: Pair) -> Row {
     output: pair.outcome?.top_output,
     load: pair.outcome?.flows.ground,
     passes: pair.outcome.map(outcome => passes.average(outcome.passing)),
-    aroma: pair.outcome.map(outcome => passes.aroma_kept(outcome.passing, loss)),
+    aroma: pair.outcome.map(_ => pair.aroma_kept()),
   }
 }
 
