@@ -8,12 +8,12 @@ import ./units { Rate, as_rate }
 
 part proofs/advice
 
-pub type Advice = use(Pair) | slow_down(Pair, Rate) | too_dusty(Pair) | grind_finer
+pub type Advice = use(Pair) | slow_down(Pair, Rate) | too_dusty(Pair) | grind_finer | no_screens
 
 pub fn Advice.named(self) -> Pair? {
   match self {
     :use(pair) | :slow_down(pair, _) | :too_dusty(pair) => pair
-    :grind_finer => none
+    :grind_finer | :no_screens => none
   }
 }
 
@@ -54,6 +54,7 @@ pub fn advise(pairs: [Pair]) -> Advice {
   claim never panics
   claim terminates
   claim if result.named() is some(pair) { pairs.has(pair) }
+  claim (result is :no_screens) == pairs.is_empty()
 
   spec has_answer = any pair in pairs { pair.verdict == :recommended }
   claim (result is :use(_)) == has_answer
@@ -91,6 +92,7 @@ pub fn advise(pairs: [Pair]) -> Advice {
     }
   }
 
+  if pairs.is_empty() { return :no_screens }
   if best(pairs) is some(pair) { return :use(pair) }
 
   if least_overloading(pairs) is some(pair) {

@@ -6,6 +6,7 @@ import ./units { Percent }
 
 fn advised(mill: Mill) -> Text {
   advice = advise(pairs_of(compare_all(mill)))
+  if advice is :no_screens { return "no screens" }
   pair = advice.named() else return "grind finer"
   name = "{pair.screen.name} at {pair.setting.name}"
   match advice {
@@ -75,18 +76,24 @@ test "dust isn't blamed if a fine pair is within its limit, or if none is fine" 
   // Steel has 33.3% dust, and Brass 50%.
   var mill = plain_mill()
   mill.job.dust_limit = 40.0
-  match each("no feed is slow enough", "none is fine", "no screens") {
+  match each("no feed is slow enough", "none is fine") {
     "no feed is slow enough" => mill.settings.set_capacity(0, 0.1)
-    "none is fine" => mill.job.target_size = 15
-    else => mill.rack = Rack()
+    else => mill.job.target_size = 15
   }
 
   expect advised(mill) == "grind finer"
 }
 
-// A plain model of the advice, from the ticket's words. It goes through the pairs in the order that
-// they were added, and only leaves one for another that's strictly better.
+test "with no screens, neither the grinder nor the dust is blamed" {
+  var mill = Mill { ..plain_mill(), rack: Rack() }
+  mill.job.dust_limit = 40.0
+  expect advised(mill) == "no screens"
+}
+
+// A plain model of "The advice" in README.md. It goes through the pairs in the order that they were
+// added, and only leaves one for another that's strictly better.
 fn modeled(mill: Mill) -> Text {
+  if mill.rack.screens.is_empty() { return "no screens" }
   pairs = mill.settings.all.flat_map(setting => {
     mill.rack.screens.flat_map(screen => compare(setting, [screen], mill.job).pairs)
   })

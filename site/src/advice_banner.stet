@@ -19,7 +19,7 @@ pub view AdviceBanner() {
     <p>
       if bench.advice is :use(pair) and pair.outcome is some(outcome) {
         <Best pair={pair} outcome={outcome}/>
-      } else if bench.pairs.is_empty() {
+      } else if bench.advice is :no_screens {
         <strong>"There are no screens yet."</strong>
         " Add one to balance the loop."
       } else {
