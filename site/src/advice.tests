@@ -1,6 +1,6 @@
 import ./comparison { compare, compare_all }
 import ./curve { Point }
-import ./helpers { curve_of, plain_mill, three_settings }
+import ./helpers { curve_of, cutting_at, five_cuts, plain_mill, three_settings }
 import ./mill { Mill, Rack }
 import ./units { Percent }
 
@@ -22,6 +22,27 @@ fn with_second(take mill: Mill, capacity: Rate, loss: Percent) -> Mill {
   mill.settings.set_capacity(1, capacity)
   mill.settings.set_aroma_loss(1, loss)
   mill
+}
+
+test "of one setting's screens that do the job, the one that passes the most is best" {
+  expect advised(cutting_at(five_cuts)) == "use 300 at Setting 1"
+}
+
+test "of screens that tie, the first is best" {
+  expect advised(cutting_at([310, 300])) == "use 310 at Setting 1"
+}
+
+test "nothing is best when the grinder can't even take the feed" {
+  expect advised(cutting_at(five_cuts, capacity: 59.9)) == "slow 300 at Setting 1 to 44.9"
+}
+
+test "the slower feed is the most that any fine screen can take, rounded down to a tenth" {
+  expect advised(cutting_at(five_cuts, capacity: 70.1)) == "slow 300 at Setting 1 to 52.5"
+}
+
+test "the least feed that can be set is still offered" {
+  expect advised(cutting_at([200], capacity: 0.2)) == "slow 200 at Setting 1 to 0.1"
+  expect advised(cutting_at([200], capacity: 0.1)) == "grind finer"
 }
 
 test "when every pair keeps the same aroma, the fewest passes win" {

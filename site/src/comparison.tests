@@ -1,44 +1,23 @@
-import ./advice { advise }
-import ./helpers { curve_of, plain_mill }
-import ./mill { Rack }
+import ./helpers { curve_of, cutting_at, five_cuts, plain_mill }
 import ./units { Rate }
 
 fn pairs_at_first_setting(mill: Mill) -> List<Pair> {
   compare(mill.settings.all[0], mill.rack.screens, mill.job).pairs
 }
 
-// The plain mill's grinder makes four narrow sizes in equal parts, so each screen's share is plain.
-fn cutting_at(sizes: [Int], job: Job, capacity: Rate = 120.0) -> List<Pair> {
-  var rack = Rack()
-  for size in sizes {
-    _ = rack.add("{size}", curve_of([(size - 1, 0), (size, 100)]))
-  }
-
-  compare(Setting { ..plain_mill().settings.all[0], capacity }, rack.screens, job).pairs
-}
+const usual = Job { feed: 60.0, target_share: 90.0, target_size: 250, dust_size: 45 }
 
 fn pairs_for(job: Job, capacity: Rate = 120.0) -> List<Pair> {
-  cutting_at([15, 100, 500, 200, 300], job, capacity: capacity)
+  pairs_at_first_setting(Mill { ..cutting_at(five_cuts, capacity: capacity), job })
 }
 
 fn verdicts(job: Job, capacity: Rate = 120.0) -> List<Text> {
   pairs_for(job, capacity: capacity).map(pair => "{pair.screen.name} {pair.verdict.name}")
 }
 
-fn best(pairs: List<Pair>) -> Pair? {
-  if advise(pairs) is :use(pair) { pair } else { none }
-}
-
-fn slower_feed(pairs: List<Pair>) -> (Pair, Rate)? {
-  if advise(pairs) is :slow_down(pair, feed) { (pair, feed) } else { none }
-}
-
-const usual = Job { feed: 60.0, target_share: 90.0, target_size: 250, dust_size: 45 }
-
 test "the screens that do the job come first, by fewest passes" {
   expect verdicts(usual)
     == ["300 recommended", "200 recommended", "500 too_coarse", "100 overloads", "15 blocked"]
-  expect best(pairs_for(usual))?.screen.name == "300"
 }
 
 test "a screen's figures are those worked out by hand" {
@@ -62,8 +41,7 @@ test "a limit that's met exactly is met, and one that's missed by a hair is miss
   expect verdicts(Job { ..usual, dust_limit: 49.9 }).has("200 too_dusty")
 }
 
-test "nothing is best when the grinder can't even take the feed" {
-  expect best(pairs_for(usual, capacity: 59.9)) is none
+test "even a screen that passes everything overloads a grinder that can't take the feed" {
   expect verdicts(usual, capacity: 59.9).has("500 too_coarse_and_overloads")
 }
 
@@ -71,22 +49,13 @@ test "a screen that passes nothing isn't recommended, even with no target" {
   expect verdicts(Job { ..usual, target_share: 0.0 }).has("15 blocked")
 }
 
-test "the slower feed is the most that any fine screen can take, rounded down to a tenth" {
-  (pair, feed) = slower_feed(pairs_for(usual, capacity: 70.1)) else panic("one is fine")
-  expect (pair.screen.name, feed) == ("300", 52.5)
+test "a screen is overloaded by a tenth more than its top output" {
   expect verdicts(Job { ..usual, feed: 52.5 }, capacity: 70.1).has("300 recommended")
   expect verdicts(Job { ..usual, feed: 52.6 }, capacity: 70.1).has("300 overloads")
 }
 
-test "the least feed that can be set is still offered" {
-  expect slower_feed(cutting_at([200], usual, capacity: 0.2))?.1 == 0.1
-  expect slower_feed(cutting_at([200], usual, capacity: 0.1)) is none
-}
-
-test "screens that tie are both listed, and the first is best" {
-  pairs = cutting_at([310, 300], usual)
-  expect pairs.map(pair => pair.screen.id) == [0, 1]
-  expect best(pairs)?.screen.id == 0
+test "screens that tie are both listed, in the order that they were added" {
+  expect pairs_at_first_setting(cutting_at([310, 300])).map(pair => pair.screen.id) == [0, 1]
 }
 
 test "a screen that passes very little still has a balance" {
@@ -106,4 +75,4 @@ test "a screen that passes everything isn't recommended for powder that's coarse
   expect (pair.outcome?.fineness, pair.outcome?.flows.returned) == (80_000, 0)
 }
 
-expect cutting_at([], usual).is_empty()
+expect pairs_at_first_setting(cutting_at([])).is_empty()

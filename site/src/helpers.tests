@@ -42,6 +42,17 @@ pub fn plain_mill() -> Mill {
   }
 }
 
+// The plain mill, with a screen for each of these sizes, which is named for it and cuts there.
+pub fn cutting_at(sizes: [Int], capacity: Rate = 120.0) -> Mill {
+  var mill = Mill { ..plain_mill(), rack: Rack() }
+  mill.settings.set_capacity(0, capacity)
+  for size in sizes { _ = mill.rack.add("{size}", curve_of([(size - 1, 0), (size, 100)])) }
+  mill
+}
+
+// These pass none, a quarter, all, half and three quarters of the plain mill's powder.
+pub const five_cuts: List<Int> = [15, 100, 500, 200, 300]
+
 // Here Steel misses both limits by a hair. It bags 66.67% under the target's size, and loads the
 // grinder with 80.13 kg/h, which leaves it a top output of 60.08 kg/h.
 pub fn near_miss_mill() -> Mill {
