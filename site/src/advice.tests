@@ -1,7 +1,8 @@
 import ./comparison { compare, compare_all }
 import ./curve { Point }
 import ./helpers { curve_of, cutting_at, five_cuts, plain_mill, three_settings }
-import ./mill { Mill, Rack }
+import ./mill { Mill }
+import ./screen { Rack }
 import ./units { Percent }
 
 fn advised(mill: Mill) -> Text {

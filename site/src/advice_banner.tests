@@ -5,9 +5,9 @@ import ./helpers {
   use_weights,
 }
 import ./job { Job }
-import ./mill { Mill, Rack }
+import ./mill { Mill }
 import ./pasting
-import ./screen { woven_wire }
+import ./screen { Rack, woven_wire }
 import ./sheets { caught_sheet, coarse_stack }
 import ./units { Percent, Rate }
 

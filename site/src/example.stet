@@ -1,7 +1,7 @@
 // The made-up turmeric mill that the page opens with.
 import ./job { Job }
-import ./mill { Mill, Rack }
-import ./screen { woven_wire }
+import ./mill { Mill }
+import ./screen { Rack, woven_wire }
 import ./setting { Settings }
 import ./sieve_test { Sieve, stacked }
 

@@ -3,9 +3,9 @@ import test_tabs { BrowserTab, css, open_tab }
 import ./curve { Curve, Point }
 import ./example { example_mill }
 import ./job { Job }
-import ./mill { Mill, Rack }
+import ./mill { Mill }
 import ./pasting
-import ./screen { woven_wire }
+import ./screen { Rack, woven_wire }
 import ./setting { Settings }
 import ./units { Percent, Rate, one_percent }
 
@@ -46,7 +46,10 @@ pub fn plain_mill() -> Mill {
 pub fn cutting_at(sizes: [Int], capacity: Rate = 120.0) -> Mill {
   var mill = Mill { ..plain_mill(), rack: Rack() }
   mill.settings.set_capacity(0, capacity)
-  for size in sizes { _ = mill.rack.add("{size}", curve_of([(size - 1, 0), (size, 100)])) }
+  for size in sizes {
+    _ = mill.rack.add("{size}", curve_of([(size - 1, 0), (size, 100)]))
+  }
+
   mill
 }
 

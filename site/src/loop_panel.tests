@@ -1,7 +1,8 @@
 import test_tabs { BrowserTab, css }
 import ./curve { Curve, Point }
 import ./helpers { column_of, curve_of, enter, near_miss_mill, open_mill, plain_mill }
-import ./mill { Mill, Rack }
+import ./mill { Mill }
+import ./screen { Rack }
 import ./units { whole }
 
 with test_tabs

@@ -3,7 +3,7 @@ import ./helpers {
   column_of, curve_of, enter, full_mill, headline, open_mill, plain_mill, saved_mill, shown_setting,
   three_settings,
 }
-import ./mill { Rack }
+import ./screen { Rack }
 
 with test_tabs
 

@@ -1,5 +1,5 @@
 import widgets/dialog
-import ./screen { as_read }
+import ./names { as_read }
 
 // Asks for the name of a screen or a setting, which is what `noun` says.
 pub view RenameDialog(

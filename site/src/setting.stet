@@ -1,7 +1,7 @@
 // The grinder's settings. A finer one sends less around again, but grinds slower and hotter.
 import json { Json }
 import ./curve { Curve }
-import ./screen { as_read }
+import ./names { as_read }
 import ./sieve_test { SieveTest }
 import ./units { Percent, Rate }
 
@@ -89,6 +89,7 @@ pub fn Settings.remove(edit self, id: SettingId) {
 // This returns false, and changes nothing, if the name is blank or is another setting's.
 pub fn Settings.rename(edit self, id: SettingId, name: Str) -> Bool {
   spec is_free = every other in old @all { other.id == id or as_read(other.name) != as_read(name) }
+
   claim result == (is_free and as_read(name) != "" and (old self).find(id) is not none)
   claim result or identical(self, old self)
   claim if result {

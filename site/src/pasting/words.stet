@@ -1,7 +1,7 @@
 // The ways to split a heading into words. The rules that look for words need different ones, and
 // giving a rule another's would change what's read. words.tests shows where they differ.
 import unicode
-import ../screen { as_read }
+import ../names { as_read }
 
 // For the words that refuse a paste or name its weights. They have to be found wherever a reader
 // would see them, so "ﬁner" from a PDF is "finer", and an invisible mark doesn't end a word.
