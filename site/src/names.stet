@@ -6,3 +6,5 @@ pub fn as_read(name: Str) -> Text {
   visible = unicode.split_where(name, unicode.is_default_ignorable).join("")
   unicode.name_key(unicode.words(visible).join(" "))
 }
+
+pub fn reads_as_blank(name: Str) -> Bool { as_read(name).is_empty() }

@@ -1,5 +1,5 @@
 import widgets/dialog
-import ./names { as_read }
+import ./names { reads_as_blank }
 
 // Asks for the name of a screen or a setting, which is what `noun` says.
 pub view RenameDialog(
@@ -26,7 +26,7 @@ pub view RenameDialog(
       }
       <footer>
         <button type="button" class="ghost" on.click={on.close()}>"Cancel"</button>
-        <button class="primary" disabled={as_read(@typed).is_empty() or is_taken or is_gone}>
+        <button class="primary" disabled={reads_as_blank(@typed) or is_taken or is_gone}>
           "Save"
         </button>
       </footer>

@@ -2,6 +2,7 @@
 import json { Json }
 import ./curve { Curve, Point }
 import ./names { as_read }
+import ./roster { Listed, free_id, is_taken, place_of, place_to_rename }
 import ./units { one_percent, whole }
 
 // Each screen's id picks its color, and more than this are hard to tell apart.
@@ -12,6 +13,11 @@ pub type ScreenId = Int where 0 <= it < max_screens
 // `held` is the chance that a particle is held back. The page shows the chance that it passes.
 pub data Screen { key id: ScreenId, name: Text, held: Curve }
 pub Screen is Json
+
+pub Screen is Listed {
+  fn listed_id(self) -> Int { @id }
+  fn listed_name(self) -> Str { @name }
+}
 
 // A first guess for woven wire. Particles near the opening's size seldom find their way through,
 // and a little of even the finest powder rides over on the coarse.
@@ -44,11 +50,6 @@ pub fn Rack.is_full(self) -> Bool { @screens.size >= max_screens }
 
 pub fn Rack.find(self, id: ScreenId) -> Screen? { @screens.first_where(screen => screen.id == id) }
 
-// Whether any screen but this one has a name that reads the same.
-pub fn Rack.is_taken(self, name: Str, id: ScreenId) -> Bool {
-  @screens.any(other => other.id != id and as_read(other.name) == as_read(name))
-}
-
 // A name that's taken gets a number after it. This returns none if the rack is full.
 pub fn Rack.add(edit self, name: Str, held: Curve) -> ScreenId? {
   claim (result is none) == every id in 0..max_screens { (old self).find(id) is not none }
@@ -58,23 +59,15 @@ pub fn Rack.add(edit self, name: Str, held: Curve) -> ScreenId? {
     @screens.size == old @screens.size + 1 and @find(id)?.held == held
   }
 
-  id = try @free_id()
+  id = try free_id(@screens, max_screens)
   var free_name: Text = name, number = 1
-  while @is_taken(free_name, id) {
+  while is_taken(@screens, free_name, id) {
     number += 1
     free_name = "{name} ({number})"
   }
 
   @screens.push(Screen { id, name: free_name, held })
   id
-}
-
-fn Rack.free_id(self) -> ScreenId? {
-  for id in 0..max_screens {
-    if @find(id) is none { return id }
-  }
-
-  none
 }
 
 pub fn Rack.remove(edit self, id: ScreenId) {
@@ -96,8 +89,7 @@ pub fn Rack.rename(edit self, id: ScreenId, name: Str) -> Bool {
     @screens == (old @screens).map(it => if it.id == id { Screen { ..it, name } } else { it })
   }
 
-  if as_read(name).is_empty() or @is_taken(name, id) { return false }
-  index = @screens.find_where(screen => screen.id == id) else return false
+  index = place_to_rename(@screens, id, name) else return false
   @screens[index].name = name
   true
 }
@@ -105,6 +97,6 @@ pub fn Rack.rename(edit self, id: ScreenId, name: Str) -> Bool {
 pub fn Rack.reshape(edit self, id: ScreenId, held: Curve) {
   claim @screens == (old @screens).map(it => if it.id == id { Screen { ..it, held } } else { it })
 
-  index = @screens.find_where(screen => screen.id == id) else return
+  index = place_of(@screens, id) else return
   @screens[index].held = held
 }

@@ -2,6 +2,7 @@ import widgets/dialog
 import ./bench
 import ./mesh
 import ./rename_dialog { RenameDialog }
+import ./roster
 import ./screen { Screen, woven_wire }
 
 // Finer meshes than this are for the laboratory.
@@ -51,7 +52,7 @@ pub view RenameScreen(screen: Screen, on.close) {
   <RenameDialog
     noun="screen"
     typed={edit @typed}
-    is_taken={bench.mill.rack.is_taken(@typed, screen.id)}
+    is_taken={roster.is_taken(bench.mill.rack.screens, @typed, screen.id)}
     is_gone={@is_gone}
     on.save={bench.change(it => { _ = it.rack.rename(screen.id, value) })}
     on.close={on.close()}

@@ -2,6 +2,7 @@
 import json { Json }
 import ./curve { Curve }
 import ./names { as_read }
+import ./roster { Listed, free_id, is_taken, place_of, place_to_rename }
 import ./sieve_test { SieveTest }
 import ./units { Percent, Rate }
 
@@ -21,6 +22,11 @@ pub data Setting {
 }
 
 pub Setting is Json
+
+pub Setting is Listed {
+  fn listed_id(self) -> Int { @id }
+  fn listed_name(self) -> Str { @name }
+}
 
 // They're in the order that they were added. There's always one, and no two share an id or a name.
 pub type Settings { pub readonly all: List<Setting> }
@@ -48,11 +54,6 @@ pub fn Settings.find(self, id: SettingId) -> Setting? { @all.first_where(it => i
 
 pub fn Settings.is_full(self) -> Bool { @all.size == max_settings }
 
-// Whether any setting but this one has a name that reads the same.
-pub fn Settings.is_taken(self, name: Str, id: SettingId) -> Bool {
-  @all.any(other => other.id != id and as_read(other.name) == as_read(name))
-}
-
 // The copy goes last. This returns none if there's no room, or no such setting.
 pub fn Settings.add_copy(edit self, original: SettingId) -> SettingId? {
   claim (result is none) == (old @all.size == max_settings or (old self).find(original) is none)
@@ -63,20 +64,12 @@ pub fn Settings.add_copy(edit self, original: SettingId) -> SettingId? {
 
   if @is_full() { return none }
   copied = try @find(original)
-  id = try @free_id()
+  id = try free_id(@all, max_settings)
   var number = 1
-  while @is_taken("Setting {number}", id) { number += 1 }
+  while is_taken(@all, "Setting {number}", id) { number += 1 }
 
   @all.push(Setting { ..copied, id, name: "Setting {number}" })
   id
-}
-
-fn Settings.free_id(self) -> SettingId? {
-  for id in 0..max_settings {
-    if @find(id) is none { return id }
-  }
-
-  none
 }
 
 // The only setting stays.
@@ -96,8 +89,7 @@ pub fn Settings.rename(edit self, id: SettingId, name: Str) -> Bool {
     @all == (old @all).map(it => if it.id == id { Setting { ..it, name } } else { it })
   }
 
-  if as_read(name).is_empty() or @is_taken(name, id) { return false }
-  index = @all.find_where(it => it.id == id) else return false
+  index = place_to_rename(@all, id, name) else return false
   @all[index].name = name
   true
 }
@@ -110,7 +102,7 @@ pub fn Settings.use_test(edit self, id: SettingId, stack: SieveTest) {
   }
 
   grind = stack.grind()
-  index = @all.find_where(it => it.id == id) else return
+  index = place_of(@all, id) else return
   @all[index].sieve_test = stack
   @all[index].grind = grind
 }
@@ -118,20 +110,20 @@ pub fn Settings.use_test(edit self, id: SettingId, stack: SieveTest) {
 pub fn Settings.reshape(edit self, id: SettingId, grind: Curve) {
   claim @all == (old @all).map(it => if it.id == id { Setting { ..it, grind } } else { it })
 
-  index = @all.find_where(it => it.id == id) else return
+  index = place_of(@all, id) else return
   @all[index].grind = grind
 }
 
 pub fn Settings.set_capacity(edit self, id: SettingId, capacity: Rate) {
   claim @all == (old @all).map(it => if it.id == id { Setting { ..it, capacity } } else { it })
 
-  index = @all.find_where(it => it.id == id) else return
+  index = place_of(@all, id) else return
   @all[index].capacity = capacity
 }
 
 pub fn Settings.set_aroma_loss(edit self, id: SettingId, aroma_loss: Percent) {
   claim @all == (old @all).map(it => if it.id == id { Setting { ..it, aroma_loss } } else { it })
 
-  index = @all.find_where(it => it.id == id) else return
+  index = place_of(@all, id) else return
   @all[index].aroma_loss = aroma_loss
 }

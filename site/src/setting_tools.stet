@@ -3,6 +3,7 @@ import icons { Icon }
 import ./bench
 import ./number_fields { PercentField, RateField }
 import ./rename_dialog { RenameDialog }
+import ./roster
 import ./setting { Setting, max_settings }
 import ./sieve_dialog { SieveDialog }
 import ./sieve_test { SieveTest }
@@ -110,7 +111,7 @@ view RenameSetting(setting: Setting, on.close) {
   <RenameDialog
     noun="setting"
     typed={edit @typed}
-    is_taken={bench.mill.settings.is_taken(@typed, setting.id)}
+    is_taken={roster.is_taken(bench.mill.settings.all, @typed, setting.id)}
     is_gone={is_gone(setting)}
     on.save={bench.change(it => { _ = it.settings.rename(setting.id, value) })}
     on.close={on.close()}
