@@ -57,16 +57,10 @@ view TenthsField(
   ...input,
 ) {
   var draft = draft_of(number)
-  var entries = 0
-
-  task follow {
-    restart on number, @entries
-
-    if number is none or @draft.value() != number { @draft = draft_of(number) }
-  }
+  live follower = following(number, @draft.value(), on.stray: @draft = draft_of(number))
 
   fn enter() {
-    @entries += 1
+    @follower.note_entry()
     on.enter(@draft.value() else return on.unread(@draft.text()))
   }
 
@@ -79,16 +73,10 @@ fn draft_of(number: Tenths?) -> Draft<Tenths> { Draft.of(number else return Draf
 
 pub view SizeField(label: Str, size: Int, on.enter: Microns, ...input) {
   var draft = Draft.of(size)
-  var entries = 0
-
-  task follow {
-    restart on size, @entries
-
-    if @draft.value() != size { @draft.set(size) }
-  }
+  live follower = following(some(size), @draft.value(), on.stray: @draft.set(size))
 
   fn enter() {
-    @entries += 1
+    @follower.note_entry()
     typed = @draft.value() else return explain(label, "a whole number from {sizes}")
     on.enter(Microns.of(typed) else return refuse(label, sizes))
   }
@@ -96,6 +84,20 @@ pub view SizeField(label: Str, size: Int, on.enter: Microns, ...input) {
   <span class="input" data-unit="µm">
     <input inputmode="numeric" aria-label={label} value={edit @draft} on.change={enter()} .../>
   </span>
+}
+
+// Says when a field's draft has to go back to its number. Each field declares its own draft, since
+// Stet has no draft of a generic type.
+helper following<T: Equal + Copy + Owned>(number: T?, drafted: T?, on.stray) {
+  var entries = 0
+
+  task follow {
+    restart on number, @entries
+
+    if number is none or drafted != number { on.stray() }
+  }
+
+  pub fn note_entry() { @entries += 1 }
 }
 
 fn refuse(label: Str, range: Str) {
