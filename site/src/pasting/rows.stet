@@ -33,9 +33,12 @@ fn only_reading<Label: Equal + Copy + Owned>(
   var found: Row<Label>? = none
   for at, left in places {
     label = read_label(line[..left].trim()) else continue
-    for cuts in ways_to_cut(left, places[at + 1..], columns) {
-      row = Row { label, weights: weights_at(line, cuts) else continue }
-      if may_cut_a_number(line, cuts) { continue }
+
+    // `left` is the cut after the label, and `right` is the one before the last weight. In a row of
+    // one weight, they're the same cut.
+    for right in if columns == :caught { places[at..at + 1] } else { places[at + 1..] } {
+      row = Row { label, weights: weights_at(line, left, right) else continue }
+      if may_cut_a_number(line, left, right) { continue }
       if found is some(other) and other != row { return none }
       found = row
     }
@@ -48,35 +51,31 @@ fn places_to_cut(line: Str) -> List<Size> {
   separators = if line.has('\t') or line.has(';') { "\t;" } else { " ,:" }
   var places = List<Size>()
   for at, byte in line.bytes {
+    if not separators.bytes.has(byte) { continue }
+
     // Cells are trimmed, so one cut will do for a run of spaces or of tabs.
     is_padding = byte.is_space() and at > 0 and line[at - 1] == byte
-    if separators.has(byte) and not is_padding { places.push(at) }
+    if not is_padding { places.push(at) }
   }
 
   places
 }
 
-// There's a cut before each weight, and the first is at `left`.
-fn ways_to_cut(left: Size, later: [Size], columns: Columns) -> List<List<Size>> {
-  if columns == :caught { [[left]] } else { later.map(right => [left, right]) }
-}
-
-fn weights_at(line: Str, cuts: [Size]) -> Weights? {
-  last = try read_weight(line[cuts[cuts.size - 1] + 1..].trim())
-  [left, right] = cuts else return :one(last)
-  :two(try read_weight(line[left + 1..right].trim()), last)
+fn weights_at(line: Str, left: Size, right: Size) -> Weights? {
+  last = try read_weight(line[right + 1..].trim())
+  if left == right { :one(last) } else { :two(try read_weight(line[left + 1..right].trim()), last) }
 }
 
 // A comma just before a digit may be within a number, so such commas are only sure to part the
 // cells if all of them do.
-fn may_cut_a_number(line: Str, cuts: [Size]) -> Bool {
-  at_commas = cuts.count(at => is_digit_comma(line, at))
+fn may_cut_a_number(line: Str, left: Size, right: Size) -> Bool {
+  at_commas = [left, right].count(at => is_digit_comma(line, at))
   if at_commas == 0 { return false }
-  if at_commas < count_digit_commas(line) { return true }
+  if left == right { return count_digit_commas(line) > 1 }
+  if count_digit_commas(line) > at_commas { return true }
 
   // Where there should be two weights, a lone comma could still be the decimal mark of a row that
   // lacks one, as in "40 398,6". It isn't if both weights have a decimal point.
-  [left, right] = cuts else return false
   at_commas == 1 and not (line[left..right].has('.') and line[right..].has('.'))
 }
 
@@ -118,8 +117,10 @@ fn read_amount(cell: Str) -> (F64, Str)? {
 fn read_number(text: Str) -> F64? {
   if not text.bytes.all(byte => byte is '0'..='9' | '.' | ',') { return none }
 
-  // "1,250" is a thousand times more in some countries than in others.
   (before, after) = text.cut(',')
-  if after?.size == 3 and before != "0" { return none }
+  decimals = after else return text.to_float()
+
+  // "1,250" is a thousand times more in some countries than in others.
+  if decimals.size == 3 and before != "0" { return none }
   text.replace(",", ".").to_float()
 }

@@ -1,8 +1,8 @@
 // Checks the total at the foot of a paste against what its rows caught.
 import unicode
-import ./headings { Headings }
+import ./headings { Columns, Headings }
 import ./mistakes { Mistake }
-import ./rows { weights_labeled }
+import ./rows { Weights, weights_labeled }
 import ../weighing { Total, bears_out, in_total }
 
 const label = "total"
@@ -37,10 +37,7 @@ fn join_filled(cells: [Str], separator: Str) -> Text {
 }
 
 fn total_in(line: Str, headings: Headings) -> Total? {
-  // Even on a sheet of empty and full weights, a total may give just what was caught.
-  weights =
-    weights_labeled(label, line, headings.columns) else try weights_labeled(label, line, :caught)
-  grams = match weights {
+  grams = match try weights_in(line, headings.columns) {
     :one(weight) => headings.grams_of(weight)
     :two(first, second) => {
       (empty, full) = headings.columns.empty_and_full(
@@ -52,4 +49,10 @@ fn total_in(line: Str, headings: Headings) -> Total? {
   }
 
   some(in_total(grams) else fail Mistake.odd_weight)
+}
+
+// Even on a sheet of empty and full weights, a total may give just what was caught.
+fn weights_in(line: Str, columns: Columns) -> Weights? {
+  if columns != :caught and weights_labeled(label, line, columns) is some(both) { return both }
+  weights_labeled(label, line, :caught)
 }
