@@ -38,7 +38,7 @@ For your own mill, enter your feed, your target and any limit on dust under "The
 
 ## What's proved, and what's only tested
 
-The arithmetic and the choice of a pair are proved, for every mill. Reading a paste, and all that the page draws and does, are only tested. No proof shows that a paste was read as you meant it, or that the curve is right beyond your test's finest and coarsest sieves. So check the preview, and include a sieve as fine as your dust.
+The loop's balance, each pair's figures and the advice are proved for every mill, within the margins below. Reading a paste, and all that the page draws and does, are only tested. No proof shows that a paste was read as you meant it, or that the curve is right beyond your test's finest and coarsest sieves. So check the preview, and include a sieve as fine as your dust.
 
 ### Proved
 
@@ -140,7 +140,7 @@ A paste has a row for each test sieve, in µm, mm or US mesh, and one for the pa
 #### Rows
 
 - A row has one weight, and a third column is refused, unless a heading names [empty and full weights](#empty-and-full-weights).
-- Cells are parted by tabs or semicolons, or in a row that has neither, by spaces or commas. An empty cell is skipped, though one between semicolons gets its row refused.
+- Cells are parted by tabs or semicolons, or in a row that has neither, by spaces or commas. An empty cell is skipped, though one beside a semicolon or a comma may get its row refused.
 - A row that could be read in two ways is refused. So the commas that come just before a digit are either all decimal marks or all between cells.
 - "1.250" is never thousands, and a line of just "1,18" is an opening and a weight.
 - A weight such as "412,300" is refused, where a decimal point would do.
